@@ -1,0 +1,8 @@
+// All that the daemon knows, and every way that it can change. Nothing here touches the system.
+import ./labels { Paper }
+
+pub type Spool { pub readonly paper: Paper? = none }
+
+pub fn Spool.new() -> Spool { Spool {} }
+
+pub fn Spool.load(edit self, paper: Paper) { @paper = paper }

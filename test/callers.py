@@ -1,0 +1,19 @@
+#!/usr/bin/env python3
+"""Callers that stall or talk nonsense hold up nobody, and change nothing."""
+from harness import connect, daemon, run, send_raw, staff
+
+with daemon():
+    stalled = connect()
+    stalled.sendall(b'{"load":')
+    assert "Paper: white" in send_raw(b'{"load":"white"}\n')["done"]
+
+    for nonsense in [b"", b"\n", b"\xff\n", b'{"load":""}\n', b'{"load":"blue"}', b"[" * 99999 + b"\n"]:
+        assert "refused" in send_raw(nonsense), nonsense
+    assert "Paper: white" in staff("status")
+
+    stalled.sendall(b'"ivory"}\n')
+    assert "Paper: ivory" in stalled.makefile().readline()
+
+    # A second daemon can't take the socket from the first.
+    assert run("serve").returncode == 3
+    assert "Paper: ivory" in staff("status")
