@@ -1,0 +1,79 @@
+// Which pages go on which sheet of a folded booklet. The sheets nest inside one another, and the
+// outermost is the cover.
+import arrays
+import json { Json }
+import ./labels { Paper }
+
+// The SHA-256 of a page file, in hex. Two pages have the same text if they have the same digest.
+pub type Digest = Text where it.size == 64
+
+pub const max_pages = 400
+
+pub type Pages = List<Digest> where 4 <= it.size <= max_pages and it.size % 4 == 0
+
+// What one copy of a booklet should be.
+pub data Design is Json { cover_paper: Paper, inside_paper: Paper, pages: Pages }
+
+// All that decides what a printed sheet is. The cover is at position 0.
+pub data Sheet is Json { position: Size, paper: Paper, pages: [Digest; 4] }
+
+// Returns the numbers of the pages on a sheet, from 1, in this order: the front's left and right
+// halves, and then the back's.
+pub fn page_numbers(page_count: Size, position: Size) -> [Int; 4] {
+  require position < page_count / 4
+
+  outside = 2 * position
+  [page_count - outside, outside + 1, outside + 2, page_count - outside - 1]
+}
+
+// Returns the position of the sheet that has this page.
+pub fn position_of(page_count: Size, page: Int) -> Size {
+  require page_count % 4 == 0 and 1 <= page <= page_count
+  claim result < page_count / 4 and page_numbers(page_count, result).has(page)
+
+  min(page - 1, page_count - page) / 2
+}
+
+pub fn Design.sheet_count(self) -> Size { @pages.size / 4 }
+
+pub fn Design.sheet(self, position: Size) -> Sheet {
+  require position < @sheet_count()
+  claim result.position == position
+  claim result.paper == if position == 0 { @cover_paper } else { @inside_paper }
+
+  numbers = page_numbers(@pages.size, position)
+  Sheet {
+    position,
+    paper: if position == 0 { @cover_paper } else { @inside_paper },
+    pages: arrays.map(numbers, number => @pages[number - 1]),
+  }
+}
+
+// What a reader finds after turning past `seen` pages of the folded sheets. Up to the middle,
+// that's each sheet's front right and then its back left, going inward. After the middle, it's each
+// sheet's back right and then its front left, going outward.
+spec fn page_read(design: Design, seen: Int) -> Digest {
+  middle = 2 * design.sheet_count()
+  if seen < middle {
+    design.sheet(seen / 2).pages[if seen % 2 == 0 { 1 } else { 2 }]
+  } else {
+    design.sheet(design.sheet_count() - 1 - (seen - middle) / 2).pages[if seen % 2 == 0 {
+      3
+    } else {
+      0
+    }]
+  }
+}
+
+pub proof fn folded_pages_are_in_order(design: Design, seen: Size) {
+  require seen < design.pages.size
+  claim page_read(design, seen) == design.pages[seen]
+}
+
+test "the sheets of a booklet of 4 pages, and of one of 12" {
+  expect page_numbers(4, 0) == [4, 1, 2, 3]
+  expect page_numbers(12, 0) == [12, 1, 2, 11]
+  expect page_numbers(12, 1) == [10, 3, 4, 9]
+  expect page_numbers(12, 2) == [8, 5, 6, 7]
+  expect position_of(12, each(3, 4, 9, 10)) == 1
+}
