@@ -1,4 +1,7 @@
 // The event loop, which owns the spool and does one thing at a time.
+//
+// A change is saved before anyone hears of it. If a save fails, nobody knows which state is on the
+// disk, so the daemon stops, and its next run goes on from whichever that is.
 import sockets
 import tasks
 import ./callers { Callers }
@@ -6,13 +9,15 @@ import ./protocol { Reply, Request }
 import ./report
 import ./requests
 import ./spool { Spool }
+import ./storage { Storage }
 
-type Daemon { state: Spool, clients: Callers }
+type Daemon { state: Spool, disk: Storage, clients: Callers }
 
 // Serves until there's a signal to stop.
-pub fn run(socket: Path) {
+pub fn run(socket: Path, folder: Path) {
   sockets.receive_signals([:term, :int, :hup], signals => {
-    var daemon = Daemon { state: Spool.new(), clients: Callers.listen(socket) }
+    disk = Storage.open(folder)
+    var daemon = Daemon { state: disk.load(), disk, clients: Callers.listen(socket) }
     Log.line("listening on {socket.display()}")
     daemon.serve(signals)
   })
@@ -31,5 +36,6 @@ fn Daemon.serve(edit self, signals: sockets.SignalQueue) {
 
 fn Daemon.answer(edit self, request: Request) -> Reply {
   requests.apply(edit @state, request)
+  if request is not :status { @disk.save(@state) }
   :done(report.status(@state))
 }

@@ -17,14 +17,20 @@ data Options {
 Options is cli.Cli { socket as "--socket PATH", command as "COMMAND" }
 
 type Action =
-  | serve               // run the daemon
+  | serve(Serve)        // run the daemon
   | status              // show the printer, the booklets and what to do next
   | load(paper: Paper)  // say which paper is in the printer now
 
+data Serve {
+  spool: cli.File,  // where the daemon keeps its state
+}
+
+Serve is cli.Cli { spool as "--spool FOLDER" }
+
 fn run(socket: Path, action: Action) -> u8 {
   request: Request = match action {
-    :serve => {
-      daemon.run(socket)
+    :serve(serve) => {
+      daemon.run(socket, serve.spool.path())
       return 0
     }
     :status => :status

@@ -31,7 +31,7 @@ def wait_until(condition):
 @contextlib.contextmanager
 def daemon(*options):
     with open("log", "a") as log:
-        process = subprocess.Popen([PROGRAM, "serve", *options], stderr=log)
+        process = subprocess.Popen([PROGRAM, "serve", "--spool", "spool", *options], stderr=log)
     try:
         wait_until(lambda: run("status").returncode == 0)
         yield process
