@@ -5,3 +5,4 @@ limits src/main.stet
   may connect to $--socket, $BOOKLETS_SOCKET
   may listen on $--socket, $BOOKLETS_SOCKET
   may edit $--spool
+  may read /etc/localtime, /usr/share/zoneinfo, args

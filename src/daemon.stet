@@ -3,7 +3,9 @@
 // A change is saved before anyone hears of it. If a save fails, nobody knows which state is on the
 // disk, so the daemon stops, and its next run goes on from whichever that is.
 import sockets
+import system
 import tasks
+import zone
 import ./callers { Callers }
 import ./protocol { Reply, Request }
 import ./report
@@ -11,13 +13,19 @@ import ./requests
 import ./spool { Spool }
 import ./storage { Storage }
 
-type Daemon { state: Spool, disk: Storage, clients: Callers }
+type Daemon { state: Spool, disk: Storage, clients: Callers, local: zone.Zone }
 
 // Serves until there's a signal to stop.
 pub fn run(socket: Path, folder: Path) {
   sockets.receive_signals([:term, :int, :hup], signals => {
     disk = Storage.open(folder)
-    var daemon = Daemon { state: disk.load(), disk, clients: Callers.listen(socket) }
+    var daemon = Daemon {
+      state: disk.load(),
+      disk,
+      clients: Callers.listen(socket),
+      local: zone.local(system.time_zone()),
+    }
+
     Log.line("listening on {socket.display()}")
     daemon.serve(signals)
   })
@@ -35,7 +43,20 @@ fn Daemon.serve(edit self, signals: sockets.SignalQueue) {
 }
 
 fn Daemon.answer(edit self, request: Request) -> Reply {
-  requests.apply(edit @state, request)
-  if request is not :status { @disk.save(@state) }
-  :done(report.status(@state))
+  if request is not :status {
+    var changed = copy @state
+    requests.apply(edit changed, request, Clock.now()) catch e {
+      return :refused(report.refusal(e))
+    }
+
+    // The pages are saved first, so that the state never names one that isn't there.
+    request.each_page_file(contents => @disk.save_page(contents)) catch e {
+      return :refused("the pages can't be saved: {e}")
+    }
+
+    @disk.save(changed)
+    @state = changed
+  }
+
+  :done(report.status(@state, @local))
 }

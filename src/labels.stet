@@ -5,6 +5,10 @@ pub type Paper = Text
   where is_label(it),
     "has to be 1 to 200 bytes, with no control characters, and no spaces at its ends"
 
+pub type Name = Text
+  where is_label(it),
+    "has to be 1 to 200 bytes, with no control characters, and no spaces at its ends"
+
 fn is_label(text: Str) -> Bool {
   1 <= text.size <= 200
     and text.trim().size == text.size

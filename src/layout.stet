@@ -1,13 +1,17 @@
 // Which pages go on which sheet of a folded booklet. The sheets nest inside one another, and the
 // outermost is the cover.
 import arrays
+import codec
 import json { Json }
+import sha256
 import ./labels { Paper }
 
 // The SHA-256 of a page file, in hex. Two pages have the same text if they have the same digest.
 pub type Digest = Text where it.size == 64
 
-pub const max_pages = 400
+pub fn digest(page: [u8]) -> Digest { codec.hex(sha256.sha256(page)) }
+
+pub const max_pages = 200
 
 pub type Pages = List<Digest> where 4 <= it.size <= max_pages and it.size % 4 == 0
 

@@ -1,12 +1,15 @@
 // The command line. `booklets serve` is the daemon, and each other command sends it one request.
 import cli
+import error
 import io
 import settings
 import system
+import zone
+import ./booklet { Copies }
 import ./client
 import ./daemon
-import ./labels { Paper }
-import ./protocol { Request }
+import ./labels { Name, Paper }
+import ./protocol { PageFile, Request, Submission }
 
 // Prints funeral booklets in time for their services.
 data Options {
@@ -17,8 +20,9 @@ data Options {
 Options is cli.Cli { socket as "--socket PATH", command as "COMMAND" }
 
 type Action =
-  | serve(Serve)        // run the daemon
-  | status              // show the printer, the booklets and what to do next
+  | serve(Serve)  // run the daemon
+  | status  // show the printer, the booklets and what to do next
+  | submit(name: Name, pages: List<cli.File>, Submit)  // add a booklet, with a file for each page
   | load(paper: Paper)  // say which paper is in the printer now
 
 data Serve {
@@ -27,6 +31,41 @@ data Serve {
 
 Serve is cli.Cli { spool as "--spool FOLDER" }
 
+data Submit {
+  service: Text,  // when the service begins, such as "2027-03-01 14:00"
+  copies: Copies,
+  cover: Paper,   // the cover's paper
+  inside: Paper,  // the other sheets' paper
+}
+
+Submit is cli.Cli {
+  service as "--service TIME", cover as "--cover PAPER", inside as "--inside PAPER"
+}
+
+// Where the clocks change, a local time may stand for two moments, and the earlier is the safer.
+fn read_time(text: Str) -> Moment {
+  parsed = if text.contains(":") { zone.parse_iso8601(text) } else { none }
+  written =
+    parsed else fail error.other("--service needs a date and a time, as in 2027-03-01 14:00")
+  match written.moment_in(zone.local(system.time_zone())) {
+    :unique(moment) | :ambiguous(moment, _) | :skipped(moment, _) => moment
+  }
+}
+
+fn read_pages(files: [cli.File]) -> List<PageFile> {
+  var pages = List<PageFile>(), room = protocol.max_page_bytes
+  for file in files {
+    contents = io.read(file.path(), room) catch io.Error { reason: :too_large, .. } {
+      fail error.other("the pages add up to more than {protocol.max_page_bytes >> 20} MiB")
+    }
+
+    room -= contents.size
+    pages.push(contents)
+  }
+
+  pages
+}
+
 fn run(socket: Path, action: Action) -> u8 {
   request: Request = match action {
     :serve(serve) => {
@@ -34,6 +73,14 @@ fn run(socket: Path, action: Action) -> u8 {
       return 0
     }
     :status => :status
+    :submit(name, files, submit) => :submit(Submission {
+      name,
+      service: read_time(submit.service),
+      copies: submit.copies,
+      cover_paper: submit.cover,
+      inside_paper: submit.inside,
+      pages: read_pages(files),
+    })
     :load(paper) => :load(paper)
   }
 

@@ -4,8 +4,12 @@ import server/scenarios {
   set_disk_fault, start_command, write_file,
 }
 
+// The machine's clock starts at 09:00 on 2027-03-01, and it has the page files p1 to p12.
 fn with_machine(scene: fn()) {
-  scenarios.run(main, autostart: false, settings: ["BOOKLETS_SOCKET=socket", "TZ=UTC"], scene)
+  scenarios.run(main, autostart: false, settings: ["BOOKLETS_SOCKET=socket", "TZ=UTC"], () => {
+    for number in 1..=12 { write_file("p{number}", "page {number}") }
+    scene()
+  })
 }
 
 const serve_command = "serve --spool spool"
@@ -21,6 +25,20 @@ fn staff(arguments: Str) -> Text {
   ran = run_command(arguments)
   expect ran.stderr == "" and ran.exit_code == 0
   ran.stdout
+}
+
+// Runs a command that the daemon has to refuse, and returns why it did.
+fn refusal(arguments: Str) -> Text {
+  ran = run_command(arguments)
+  expect ran.stdout == "" and ran.exit_code == 1
+  ran.stderr
+}
+
+const eight_pages = "p1 p2 p3 p4 p5 p6 p7 p8"
+
+// The command for a booklet with an ivory cover and a white inside, whose service is today.
+fn submit(name: Str, time: Str, copies: Int, pages: Str = eight_pages) -> Text {
+  "submit {name} {pages} --service '2027-03-01 {time}' --copies {copies} --cover Ivory --inside white"
 }
 
 test "the daemon remembers which paper is loaded, however it's capitalized" with scenarios {
@@ -72,5 +90,49 @@ test "the daemon won't start on a folder that's in use, or on a damaged state" w
     ran = run_command(serve_command)
     expect ran.exit_code == 3 and ran.stderr.contains("is damaged")
     expect read_file("spool/state.json") == "\{"
+  })
+}
+
+test "booklets are listed by service time, then as they came, even after a power cut"
+    with scenarios {
+  with_machine(() => {
+    _ = start_daemon()
+    _ = staff(submit("young", "15:00", 30))
+    _ = staff(submit("adams", "15:00", 20, "p1 p2 p3 p4"))
+    _ = staff(submit("moore", "11:00", 10))
+    power_loss()
+    _ = start_daemon()
+    expect staff("status").ends_with("""
+      Booklet  Service           Copies  Sheets
+      moore    2027-03-01 11:00  10      0/20
+      young    2027-03-01 15:00  30      0/60
+      adams    2027-03-01 15:00  20      0/20
+
+      """)
+  })
+}
+
+test "a booklet that can't be printed as asked is refused, and changes nothing" with scenarios {
+  with_machine(() => {
+    _ = start_daemon()
+    before = staff(submit("moore", "11:00", 10))
+    expect refusal(submit("moore", "12:00", 5)).contains("already a booklet named moore")
+    expect refusal(submit("young", "08:59", 5)).contains("has passed")
+    expect refusal(submit("young", "12:00", 5, "p1 p2 p3 p4 p5")).contains("this has 5")
+    expect refusal(submit("young", "12:00", 5, "")).contains("this has 0")
+    expect run_command(submit("young", "12:00", 0)).exit_code == 2
+    expect run_command(submit("young", "noon", 5)).stderr.contains("needs a date and a time")
+    expect run_command(submit("young", "12:00", 5, "p1 p2 p3 lost")).stderr.contains("no such file")
+
+    set_disk_fault(:full)
+    expect refusal(submit("young", "12:00", 5)).contains("the pages can't be saved")
+    expect staff("status") == before
+  })
+}
+
+test "a service time is in the local time of whoever gives it" with scenarios {
+  with_machine(() => {
+    _ = start_daemon()
+    expect staff("TZ=EST5 {submit("moore", "11:00", 10)}").contains("2027-03-01 16:00")
   })
 }

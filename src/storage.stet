@@ -1,7 +1,9 @@
-// The spool folder, which is private to the daemon's user.
+// The spool folder, which is private to the daemon's user. It has the state in state.json, and a
+// copy of each page file in pages/, named by its digest.
 import error
 import io
 import json
+import ./layout { Digest }
 import ./spool { Spool }
 
 pub type Storage { folder: Path, _lock: io.Lock }
@@ -14,6 +16,7 @@ pub fn Storage.open(folder: Path) -> Storage {
     fail error.other("another daemon is using {folder.display()}")
   }
 
+  io.make_private_folders("{folder}/pages")
   Storage { folder, _lock: lock }
 }
 
@@ -27,3 +30,9 @@ pub fn Storage.load(self) -> Spool {
 }
 
 pub fn Storage.save(self, state: Spool) { io.save_private(@state_file(), json.encode(state)) }
+
+pub fn Storage.page_file(self, page: Digest) -> Path { "{@folder}/pages/{page}" }
+
+pub fn Storage.save_page(self, contents: [u8]) {
+  io.save_private(@page_file(layout.digest(contents)), contents)
+}
