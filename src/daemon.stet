@@ -7,16 +7,17 @@ import system
 import tasks
 import zone
 import ./callers { Callers }
+import ./planning { Plan, Timing }
 import ./protocol { Reply, Request }
 import ./report
 import ./requests
 import ./spool { Spool }
 import ./storage { Storage }
 
-type Daemon { state: Spool, disk: Storage, clients: Callers, local: zone.Zone }
+type Daemon { state: Spool, disk: Storage, clients: Callers, local: zone.Zone, timing: Timing }
 
 // Serves until there's a signal to stop.
-pub fn run(socket: Path, folder: Path) {
+pub fn run(socket: Path, folder: Path, timing: Timing) {
   sockets.receive_signals([:term, :int, :hup], signals => {
     disk = Storage.open(folder)
     var daemon = Daemon {
@@ -24,6 +25,7 @@ pub fn run(socket: Path, folder: Path) {
       disk,
       clients: Callers.listen(socket),
       local: zone.local(system.time_zone()),
+      timing,
     }
 
     Log.line("listening on {socket.display()}")
@@ -58,5 +60,5 @@ fn Daemon.answer(edit self, request: Request) -> Reply {
     @state = changed
   }
 
-  :done(report.status(@state, @local))
+  :done(report.status(@state, Plan.new(@state, @timing, Clock.now()), @local))
 }

@@ -9,6 +9,7 @@ import ./booklet { Copies }
 import ./client
 import ./daemon
 import ./labels { Name, Paper }
+import ./planning { Timing }
 import ./protocol { PageFile, Request, Submission }
 
 // Prints funeral booklets in time for their services.
@@ -26,8 +27,14 @@ type Action =
   | load(paper: Paper)  // say which paper is in the printer now
 
 data Serve {
-  spool: cli.File,  // where the daemon keeps its state
+  spool: cli.File,                // where the daemon keeps its state
+  sheet_time: SheetTime = 10s,    // how long one sheet takes to print
+  change_time: Allowance = 3m,    // how long staff take to change the paper
+  folding_time: Allowance = 30m,  // how long before its service a booklet has to be printed
 }
+
+type SheetTime = Duration where 1ms <= it <= 1h
+type Allowance = Duration where 0s <= it <= 240h
 
 Serve is cli.Cli { spool as "--spool FOLDER" }
 
@@ -69,7 +76,13 @@ fn read_pages(files: [cli.File]) -> List<PageFile> {
 fn run(socket: Path, action: Action) -> u8 {
   request: Request = match action {
     :serve(serve) => {
-      daemon.run(socket, serve.spool.path())
+      timing = Timing {
+        sheet: serve.sheet_time,
+        paper_change: serve.change_time,
+        folding: serve.folding_time,
+      }
+
+      daemon.run(socket, serve.spool.path(), timing)
       return 0
     }
     :status => :status

@@ -99,16 +99,20 @@ test "booklets are listed by service time, then as they came, even after a power
     _ = start_daemon()
     _ = staff(submit("young", "15:00", 30))
     _ = staff(submit("adams", "15:00", 20, "p1 p2 p3 p4"))
-    _ = staff(submit("moore", "11:00", 10))
+    _ = staff(submit("moore", "09:35", 10))
     power_loss()
     _ = start_daemon()
-    expect staff("status").ends_with("""
-      Booklet  Service           Copies  Sheets
-      moore    2027-03-01 11:00  10      0/20
-      young    2027-03-01 15:00  30      0/60
-      adams    2027-03-01 15:00  20      0/20
+    expect staff("status") == """
+      Printer: waiting for you to load ivory, for moore
+      Paper: not known
+      Papers to load: ivory, then white, then ivory
 
-      """)
+      Booklet  Service           Copies  Sheets  State
+      moore    2027-03-01 09:35  10      0/20    LATE, expected 2027-03-01 09:09
+      young    2027-03-01 15:00  30      0/60    on time, expected 2027-03-01 09:22
+      adams    2027-03-01 15:00  20      0/20    on time, expected 2027-03-01 09:25
+
+      """
   })
 }
 

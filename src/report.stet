@@ -2,27 +2,47 @@
 import unicode
 import zone
 import ./layout
+import ./planning { Estimate, Next, Plan }
 import ./spool { Refusal, Spool }
 
-pub fn status(state: Spool, local: zone.Zone) -> Text {
-  "Paper: {state.paper else "not known"}\n" + booklet_table(state, local)
+const time_pattern = "%Y-%m-%d %H:%M"
+
+pub fn status(state: Spool, plan: Plan, local: zone.Zone) -> Text {
+  outlook = plan.outlook()
+  var text = "Printer: {activity(plan.next())}\nPaper: {state.paper else "not known"}\n"
+  if not outlook.papers.is_empty() { text += "Papers to load: {outlook.papers.join(", then ")}\n" }
+  text + booklet_table(state, outlook.estimates, local)
 }
 
-fn booklet_table(state: Spool, local: zone.Zone) -> Text {
-  if state.booklets.is_empty() { return "" }
-  var rows: List<List<Text>> = [["Booklet", "Service", "Copies", "Sheets"]]
-  for name in state.by_service_time() {
-    listed = state.booklets[name]
+fn activity(next: Next) -> Text {
+  match next {
+    :idle => "idle"
+    :print(name, position) => "ready to print sheet {position + 1} of {name}"
+    :load(name, paper) => "waiting for you to load {paper}, for {name}"
+  }
+}
+
+fn booklet_table(state: Spool, estimates: [Estimate], local: zone.Zone) -> Text {
+  if estimates.is_empty() { return "" }
+  var rows: List<List<Text>> = [["Booklet", "Service", "Copies", "Sheets", "State"]]
+  for estimate in estimates {
+    listed = state.booklets[estimate.name]
     needed = listed.sheets_needed()
     rows.push([
-      name,
-      local.format("%Y-%m-%d %H:%M", listed.service),
+      estimate.name,
+      local.format(time_pattern, listed.service),
       "{listed.copies}",
       "{needed - listed.sheets_missing()}/{needed}",
+      progress(estimate, local),
     ])
   }
 
   "\n" + unicode.format_table(rows, [])
+}
+
+fn progress(estimate: Estimate, local: zone.Zone) -> Text {
+  verdict = if estimate.is_late { "LATE" } else { "on time" }
+  "{verdict}, expected {local.format(time_pattern, estimate.ready)}"
 }
 
 pub fn refusal(reason: Refusal) -> Text {

@@ -1,0 +1,68 @@
+// Puts the spool's booklets to the schedule, and turns its answers back into booklets and sheets.
+import ./booklet { Booklet }
+import ./labels { Name, Paper }
+import ./schedule { Job, Queue, Run }
+import ./spool { Spool }
+
+// The operator's estimates. `folding` is how long before its service a booklet has to be printed.
+pub data Timing { sheet: Duration, paper_change: Duration, folding: Duration }
+
+pub type Next = idle | print(name: Name, position: Size) | load(name: Name, paper: Paper)
+
+pub data Estimate { name: Name, ready: Moment, is_late: Bool }
+
+// `estimates` has every booklet, in order of service time.
+pub data Outlook { estimates: List<Estimate>, papers: List<Paper> }
+
+// `names` has the booklet for each of the queue's jobs.
+pub type Plan { state: read Spool, names: List<Name>, queue: Queue }
+
+pub fn Plan.new(state: Spool, timing: Timing, now: Moment) -> Plan {
+  names = state.by_service_time()
+  queue = Queue {
+    jobs: names.map(name => job_for(state.booklets[name], timing)),
+    now: now.ms(),
+    loaded: state.paper,
+    change_time: timing.paper_change.ms(),
+  }
+
+  Plan { state, names, queue }
+}
+
+fn job_for(wanted: Booklet, timing: Timing) -> Job {
+  covers = wanted.missing(0)
+  insides = wanted.sheets_missing() - covers
+  Job {
+    due: (wanted.service - timing.folding).ms(),
+    cover: Run { paper: wanted.design.cover_paper, time: covers * timing.sheet.ms() },
+    inside: Run { paper: wanted.design.inside_paper, time: insides * timing.sheet.ms() },
+  }
+}
+
+pub fn Plan.next(self) -> Next {
+  match @queue.next_step() else return :idle {
+    :load(job, paper) => :load(@names[job], paper)
+    :print(job, :cover) => :print(@names[job], 0)
+    :print(job, :inside) => :print(@names[job], next_inside_sheet(@state.booklets[@names[job]]))
+  }
+}
+
+// All copies of one sheet are printed together, so that they make one pile to fold or throw away.
+fn next_inside_sheet(wanted: Booklet) -> Size {
+  for position in 1..wanted.piles.size {
+    if wanted.missing(position) > 0 { return position }
+  }
+
+  panic("the schedule only chooses a part that has work left")
+}
+
+pub fn Plan.outlook(self) -> Outlook {
+  forecast = @queue.forecast()
+  estimates = List.filled_by(@names.size, job => Estimate {
+    name: @names[job],
+    ready: Moment.from_ms(forecast.ready[job]),
+    is_late: forecast.ready[job] > @queue.jobs[job].due,
+  })
+
+  Outlook { estimates, papers: forecast.papers }
+}

@@ -1,0 +1,83 @@
+// Decides what the printer does next, and estimates when each booklet will be ready. It only knows
+// papers and times, which are all in milliseconds.
+import ./labels { Paper }
+
+// The printing that's left to do on one part of a booklet.
+pub data Run { paper: Paper, time: Size }
+
+pub type Part = cover | inside
+
+// A booklet is on time if its last sheet is printed by `due`.
+pub data Job { due: Int, cover: Run, inside: Run }
+
+pub fn Job.has_work(self) -> Bool { @cover.time > 0 or @inside.time > 0 }
+
+pub fn Job.run(self, part: Part) -> Run {
+  match part {
+    :cover => @cover
+    :inside => @inside
+  }
+}
+
+// Returns the part that can be printed with no change of paper.
+fn Job.part_on(self, loaded: Paper?) -> Part? {
+  if @inside.time > 0 and loaded == @inside.paper { return :inside }
+  if @cover.time > 0 and loaded == @cover.paper { :cover } else { none }
+}
+
+// The cover goes first if neither paper is loaded, since the next booklet is likelier to share the
+// inside's paper.
+fn Job.paper_to_load(self) -> Paper {
+  if @cover.time > 0 { @cover.paper } else { @inside.paper }
+}
+
+// The jobs are in order of service time.
+pub data Queue { jobs: List<Job>, now: Int, loaded: Paper?, change_time: Size }
+
+// `job` is a position in the queue.
+pub type Step = print(job: Size, part: Part) | load(job: Size, paper: Paper)
+
+pub fn Queue.next_step(self) -> Step? {
+  first = try @jobs.find_where(job => job.has_work())
+  if @jobs[first].part_on(@loaded) is some(part) { return :print(first, part) }
+  :load(first, @jobs[first].paper_to_load())
+}
+
+// Works on one part of a job for this long.
+fn Queue.print(edit self, job: Size, part: Part, time: Size) {
+  match part {
+    :cover => @jobs[job].cover.time -= time
+    :inside => @jobs[job].inside.time -= time
+  }
+
+  @now += time
+}
+
+fn Queue.load(edit self, paper: Paper) {
+  @loaded = paper
+  @now += @change_time
+}
+
+// `ready` says when each job's last sheet will be printed, and `papers` what staff will be asked to
+// load, in order.
+pub data Forecast { ready: List<Int>, papers: List<Paper> }
+
+// Plays the steps through to the end, supposing that staff change the paper as soon as they're
+// asked.
+pub fn Queue.forecast(self) -> Forecast {
+  var future = copy self, ready = List.filled(@jobs.size, @now), papers = List<Paper>()
+  while future.next_step() is some(step) {
+    match step {
+      :print(job, part) => {
+        future.print(job, part, future.jobs[job].run(part).time)
+        ready[job] = future.now
+      }
+      :load(_, paper) => {
+        future.load(paper)
+        papers.push(paper)
+      }
+    }
+  }
+
+  Forecast { ready, papers }
+}
