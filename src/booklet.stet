@@ -4,36 +4,45 @@ import ./layout { Design, Sheet }
 
 pub type Copies = Int where 1 <= it <= 10_000
 
-// The printed copies of one sheet. `sheet` is what they were printed from.
-pub data Pile is Json { sheet: Sheet, count: Size }
-
+// Sheets are counted by what's on them and not by where they go, so a good one is still good if a
+// correction moves it.
 pub type Booklet {
   pub service: Moment,
   pub copies: Copies,
   pub readonly design: Design,
-  pub readonly piles: List<Pile>,
+  pub readonly piles: Map<Sheet, Size> = Map(),
 }
-  // There's a pile for each sheet, and it only ever holds the approved text on the approved paper.
-  claim @piles.size == @design.sheet_count()
-  claim every position in 0..@piles.size { @piles[position].sheet == @design.sheet(position) }
+  // Only the approved text on the approved paper is ever counted.
+  claim every sheet, _ in @piles { @design.has(sheet) }
 
 pub Booklet is Json
 
 pub fn Booklet.new(service: Moment, copies: Copies, design: Design) -> Booklet {
-  claim result.service == service and result.copies == copies and result.design == design
-  claim every pile in result.piles { pile.count == 0 }
-
-  piles = List.filled_by(design.sheet_count(), position => Pile {
-    sheet: design.sheet(position),
-    count: 0,
-  })
-
-  Booklet { service, copies, design, piles }
+  Booklet { service, copies, design }
 }
 
-// Returns how many more copies of a sheet have to be printed.
-pub fn Booklet.missing(self, position: Size) -> Size { max(@copies - @piles[position].count, 0) }
+pub fn Booklet.counted(self, sheet: Sheet) -> Size { @piles.get(sheet) else 0 }
 
-pub fn Booklet.sheets_missing(self) -> Int { @piles.sum(pile => @missing(pile.sheet.position)) }
+// Counts one more copy of a sheet. Returns false if it isn't one of the approved sheets.
+pub fn Booklet.count(edit self, sheet: Sheet) -> Bool {
+  if not @design.has(sheet) { return false }
+  @piles[sheet] = @counted(sheet) + 1
+  true
+}
 
-pub fn Booklet.sheets_needed(self) -> Int { @copies * @piles.size }
+// Returns how many more copies have to be printed of the sheet at each position. Sheets that are
+// alike, such as blank ones, share a pile, which goes to the outermost first.
+pub fn Booklet.missing(self) -> List<Size> {
+  sheets = @design.sheets()
+  List.filled_by(sheets.size, position => {
+    alike = sheets[..position + 1].count(other => other == sheets[position])
+    (@copies * alike - @counted(sheets[position])).clamp(0, @copies)
+  })
+}
+
+pub fn Booklet.sheets_needed(self) -> Int { @copies * @design.sheet_count() }
+
+pub fn Booklet.is_printed(self) -> Bool {
+  sheets = @design.sheets()
+  sheets.all(sheet => @counted(sheet) >= @copies * sheets.count(other => other == sheet))
+}

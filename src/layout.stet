@@ -1,5 +1,5 @@
 // Which pages go on which sheet of a folded booklet. The sheets nest inside one another, and the
-// outermost is the cover.
+// outermost is the cover, at position 0.
 import arrays
 import codec
 import json { Json }
@@ -18,8 +18,8 @@ pub type Pages = List<Digest> where 4 <= it.size <= max_pages and it.size % 4 ==
 // What one copy of a booklet should be.
 pub data Design is Json { cover_paper: Paper, inside_paper: Paper, pages: Pages }
 
-// All that decides what a printed sheet is. The cover is at position 0.
-pub data Sheet is Json { position: Size, paper: Paper, pages: [Digest; 4] }
+// All that decides what a printed sheet is.
+pub data Sheet is Json { paper: Paper, pages: [Digest; 4] }
 
 // Returns the numbers of the pages on a sheet, from 1, in this order: the front's left and right
 // halves, and then the back's.
@@ -42,15 +42,21 @@ pub fn Design.sheet_count(self) -> Size { @pages.size / 4 }
 
 pub fn Design.sheet(self, position: Size) -> Sheet {
   require position < @sheet_count()
-  claim result.position == position
   claim result.paper == if position == 0 { @cover_paper } else { @inside_paper }
 
   numbers = page_numbers(@pages.size, position)
   Sheet {
-    position,
     paper: if position == 0 { @cover_paper } else { @inside_paper },
     pages: arrays.map(numbers, number => @pages[number - 1]),
   }
+}
+
+pub fn Design.sheets(self) -> List<Sheet> {
+  List.filled_by(@sheet_count(), position => @sheet(position))
+}
+
+pub fn Design.has(self, sheet: Sheet) -> Bool {
+  any position in 0..@sheet_count() { @sheet(position) == sheet }
 }
 
 // What a reader finds after turning past `seen` pages of the folded sheets. Up to the middle,

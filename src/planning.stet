@@ -30,8 +30,8 @@ pub fn Plan.new(state: Spool, timing: Timing, now: Moment) -> Plan {
 }
 
 fn job_for(wanted: Booklet, timing: Timing) -> Job {
-  covers = wanted.missing(0)
-  insides = wanted.sheets_missing() - covers
+  missing = wanted.missing()
+  (covers, insides) = (missing[0], missing[1..].sum())
   Job {
     due: (wanted.service - timing.folding).ms(),
     cover: Run { paper: wanted.design.cover_paper, time: covers * timing.sheet.ms() },
@@ -49,11 +49,9 @@ pub fn Plan.next(self) -> Next {
 
 // All copies of one sheet are printed together, so that they make one pile to fold or throw away.
 fn next_inside_sheet(wanted: Booklet) -> Size {
-  for position in 1..wanted.piles.size {
-    if wanted.missing(position) > 0 { return position }
-  }
-
-  panic("the schedule only chooses a part that has work left")
+  after_cover = wanted.missing()[1..].find_where(count => count > 0)
+    else panic("the schedule only chooses a part that has work left")
+  after_cover + 1
 }
 
 pub fn Plan.outlook(self) -> Outlook {

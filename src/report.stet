@@ -32,7 +32,7 @@ fn booklet_table(state: Spool, estimates: [Estimate], local: zone.Zone) -> Text 
       estimate.name,
       local.format(time_pattern, listed.service),
       "{listed.copies}",
-      "{needed - listed.sheets_missing()}/{needed}",
+      "{needed - listed.missing().sum()}/{needed}",
       progress(estimate, local),
     ])
   }

@@ -1,0 +1,34 @@
+// Makes a design whose pages are these letters.
+fn lettered(pages: Str) -> Design {
+  digests = pages.char_list().map(letter => layout.digest("{letter}"))
+  Design { cover_paper: "ivory", inside_paper: "white", pages: digests }
+}
+
+fn two_copies(pages: Str) -> Booklet { Booklet.new(Moment.epoch(), 2, lettered(pages)) }
+
+fn Booklet.print(edit self, positions: [Size]) {
+  for position in positions { expect @count(@design.sheet(position)) }
+}
+
+test "spare copies of one sheet don't make up for another" {
+  var order = two_copies("abcdefgh")
+  order.print([1, 1, 1, 0])
+  expect order.missing() == [1, 0] and not order.is_printed()
+  order.print([0])
+  expect order.missing() == [0, 0] and order.is_printed()
+}
+
+test "a sheet with other text, or on other paper, isn't counted" {
+  var order = two_copies("abcd")
+  expect not order.count(lettered("abcX").sheet(0))
+  expect not order.count(Sheet { ..order.design.sheet(0), paper: "white" })
+  expect order.missing() == [2]
+}
+
+test "two sheets that are alike are both needed" {
+  var order = two_copies("ab________cd")
+  order.print([0, 0, 1, 1, 1])
+  expect order.missing() == [0, 0, 1] and not order.is_printed()
+  order.print([2])
+  expect order.is_printed()
+}
