@@ -6,3 +6,4 @@ limits src/main.stet
   may listen on $--socket, $BOOKLETS_SOCKET
   may edit $--spool
   may read /etc/localtime, /usr/share/zoneinfo, args
+  may run $--printer *

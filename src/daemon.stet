@@ -2,30 +2,49 @@
 //
 // A change is saved before anyone hears of it. If a save fails, nobody knows which state is on the
 // disk, so the daemon stops, and its next run goes on from whichever that is.
+import arrays
 import sockets
 import system
 import tasks
 import zone
 import ./callers { Callers }
+import ./labels
 import ./planning { Plan, Timing }
+import ./printer { Printer }
 import ./protocol { Reply, Request }
 import ./report
 import ./requests
-import ./spool { Spool }
+import ./spool { Outcome, Spool }
 import ./storage { Storage }
 
-type Daemon { state: Spool, disk: Storage, clients: Callers, local: zone.Zone, timing: Timing }
+type Daemon {
+  state: Spool,
+  disk: Storage,
+  clients: Callers,
+  press: Printer,
+  local: zone.Zone,
+  timing: Timing,
+  is_stopping: Bool = false,
+  // What the log last said that the printer is doing.
+  logged_activity: Text = "",
+}
 
-// Serves until there's a signal to stop.
-pub fn run(socket: Path, folder: Path, timing: Timing) {
+// Serves until there's a signal to stop, and the current sheet has ended. A second signal doesn't
+// wait for that.
+pub fn run(socket: Path, folder: Path, printing: printer.Options, timing: Timing) {
   sockets.receive_signals([:term, :int, :hup], signals => {
     disk = Storage.open(folder)
     var daemon = Daemon {
       state: disk.load(),
       disk,
       clients: Callers.listen(socket),
+      press: Printer.new(printing),
       local: zone.local(system.time_zone()),
       timing,
+    }
+
+    if daemon.state.feeding is not none {
+      daemon.settle(:unconfirmed("the daemon ended during a sheet"))
     }
 
     Log.line("listening on {socket.display()}")
@@ -34,14 +53,59 @@ pub fn run(socket: Path, folder: Path, timing: Timing) {
 }
 
 fn Daemon.serve(edit self, signals: sockets.SignalQueue) {
-  while not tasks.is_canceled() {
-    (_, signal) = tasks.race(() => @clients.wait(), () => signals.next())
-    if signal is not none { return }
+  @advance()
+  while not tasks.is_canceled() and not (@is_stopping and @state.feeding is none) {
+    (_, signal) = tasks.race(
+      () => tasks.cancel_when_with(
+        edit @press,
+        () => @clients.wait(),
+        (edit press) => press.wait(),
+      ),
+      () => signals.next(),
+    )
+    if signal is not none {
+      if @is_stopping { break }
+      @is_stopping = true
+    }
+
+    if @press.take_outcome() is some(outcome) {
+      @settle(outcome)
+      @advance()
+    }
+
     while @clients.next() is some((caller, request)) {
       reply = @answer(request)
       @clients.reply(caller, reply)
     }
   }
+
+  tasks.limit_waits(0s, () => @clients.wait())  // This sends the last round's replies.
+}
+
+fn Daemon.plan(self) -> Plan { Plan.new(@state, @timing, Clock.now()) }
+
+fn Daemon.settle(edit self, outcome: Outcome) {
+  @state.settle(outcome)
+  @disk.save(@state)
+}
+
+// Starts the next sheet, if one can be printed now.
+fn Daemon.advance(edit self) {
+  if @state.can_feed() and not @is_stopping and @plan().next() is :print(name, position) {
+    @feed(name, position)
+  }
+
+  activity = report.activity(@state, @plan())
+  if activity != @logged_activity { Log.line("{system.unquoted_line(activity)}") }
+  @logged_activity = activity
+}
+
+fn Daemon.feed(edit self, name: labels.Name, position: Size) {
+  placed = @state.feed(name, position)
+
+  // This is saved first, so that after a crash the next run knows that a sheet may have come out.
+  @disk.save(@state)
+  @press.start(placed, arrays.map(placed.sheet.pages, page => @disk.page_file(page)))
 }
 
 fn Daemon.answer(edit self, request: Request) -> Reply {
@@ -58,7 +122,8 @@ fn Daemon.answer(edit self, request: Request) -> Reply {
 
     @disk.save(changed)
     @state = changed
+    @advance()
   }
 
-  :done(report.status(@state, Plan.new(@state, @timing, Clock.now()), @local))
+  :done(report.status(@state, @plan(), @local))
 }

@@ -10,6 +10,7 @@ import ./client
 import ./daemon
 import ./labels { Name, Paper }
 import ./planning { Timing }
+import ./printer
 import ./protocol { PageFile, Request, Submission }
 
 // Prints funeral booklets in time for their services.
@@ -25,9 +26,13 @@ type Action =
   | status  // show the printer, the booklets and what to do next
   | submit(name: Name, pages: List<cli.File>, Submit)  // add a booklet, with a file for each page
   | load(paper: Paper)  // say which paper is in the printer now
+  | pause  // print nothing after the current sheet
+  | resume  // go on after a pause or a jam
 
 data Serve {
   spool: cli.File,                // where the daemon keeps its state
+  printer: cli.Setting,           // the program that prints one sheet
+  timeout: SheetTime = 2m,        // how long that program may take
   sheet_time: SheetTime = 10s,    // how long one sheet takes to print
   change_time: Allowance = 3m,    // how long staff take to change the paper
   folding_time: Allowance = 30m,  // how long before its service a booklet has to be printed
@@ -36,7 +41,7 @@ data Serve {
 type SheetTime = Duration where 1ms <= it <= 1h
 type Allowance = Duration where 0s <= it <= 240h
 
-Serve is cli.Cli { spool as "--spool FOLDER" }
+Serve is cli.Cli { spool as "--spool FOLDER", printer as "--printer PROGRAM" }
 
 data Submit {
   service: Text,  // when the service begins, such as "2027-03-01 14:00"
@@ -82,10 +87,17 @@ fn run(socket: Path, action: Action) -> u8 {
         folding: serve.folding_time,
       }
 
-      daemon.run(socket, serve.spool.path(), timing)
+      daemon.run(
+        socket,
+        serve.spool.path(),
+        printer.Options { program: serve.printer, timeout: serve.timeout },
+        timing,
+      )
       return 0
     }
     :status => :status
+    :pause => :pause
+    :resume => :resume
     :submit(name, files, submit) => :submit(Submission {
       name,
       service: read_time(submit.service),

@@ -1,18 +1,22 @@
 // These tests run the real daemon and the real client on a simulated machine.
+import exec { Script }
 import server/scenarios {
   CommandResult, HostProcess, becomes_true, kill, power_loss, read_file, run_command,
-  set_disk_fault, start_command, write_file,
+  set_disk_fault, start_command, wait, write_file,
 }
+
+with scenarios
 
 // The machine's clock starts at 09:00 on 2027-03-01, and it has the page files p1 to p12.
 fn with_machine(scene: fn()) {
   scenarios.run(main, autostart: false, settings: ["BOOKLETS_SOCKET=socket", "TZ=UTC"], () => {
     for number in 1..=12 { write_file("p{number}", "page {number}") }
+    Exec.register("press", Script { steps: [:sleep(10s), :stdout("printed\n")] })
     scene()
   })
 }
 
-const serve_command = "serve --spool spool"
+const serve_command = "serve --spool spool --printer press"
 
 fn start_daemon() -> HostProcess {
   process = start_command(serve_command)
@@ -41,7 +45,7 @@ fn submit(name: Str, time: Str, copies: Int, pages: Str = eight_pages) -> Text {
   "submit {name} {pages} --service '2027-03-01 {time}' --copies {copies} --cover Ivory --inside white"
 }
 
-test "the daemon remembers which paper is loaded, however it's capitalized" with scenarios {
+test "the daemon remembers which paper is loaded, however it's capitalized" {
   with_machine(() => {
     process = start_daemon()
     expect staff("status").contains("Paper: not known\n")
@@ -52,7 +56,7 @@ test "the daemon remembers which paper is loaded, however it's capitalized" with
   })
 }
 
-test "a command says so if the daemon isn't running, or its arguments are wrong" with scenarios {
+test "a command says so if the daemon isn't running, or its arguments are wrong" {
   with_machine(() => {
     ran = run_command("status")
     expect ran.exit_code == 3 and ran.stderr.starts_with("booklets: can't reach the daemon")
@@ -60,7 +64,7 @@ test "a command says so if the daemon isn't running, or its arguments are wrong"
   })
 }
 
-test "the paper is still known after a power cut" with scenarios {
+test "the paper is still known after a power cut" {
   with_machine(() => {
     _ = start_daemon()
     _ = staff("load ivory")
@@ -70,7 +74,7 @@ test "the paper is still known after a power cut" with scenarios {
   })
 }
 
-test "a change that can't be saved is never acknowledged" with scenarios {
+test "a change that can't be saved is never acknowledged" {
   with_machine(() => {
     process = start_daemon()
     set_disk_fault(:full)
@@ -80,7 +84,7 @@ test "a change that can't be saved is never acknowledged" with scenarios {
   })
 }
 
-test "the daemon won't start on a folder that's in use, or on a damaged state" with scenarios {
+test "the daemon won't start on a folder that's in use, or on a damaged state" {
   with_machine(() => {
     _ = start_daemon()
     expect run_command("--socket other {serve_command}").stderr.contains("another daemon is using")
@@ -93,8 +97,7 @@ test "the daemon won't start on a folder that's in use, or on a damaged state" w
   })
 }
 
-test "booklets are listed by service time, then as they came, even after a power cut"
-    with scenarios {
+test "booklets are listed by service time, then as they came, even after a power cut" {
   with_machine(() => {
     _ = start_daemon()
     _ = staff(submit("young", "15:00", 30))
@@ -116,7 +119,7 @@ test "booklets are listed by service time, then as they came, even after a power
   })
 }
 
-test "a booklet that can't be printed as asked is refused, and changes nothing" with scenarios {
+test "a booklet that can't be printed as asked is refused, and changes nothing" {
   with_machine(() => {
     _ = start_daemon()
     before = staff(submit("moore", "11:00", 10))
@@ -134,9 +137,97 @@ test "a booklet that can't be printed as asked is refused, and changes nothing" 
   })
 }
 
-test "a service time is in the local time of whoever gives it" with scenarios {
+test "a service time is in the local time of whoever gives it" {
   with_machine(() => {
     _ = start_daemon()
     expect staff("TZ=EST5 {submit("moore", "11:00", 10)}").contains("2027-03-01 16:00")
+  })
+}
+
+// Returns the text of the four pages of each sheet that has been sent to the printer.
+fn sheets_sent() -> List<Text> {
+  Exec.calls.filter(call => call[0] == "press").map(call => {
+    call[1..]
+      .map(file => read_file(file.trim_prefix("./")) else "gone")
+      .join("|")
+      .replace("page ", "")
+  })
+}
+
+// Submits two copies of a booklet of eight pages, and starts its inside sheets.
+fn start_moore() {
+  _ = staff(submit("moore", "11:00", 2))
+  _ = staff("load white")
+}
+
+test "a booklet is printed a sheet at a time, on the right papers" {
+  with_machine(() => {
+    _ = start_daemon()
+    start_moore()
+    expect staff("status").contains("Printer: printing sheet 2 of moore\n")
+    wait(2m)
+    expect staff("status").contains("waiting for you to load ivory, for moore")
+    expect sheets_sent() == ["6|3|4|5", "6|3|4|5"]
+
+    _ = staff("load ivory")
+    wait(15s)
+    expect staff("status").contains("3/4     on time")
+    wait(10s)
+    expect staff("status").contains("4/4     complete")
+    expect sheets_sent() == ["6|3|4|5", "6|3|4|5", "8|1|2|7", "8|1|2|7"]
+  })
+}
+
+test "a sheet that isn't confirmed stops the printing, and isn't counted" {
+  with_machine(() => {
+    _ = start_daemon()
+    (script, reason) = each(
+      (Script { code: 1, steps: [:stdout("printed\n"), :stderr("jam\n")] }, "exited with 1: jam"),
+      (Script { steps: [:stdout("request id is 7\n")] }, "didn't say \"printed\""),
+      (
+        Script { steps: [:stdout("printed\n"), :sleep(1h)], ignores_signals: true },
+        "took too long",
+      ),
+      (Script { runnable: false }, "isn't a program"),
+    )
+    Exec.register_once("press", script)
+    start_moore()
+    wait(3m)
+    status = staff("status")
+    expect status.contains("stopped until you resume, because the printer command {reason}\n")
+    expect status.contains("0/4") and sheets_sent().size == 1
+
+    _ = staff("resume")
+    wait(1m)
+    expect staff("status").contains("2/4") and sheets_sent().size == 3
+  })
+}
+
+test "a sheet that was with the printer when the power failed isn't counted" {
+  with_machine(() => {
+    _ = start_daemon()
+    start_moore()
+    wait(15s)
+    power_loss()
+    _ = start_daemon()
+    wait(1m)
+    status = staff("status")
+    expect status.contains("because the daemon ended during a sheet") and status.contains("1/4")
+  })
+}
+
+test "a pause, or a signal to stop, lets the current sheet finish" {
+  with_machine(() => {
+    process = start_daemon()
+    start_moore()
+    expect staff("pause").contains("printing sheet 2 of moore, and then pausing")
+    wait(1m)
+    expect staff("status").contains("Printer: paused\n") and sheets_sent().size == 1
+
+    _ = staff("resume")
+    process.signal(:term)
+    expect process.wait_for_exit(15s) == 0
+    _ = start_daemon()
+    expect staff("status").contains("2/4") and sheets_sent().size == 2
   })
 }

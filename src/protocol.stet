@@ -11,7 +11,7 @@ pub const max_request_bytes = 192 << 20
 // A page file's contents. The client reads it, so the daemon needs no access to staff's folders.
 pub type PageFile = List<u8>
 
-pub type Request = status | load(Paper) | submit(Submission)
+pub type Request = status | load(Paper) | submit(Submission) | pause | resume
 
 pub Request is Json
 
@@ -27,7 +27,7 @@ pub data Submission {
 pub fn Request.each_page_file<E>(self, visit: fn([u8]) fails E) {
   match self {
     :submit(submission) => for file in submission.pages { visit(file) }
-    :status | :load(_) => {}
+    :status | :load(_) | :pause | :resume => {}
   }
 }
 

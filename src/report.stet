@@ -2,20 +2,31 @@
 import unicode
 import zone
 import ./layout
-import ./planning { Estimate, Next, Plan }
+import ./planning { Estimate, Plan }
 import ./spool { Refusal, Spool }
 
 const time_pattern = "%Y-%m-%d %H:%M"
 
 pub fn status(state: Spool, plan: Plan, local: zone.Zone) -> Text {
   outlook = plan.outlook()
-  var text = "Printer: {activity(plan.next())}\nPaper: {state.paper else "not known"}\n"
+  var text = "Printer: {activity(state, plan)}\nPaper: {state.paper else "not known"}\n"
   if not outlook.papers.is_empty() { text += "Papers to load: {outlook.papers.join(", then ")}\n" }
   text + booklet_table(state, outlook.estimates, local)
 }
 
-fn activity(next: Next) -> Text {
-  match next {
+pub fn activity(state: Spool, plan: Plan) -> Text {
+  if state.feeding is some(fed) {
+    then = if state.hold is none { "" } else { ", and then pausing" }
+    return "printing sheet {fed.position + 1} of {fed.name}{then}"
+  }
+
+  match state.hold {
+    some(:paused) => return "paused"
+    some(:fault(problem)) => return "stopped until you resume, because {problem}"
+    none => {}
+  }
+
+  match plan.next() {
     :idle => "idle"
     :print(name, position) => "ready to print sheet {position + 1} of {name}"
     :load(name, paper) => "waiting for you to load {paper}, for {name}"
@@ -33,14 +44,15 @@ fn booklet_table(state: Spool, estimates: [Estimate], local: zone.Zone) -> Text 
       local.format(time_pattern, listed.service),
       "{listed.copies}",
       "{needed - listed.missing().sum()}/{needed}",
-      progress(estimate, local),
+      progress(state, estimate, local),
     ])
   }
 
   "\n" + unicode.format_table(rows, [])
 }
 
-fn progress(estimate: Estimate, local: zone.Zone) -> Text {
+fn progress(state: Spool, estimate: Estimate, local: zone.Zone) -> Text {
+  if state.booklets[estimate.name].is_printed() { return "complete" }
   verdict = if estimate.is_late { "LATE" } else { "on time" }
   "{verdict}, expected {local.format(time_pattern, estimate.ready)}"
 }

@@ -8,6 +8,8 @@ import ./spool { Refusal, Spool }
 pub fn apply(edit state: Spool, request: Request, now: Moment) {
   match request {
     :status => {}
+    :pause => state.pause()
+    :resume => state.resume()
     :load(paper) => state.load(labels.standard_paper(paper))
     :submit(submission) => {
       check_service(submission.service, now)

@@ -2,16 +2,30 @@
 import json { Json }
 import ./booklet { Booklet, Copies }
 import ./labels { Name, Paper }
-import ./layout { Design }
+import ./layout { Design, Sheet }
 
 pub const max_booklets = 500
 
 pub type Refusal = name_taken(Name) | too_many_booklets | service_passed | page_count(Size)
 
+// A sheet, and where it stood in its booklet when it was printed.
+pub data PlacedSheet { name: Name, sheet: Sheet, position: Size, page_count: Size }
+  where position < page_count / 4
+
+// What came of feeding a sheet. Each text says what went wrong. After :unconfirmed there may be a
+// whole sheet, a spoiled one or none, and after :not_sent there's certainly none.
+pub type Outcome = confirmed | unconfirmed(Text) | not_sent(Text)
+
+// Why nothing more is printed until staff resume.
+pub type Hold = paused | fault(Text)
+
 pub type Spool {
   // In the order that they were submitted.
   pub readonly booklets: Map<Name, Booklet> = Map(),
   pub readonly paper: Paper? = none,
+  // The sheet that's with the printer.
+  pub readonly feeding: PlacedSheet? = none,
+  pub readonly hold: Hold? = none,
 }
 
 pub Spool is Json { is_saved = true }
@@ -30,3 +44,38 @@ pub fn Spool.submit(edit self, name: Name, service: Moment, copies: Copies, desi
 pub fn Spool.by_service_time(self) -> List<Name> {
   @booklets.keys().sorted_by(name => @booklets[name].service)
 }
+
+pub fn Spool.can_feed(self) -> Bool { @feeding is none and @hold is none }
+
+// Notes that a sheet is about to go to the printer, and returns it.
+pub fn Spool.feed(edit self, name: Name, position: Size) -> PlacedSheet {
+  require @can_feed() and @booklets.has(name)
+  require @booklets[name].missing()[position] > 0
+  require @paper == @booklets[name].design.sheet(position).paper
+
+  design = @booklets[name].design
+  placed = PlacedSheet {
+    name,
+    sheet: design.sheet(position),
+    position,
+    page_count: design.pages.size,
+  }
+
+  @feeding = placed
+  placed
+}
+
+// Notes what came of the sheet that was with the printer.
+pub fn Spool.settle(edit self, outcome: Outcome) {
+  fed = @feeding.take() else panic("only a sheet that was fed has an outcome")
+  match outcome {
+    :confirmed => if edit @booklets.get(fed.name) is some(wanted) { _ = wanted.count(fed.sheet) }
+    :unconfirmed(problem) | :not_sent(problem) => @hold = :fault(problem)
+  }
+}
+
+pub fn Spool.pause(edit self) {
+  if @hold is none { @hold = :paused }
+}
+
+pub fn Spool.resume(edit self) { @hold = none }

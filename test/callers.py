@@ -15,5 +15,5 @@ with daemon():
     assert "Paper: ivory" in stalled.makefile().readline()
 
     # A second daemon can't take the socket from the first.
-    assert run("serve", "--spool", "other").returncode == 3
+    assert run("serve", "--spool", "other", "--printer", "false").returncode == 3
     assert "Paper: ivory" in staff("status")

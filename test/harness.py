@@ -29,9 +29,9 @@ def wait_until(condition):
 
 
 @contextlib.contextmanager
-def daemon(*options):
+def daemon(*options, printer="false"):
     with open("log", "a") as log:
-        process = subprocess.Popen([PROGRAM, "serve", "--spool", "spool", *options], stderr=log)
+        process = subprocess.Popen([PROGRAM, "serve", "--spool", "spool", "--printer", printer, *options], stderr=log)
     try:
         wait_until(lambda: run("status").returncode == 0)
         yield process

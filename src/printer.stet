@@ -1,0 +1,106 @@
+// Runs the operator's printer command, once for each sheet.
+import children
+import cli
+import exec { any_argument, any_env }
+import printf
+import ./spool { Outcome, PlacedSheet }
+
+pub data Options { program: cli.Setting, timeout: Duration }
+
+// Only the end of what the command writes is needed, however much it writes.
+const kept_bytes = 1000
+
+pub type Printer {
+  options: Options,
+  // There's at most one command at a time, so its key means nothing.
+  commands: children.Children<Int> = children.Children<Int>.new(0),
+  output: List<u8> = [],
+  errors: List<u8> = [],
+}
+
+pub fn Printer.new(options: Options) -> Printer { Printer { options } }
+
+// `files` are the sheet's four pages, in the order of `layout.page_numbers`.
+pub fn Printer.start(edit self, placed: PlacedSheet, files: [Path; 4]) {
+  @output = copy "\n".bytes  // So the first line follows a newline, as the others do.
+  @errors.clear()
+  options = exec.Start {
+    output: :pipe,
+    error: :pipe,
+    // Nothing that the command started can go on printing once it, or the daemon, has ended.
+    group: :tree(0s),
+    settings: [
+      any_env("BOOKLET_NAME", placed.name),
+      any_env("BOOKLET_SHEET", "{placed.position + 1}"),
+      any_env("BOOKLET_PAPER", placed.sheet.paper),
+    ],
+  }
+
+  program = @options.program.setting()
+  started = exec.start(
+    "{program} {any_argument(files[0])} {any_argument(files[1])} {any_argument(files[2])} {any_argument(files[3])}",
+    options,
+  )
+  if not @commands.add(0, started, @options.timeout, exec.StopOptions { grace: 3s }) {
+    panic("the spool only feeds one sheet at a time")
+  }
+}
+
+// Waits until the command does something. Nothing is lost if it's canceled.
+pub fn Printer.wait(edit self) { @commands.wait() }
+
+// Returns what came of the sheet, if `wait` has found that the command ended.
+pub fn Printer.take_outcome(edit self) -> Outcome? {
+  while @commands.next() is some(event) {
+    match event {
+      :output(_, bytes) => keep_end(edit @output, bytes)
+      :error(_, bytes) => keep_end(edit @errors, bytes)
+      :exited(_, ended) => return outcome_of(ended.status, @output, @errors)
+      :writable(_) => {}
+    }
+  }
+
+  none
+}
+
+fn keep_end(edit kept: List<u8>, more: [u8]) {
+  kept.extend(more)
+  if kept.size > kept_bytes { kept.remove_range(0, kept.size - kept_bytes) }
+}
+
+fn outcome_of(status: exec.ExitStatus, output: [u8], errors: [u8]) -> Outcome {
+  claim (result is :confirmed)
+    == (status is :exited(0) and (output.ends_with("\nprinted\n") or output.ends_with("\nprinted")))
+
+  ending: Text = match status {
+    :exited(0) if output.ends_with("\nprinted\n") or output.ends_with("\nprinted") =>
+      return :confirmed
+    :exited(0) => "didn't say \"printed\""
+    :exited(code) => "exited with {code}"
+    :killed(signal) => "was killed by signal {signal}"
+    :timed_out => "took too long"
+    :needs_terminal | :too_large | :canceled => "was stopped"
+    // After these, it may have run anyway.
+    :failed(:busy | :canceled | :other) => "didn't start properly"
+    :failed(cause) => return :not_sent("the printer command can't be started: {cause}")
+    :not_runnable => return :not_sent("the printer command isn't a program")
+  }
+
+  (before, last_line) = errors.trim().cut_last('\n')
+  complaint = printf.replace_control_chars((last_line else before).utf8_lossy())
+  :unconfirmed(
+    "the printer command {ending}" + if complaint.is_empty() { "" } else { ": {complaint}" }
+  )
+}
+
+test "a sheet is only confirmed by a last line of its own, and an exit code of 0" {
+  expect outcome_of(:exited(0), each("\nprinted", "\nwarming up\nprinted\n"), "") is :confirmed
+  expect outcome_of(:exited(0), each("\n", "\nnot printed\n", "\nprinted\njam\n"), "")
+    is :unconfirmed(_)
+  expect outcome_of(each(:exited(1), :killed(9), :timed_out), "\nprinted\n", "") is :unconfirmed(_)
+}
+
+test "staff are shown the command's last complaint" {
+  expect outcome_of(:exited(2), "\n", "warming up\njam in tray 2\n")
+    == :unconfirmed("the printer command exited with 2: jam in tray 2")
+}
