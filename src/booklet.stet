@@ -30,6 +30,12 @@ pub fn Booklet.count(edit self, sheet: Sheet) -> Bool {
   true
 }
 
+pub fn Booklet.uncount(edit self, sheet: Sheet, count: Size) {
+  require count <= @counted(sheet)
+
+  if edit @piles.get(sheet) is some(pile) { pile -= count }
+}
+
 // Returns how many more copies have to be printed of the sheet at each position. Sheets that are
 // alike, such as blank ones, share a pile, which goes to the outermost first.
 pub fn Booklet.missing(self) -> List<Size> {

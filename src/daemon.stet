@@ -85,7 +85,7 @@ fn Daemon.serve(edit self, signals: sockets.SignalQueue) {
 fn Daemon.plan(self) -> Plan { Plan.new(@state, @timing, Clock.now()) }
 
 fn Daemon.settle(edit self, outcome: Outcome) {
-  @state.settle(outcome)
+  @state.settle(outcome, Clock.now())
   @disk.save(@state)
 }
 

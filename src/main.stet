@@ -11,7 +11,7 @@ import ./daemon
 import ./labels { Name, Paper }
 import ./planning { Timing }
 import ./printer
-import ./protocol { PageFile, Request, Submission }
+import ./protocol { PageFile, Request, Spoilage, Submission }
 
 // Prints funeral booklets in time for their services.
 data Options {
@@ -28,6 +28,11 @@ type Action =
   | load(paper: Paper)  // say which paper is in the printer now
   | pause  // print nothing after the current sheet
   | resume  // go on after a pause or a jam
+  // say that you've thrown away damaged sheets, to have them reprinted
+  | spoiled(name: Name, Spoiled)
+  | discarded(numbers: Numbers)  // say that you've thrown away what the status lists
+
+type Numbers = List<Int> where it.size > 0
 
 data Serve {
   spool: cli.File,                // where the daemon keeps its state
@@ -52,6 +57,11 @@ data Submit {
 
 Submit is cli.Cli {
   service as "--service TIME", cover as "--cover PAPER", inside as "--inside PAPER"
+}
+
+data Spoiled {
+  page: Int,          // any page on the sheet
+  count: Copies = 1,  // how many copies of that sheet
 }
 
 // Where the clocks change, a local time may stand for two moments, and the earlier is the safer.
@@ -98,6 +108,8 @@ fn run(socket: Path, action: Action) -> u8 {
     :status => :status
     :pause => :pause
     :resume => :resume
+    :spoiled(name, spoiled) => :spoiled(Spoilage { name, page: spoiled.page, count: spoiled.count })
+    :discarded(numbers) => :discarded(numbers)
     :submit(name, files, submit) => :submit(Submission {
       name,
       service: read_time(submit.service),

@@ -197,7 +197,15 @@ test "a sheet that isn't confirmed stops the printing, and isn't counted" {
     expect status.contains("stopped until you resume, because the printer command {reason}\n")
     expect status.contains("0/4") and sheets_sent().size == 1
 
-    _ = staff("resume")
+    if script.runnable {
+      expect status.contains(
+        "1: the copy of sheet 2 of moore (pages 3, 4, 5, 6, on white) that was"
+      )
+      expect refusal("resume").contains("say `discarded 1`")
+      _ = staff("discarded 1")
+    }
+
+    expect not staff("resume").contains("Throw away")
     wait(1m)
     expect staff("status").contains("2/4") and sheets_sent().size == 3
   })
@@ -213,6 +221,11 @@ test "a sheet that was with the printer when the power failed isn't counted" {
     wait(1m)
     status = staff("status")
     expect status.contains("because the daemon ended during a sheet") and status.contains("1/4")
+    expect status.contains("1: the copy of sheet 2 of moore")
+
+    // One wrong number spoils the whole request.
+    expect refusal("discarded 1 2").contains("has the number 2")
+    expect staff("status").contains("1: the copy of sheet 2 of moore")
   })
 }
 
@@ -229,5 +242,27 @@ test "a pause, or a signal to stop, lets the current sheet finish" {
     expect process.wait_for_exit(15s) == 0
     _ = start_daemon()
     expect staff("status").contains("2/4") and sheets_sent().size == 2
+  })
+}
+
+fn print_moore() {
+  start_moore()
+  wait(1m)
+  _ = staff("load ivory")
+  wait(1m)
+  expect staff("status").contains("4/4     complete")
+}
+
+test "a sheet that's damaged after it was confirmed is printed again" {
+  with_machine(() => {
+    _ = start_daemon()
+    print_moore()
+    expect refusal("spoiled moore --page 9").contains("no page 9 in a booklet of 8")
+    expect refusal("spoiled moore --page 7 --count 3").contains("more than the 2 counted")
+    expect refusal("spoiled young --page 7").contains("no booklet named young")
+
+    expect staff("spoiled moore --page 7").contains("3/4     on time")
+    wait(1m)
+    expect staff("status").contains("complete") and sheets_sent()[4..] == ["8|1|2|7"]
   })
 }

@@ -11,7 +11,14 @@ pub const max_request_bytes = 192 << 20
 // A page file's contents. The client reads it, so the daemon needs no access to staff's folders.
 pub type PageFile = List<u8>
 
-pub type Request = status | load(Paper) | submit(Submission) | pause | resume
+pub type Request =
+  | status
+  | load(Paper)
+  | submit(Submission)
+  | pause
+  | resume
+  | spoiled(Spoilage)
+  | discarded(List<Int>)
 
 pub Request is Json
 
@@ -24,10 +31,13 @@ pub data Submission {
   pages: List<PageFile>,
 }
 
+// `page` is any page on the sheet.
+pub data Spoilage { name: Name, page: Int, count: Copies }
+
 pub fn Request.each_page_file<E>(self, visit: fn([u8]) fails E) {
   match self {
     :submit(submission) => for file in submission.pages { visit(file) }
-    :status | :load(_) | :pause | :resume => {}
+    :status | :load(_) | :pause | :resume | :spoiled(_) | :discarded(_) => {}
   }
 }
 

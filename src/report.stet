@@ -3,7 +3,7 @@ import unicode
 import zone
 import ./layout
 import ./planning { Estimate, Plan }
-import ./spool { Refusal, Spool }
+import ./spool { Discard, PlacedSheet, Refusal, Spool }
 
 const time_pattern = "%Y-%m-%d %H:%M"
 
@@ -11,7 +11,7 @@ pub fn status(state: Spool, plan: Plan, local: zone.Zone) -> Text {
   outlook = plan.outlook()
   var text = "Printer: {activity(state, plan)}\nPaper: {state.paper else "not known"}\n"
   if not outlook.papers.is_empty() { text += "Papers to load: {outlook.papers.join(", then ")}\n" }
-  text + booklet_table(state, outlook.estimates, local)
+  text + booklet_table(state, outlook.estimates, local) + discard_list(state.discards, local)
 }
 
 pub fn activity(state: Spool, plan: Plan) -> Text {
@@ -52,14 +52,46 @@ fn booklet_table(state: Spool, estimates: [Estimate], local: zone.Zone) -> Text 
 }
 
 fn progress(state: Spool, estimate: Estimate, local: zone.Zone) -> Text {
-  if state.booklets[estimate.name].is_printed() { return "complete" }
+  if state.is_complete(estimate.name) { return "complete" }
+  if state.booklets[estimate.name].is_printed() {
+    return "printed, but bad sheets may be among them"
+  }
+
   verdict = if estimate.is_late { "LATE" } else { "on time" }
   "{verdict}, expected {local.format(time_pattern, estimate.ready)}"
+}
+
+fn discard_list(discards: [Discard], local: zone.Zone) -> Text {
+  if discards.is_empty() { return "" }
+  var text = "\nThrow away, and then say `discarded` with the number:\n"
+  for discard in discards {
+    sheet = describe_sheet(discard.placed)
+    listed_at = local.format("%Y-%m-%d %H:%M:%S", discard.listed_at)
+    what = match discard.reason {
+      :unconfirmed =>
+        "the copy of {sheet} that was being printed at {listed_at}, if any of it came out"
+    }
+
+    text += "  {discard.number}: {what}\n"
+  }
+
+  text
+}
+
+fn describe_sheet(placed: PlacedSheet) -> Text {
+  pages = layout.page_numbers(placed.page_count, placed.position).sorted().map(page => "{page}")
+  "sheet {placed.position + 1} of {placed.name} (pages {pages.join(", ")}, on {placed.sheet.paper})"
 }
 
 pub fn refusal(reason: Refusal) -> Text {
   match reason {
     :name_taken(name) => "there's already a booklet named {name}"
+    :no_such_booklet(name) => "there's no booklet named {name}"
+    :no_such_page(page, page_count) => "there's no page {page} in a booklet of {page_count}"
+    :too_few_printed(count) => "that's more than the {count} counted of that sheet"
+    :no_such_discard(number) => "nothing to throw away has the number {number}"
+    :not_yet_discarded(number) =>
+      "first throw away the unconfirmed sheet, and say `discarded {number}`"
     :too_many_booklets => "the spool already has {spool.max_booklets} booklets"
     :service_passed => "that service time has passed"
     :page_count(count) => "a folded booklet needs a multiple of 4 pages, from 4 to "

@@ -10,6 +10,8 @@ pub fn apply(edit state: Spool, request: Request, now: Moment) {
     :status => {}
     :pause => state.pause()
     :resume => state.resume()
+    :spoiled(spoilage) => state.spoil(spoilage.name, spoilage.page, spoilage.count)
+    :discarded(numbers) => for number in numbers { state.mark_discarded(number) }
     :load(paper) => state.load(labels.standard_paper(paper))
     :submit(submission) => {
       check_service(submission.service, now)

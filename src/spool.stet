@@ -6,7 +6,16 @@ import ./layout { Design, Sheet }
 
 pub const max_booklets = 500
 
-pub type Refusal = name_taken(Name) | too_many_booklets | service_passed | page_count(Size)
+pub type Refusal =
+  | name_taken(Name)
+  | no_such_booklet(Name)
+  | too_many_booklets
+  | service_passed
+  | page_count(Size)
+  | no_such_page(page: Int, page_count: Size)
+  | too_few_printed(Size)
+  | no_such_discard(Int)
+  | not_yet_discarded(Int)
 
 // A sheet, and where it stood in its booklet when it was printed.
 pub data PlacedSheet { name: Name, sheet: Sheet, position: Size, page_count: Size }
@@ -19,6 +28,18 @@ pub type Outcome = confirmed | unconfirmed(Text) | not_sent(Text)
 // Why nothing more is printed until staff resume.
 pub type Hold = paused | fault(Text)
 
+pub type DiscardReason = unconfirmed
+
+// Printed sheets that staff have to throw away. They all came out before `listed_at`, which tells
+// them from their reprints.
+pub data Discard {
+  number: Int,
+  placed: PlacedSheet,
+  count: Size,
+  reason: DiscardReason,
+  listed_at: Moment,
+}
+
 pub type Spool {
   // In the order that they were submitted.
   pub readonly booklets: Map<Name, Booklet> = Map(),
@@ -26,6 +47,9 @@ pub type Spool {
   // The sheet that's with the printer.
   pub readonly feeding: PlacedSheet? = none,
   pub readonly hold: Hold? = none,
+  // Each stays here until staff say that they've thrown it away. No number is used twice.
+  pub readonly discards: List<Discard> = [],
+  last_discard: Int = 0,
 }
 
 pub Spool is Json { is_saved = true }
@@ -66,11 +90,15 @@ pub fn Spool.feed(edit self, name: Name, position: Size) -> PlacedSheet {
 }
 
 // Notes what came of the sheet that was with the printer.
-pub fn Spool.settle(edit self, outcome: Outcome) {
+pub fn Spool.settle(edit self, outcome: Outcome, now: Moment) {
   fed = @feeding.take() else panic("only a sheet that was fed has an outcome")
   match outcome {
     :confirmed => if edit @booklets.get(fed.name) is some(wanted) { _ = wanted.count(fed.sheet) }
-    :unconfirmed(problem) | :not_sent(problem) => @hold = :fault(problem)
+    :unconfirmed(problem) => {
+      @list_discard(fed, 1, :unconfirmed, now)
+      @hold = :fault(problem)
+    }
+    :not_sent(problem) => @hold = :fault(problem)
   }
 }
 
@@ -78,4 +106,47 @@ pub fn Spool.pause(edit self) {
   if @hold is none { @hold = :paused }
 }
 
-pub fn Spool.resume(edit self) { @hold = none }
+// An unconfirmed sheet can only be told from the good ones while it's the last that came out.
+pub fn Spool.resume(edit self) {
+  if @discards.first_where(discard => discard.reason is :unconfirmed) is some(discard) {
+    fail Refusal.not_yet_discarded(discard.number)
+  }
+
+  @hold = none
+}
+
+fn Spool.list_discard(
+  edit self,
+  placed: PlacedSheet,
+  count: Size,
+  reason: DiscardReason,
+  now: Moment,
+) {
+  @last_discard += 1
+  @discards.push(Discard { number: @last_discard, placed, count, reason, listed_at: now })
+}
+
+pub fn Spool.mark_discarded(edit self, number: Int) {
+  at = @discards.find_where(discard => discard.number == number)
+    else fail Refusal.no_such_discard(number)
+  _ = @discards.remove(at)
+}
+
+// Stops counting some copies of the sheet that has this page, which were damaged after the printer
+// confirmed them.
+pub fn Spool.spoil(edit self, name: Name, page: Int, count: Size) {
+  edit wanted = @booklets.get(name) else fail Refusal.no_such_booklet(name)
+  page_count = wanted.design.pages.size
+  if not (1 <= page <= page_count) { fail Refusal.no_such_page(page, page_count) }
+  sheet = wanted.design.sheet(layout.position_of(page_count, page))
+  if count > wanted.counted(sheet) { fail Refusal.too_few_printed(wanted.counted(sheet)) }
+  wanted.uncount(sheet, count)
+}
+
+// A booklet isn't complete while a bad sheet could still be folded into it.
+pub fn Spool.is_complete(self, name: Name) -> Bool {
+  wanted = @booklets.get(name) else return false
+  wanted.is_printed()
+    and @feeding?.name != name
+    and not @discards.any(discard => discard.placed.name == name)
+}
