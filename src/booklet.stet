@@ -36,6 +36,15 @@ pub fn Booklet.uncount(edit self, sheet: Sheet, count: Size) {
   if edit @piles.get(sheet) is some(pile) { pile -= count }
 }
 
+// Makes `design` the approved text, and returns the piles that it has no place for.
+pub fn Booklet.revise(edit self, design: Design) -> Map<Sheet, Size> {
+  var outdated = copy @piles
+  outdated.retain((sheet, _) => not design.has(sheet))
+  @piles.retain((sheet, _) => design.has(sheet))
+  @design = design
+  outdated
+}
+
 // Returns how many more copies have to be printed of the sheet at each position. Sheets that are
 // alike, such as blank ones, share a pile, which goes to the outermost first.
 pub fn Booklet.missing(self) -> List<Size> {

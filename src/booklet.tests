@@ -32,3 +32,21 @@ test "two sheets that are alike are both needed" {
   order.print([2])
   expect order.is_printed()
 }
+
+test "a correction only outdates the sheets that it changes" {
+  var order = two_copies("abcdefgh")
+  order.print([0, 0, 1])
+  expect order.revise(lettered("abcdefgh")).is_empty()
+  expect order.revise(lettered("abcXefgh")) == Map.of_pairs([(lettered("abcdefgh").sheet(1), 1)])
+  expect order.missing() == [0, 2]
+
+  expect order.revise(Design { ..order.design, cover_paper: "blue" }).values() == [2]
+  expect order.missing() == [2, 2]
+}
+
+test "a sheet that new pages have moved inward is still good" {
+  var order = two_copies("abcdefgh")
+  order.print([0, 0, 1, 1])
+  expect order.revise(lettered("abWXcdefYZgh")).is_empty()
+  expect order.missing() == [0, 2, 0]
+}

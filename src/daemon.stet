@@ -109,12 +109,9 @@ fn Daemon.feed(edit self, name: labels.Name, position: Size) {
 }
 
 fn Daemon.answer(edit self, request: Request) -> Reply {
-  if request is not :status {
-    var changed = copy @state
-    requests.apply(edit changed, request, Clock.now()) catch e {
-      return :refused(report.refusal(e))
-    }
-
+  var changed = copy @state
+  requests.apply(edit changed, request, Clock.now()) catch e { return :refused(report.refusal(e)) }
+  if request is not :status | :show(_) {
     // The pages are saved first, so that the state never names one that isn't there.
     request.each_page_file(contents => @disk.save_page(contents)) catch e {
       return :refused("the pages can't be saved: {e}")
@@ -125,5 +122,5 @@ fn Daemon.answer(edit self, request: Request) -> Reply {
     @advance()
   }
 
-  :done(report.status(@state, @plan(), @local))
+  :done(report.status(@state, @plan(), request.subject(), @local))
 }

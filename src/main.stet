@@ -11,7 +11,7 @@ import ./daemon
 import ./labels { Name, Paper }
 import ./planning { Timing }
 import ./printer
-import ./protocol { PageFile, Request, Spoilage, Submission }
+import ./protocol { Correction, PageFile, Request, Spoilage, Submission }
 
 // Prints funeral booklets in time for their services.
 data Options {
@@ -25,9 +25,12 @@ type Action =
   | serve(Serve)  // run the daemon
   | status  // show the printer, the booklets and what to do next
   | submit(name: Name, pages: List<cli.File>, Submit)  // add a booklet, with a file for each page
+  // change a booklet, and reprint only what differs
+  | correct(name: Name, pages: List<cli.File>, Correct)
+  | show(name: Name)    // show the status, and each sheet of one booklet
   | load(paper: Paper)  // say which paper is in the printer now
-  | pause  // print nothing after the current sheet
-  | resume  // go on after a pause or a jam
+  | pause               // print nothing after the current sheet
+  | resume              // go on after a pause or a jam
   // say that you've thrown away damaged sheets, to have them reprinted
   | spoiled(name: Name, Spoiled)
   | discarded(numbers: Numbers)  // say that you've thrown away what the status lists
@@ -59,6 +62,21 @@ Submit is cli.Cli {
   service as "--service TIME", cover as "--cover PAPER", inside as "--inside PAPER"
 }
 
+data Correct {
+  page: List<(Int, cli.File)>,  // replace one page
+  service: Text?,
+  copies: Copies?,
+  cover: Paper?,
+  inside: Paper?,
+}
+
+Correct is cli.Cli {
+  page as "--page NUMBER FILE"
+  service as "--service TIME"
+  cover as "--cover PAPER"
+  inside as "--inside PAPER"
+}
+
 data Spoiled {
   page: Int,          // any page on the sheet
   count: Copies = 1,  // how many copies of that sheet
@@ -88,6 +106,21 @@ fn read_pages(files: [cli.File]) -> List<PageFile> {
   pages
 }
 
+fn read_correction(name: Name, files: [cli.File], correct: Correct) -> Correction {
+  // They're read together, since they share one limit.
+  var pages = read_pages(files + correct.page.map(((_, file)) => file))
+  single_pages = pages.split_off(files.size)
+  Correction {
+    name,
+    service: if correct.service is some(text) { read_time(text) } else { none },
+    copies: correct.copies,
+    cover_paper: correct.cover,
+    inside_paper: correct.inside,
+    pages,
+    single_pages: List.filled_by(single_pages.size, at => (correct.page[at].0, single_pages[at])),
+  }
+}
+
 fn run(socket: Path, action: Action) -> u8 {
   request: Request = match action {
     :serve(serve) => {
@@ -106,6 +139,8 @@ fn run(socket: Path, action: Action) -> u8 {
       return 0
     }
     :status => :status
+    :show(name) => :show(name)
+    :correct(name, files, correct) => :correct(read_correction(name, files, correct))
     :pause => :pause
     :resume => :resume
     :spoiled(name, spoiled) => :spoiled(Spoilage { name, page: spoiled.page, count: spoiled.count })

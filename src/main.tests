@@ -199,7 +199,7 @@ test "a sheet that isn't confirmed stops the printing, and isn't counted" {
 
     if script.runnable {
       expect status.contains(
-        "1: the copy of sheet 2 of moore (pages 3, 4, 5, 6, on white) that was"
+        "1: the copy of sheet 2 of moore (pages 3, 4, 5, 6 of 8, on white) that was"
       )
       expect refusal("resume").contains("say `discarded 1`")
       _ = staff("discarded 1")
@@ -264,5 +264,68 @@ test "a sheet that's damaged after it was confirmed is printed again" {
     expect staff("spoiled moore --page 7").contains("3/4     on time")
     wait(1m)
     expect staff("status").contains("complete") and sheets_sent()[4..] == ["8|1|2|7"]
+  })
+}
+
+test "a corrected name reprints just its sheet, and the old copies have to be thrown away" {
+  with_machine(() => {
+    _ = start_daemon()
+    print_moore()
+    expect staff(each("correct moore --page 3 p9", "correct moore p1 p2 p9 p4 p5 p6 p7 p8")) == """
+      Printer: waiting for you to load white, for moore
+      Paper: ivory
+      Papers to load: white
+
+      Booklet  Service           Copies  Sheets  State
+      moore    2027-03-01 11:00  2       2/4     on time, expected 2027-03-01 09:05
+
+      Sheet of moore  Pages       Paper  Good  To print
+      1               1, 2, 7, 8  ivory  2     0
+      2               3, 4, 5, 6  white  0     2
+
+      Throw away, and then say `discarded` with the number:
+        1: 2 copies of sheet 2 of moore (pages 3, 4, 5, 6 of 8, on white) printed by 2027-03-01 09:02:00, from before a correction
+
+      """
+
+    _ = staff("load white")
+    wait(1m)
+    expect sheets_sent()[4..] == ["6|9|4|5", "6|9|4|5"]
+    expect staff("status").contains("4/4     printed, but bad sheets may be among them")
+    expect staff("discarded 1").contains("4/4     complete")
+  })
+}
+
+test "a sheet that's corrected while it's printing isn't counted" {
+  with_machine(() => {
+    _ = start_daemon()
+    start_moore()
+    expect not staff("correct moore --page 4 p9").contains("Throw away")
+    wait(1m)
+    expect sheets_sent() == ["6|3|4|5", "6|3|9|5", "6|3|9|5"]
+    status = staff("status")
+    expect status.contains("2/4") and status.contains("1: 1 copy of sheet 2 of moore")
+  })
+}
+
+test "more copies, or a new service time, reprint nothing" {
+  with_machine(() => {
+    _ = start_daemon()
+    print_moore()
+    status = staff("correct moore --copies 3 --service '2027-03-02 10:00'")
+    expect status.contains("2027-03-02 10:00  3       4/6") and not status.contains("Throw away")
+  })
+}
+
+test "a correction that's partly wrong changes nothing" {
+  with_machine(() => {
+    _ = start_daemon()
+    print_moore()
+    before = staff("show moore")
+    expect refusal("correct moore --page 1 p9 --page 9 p9").contains("no page 9")
+    expect refusal("correct moore --copies 5 p1 p2 p3").contains("this has 3")
+    expect refusal("correct moore --cover blue --service '2026-03-01 11:00'").contains("has passed")
+    expect refusal(each("correct young", "show young")).contains("no booklet named young")
+    expect staff("show moore") == before
   })
 }

@@ -14,7 +14,9 @@ pub type PageFile = List<u8>
 pub type Request =
   | status
   | load(Paper)
+  | show(Name)
   | submit(Submission)
+  | correct(Correction)
   | pause
   | resume
   | spoiled(Spoilage)
@@ -31,13 +33,40 @@ pub data Submission {
   pages: List<PageFile>,
 }
 
+// Whatever is left out stays as it was.
+pub data Correction {
+  name: Name,
+  service: Moment? = none,
+  copies: Copies? = none,
+  cover_paper: Paper? = none,
+  inside_paper: Paper? = none,
+  // If there are any, they replace all of the pages.
+  pages: List<PageFile> = [],
+  // Each of these then replaces the page with that number.
+  single_pages: List<(Int, PageFile)> = [],
+}
+
 // `page` is any page on the sheet.
 pub data Spoilage { name: Name, page: Int, count: Copies }
 
 pub fn Request.each_page_file<E>(self, visit: fn([u8]) fails E) {
   match self {
     :submit(submission) => for file in submission.pages { visit(file) }
-    :status | :load(_) | :pause | :resume | :spoiled(_) | :discarded(_) => {}
+    :correct(correction) => {
+      for file in correction.pages { visit(file) }
+      for (_, file) in correction.single_pages { visit(file) }
+    }
+    :status | :show(_) | :load(_) | :pause | :resume | :spoiled(_) | :discarded(_) => {}
+  }
+}
+
+// Returns the booklet whose sheets the reply lists.
+pub fn Request.subject(self) -> Name? {
+  match self {
+    :show(name) => name
+    :correct(correction) => correction.name
+    :spoiled(spoilage) => spoilage.name
+    :status | :load(_) | :submit(_) | :pause | :resume | :discarded(_) => none
   }
 }
 

@@ -1,17 +1,22 @@
 // Words the daemon's answers for staff.
 import unicode
 import zone
+import ./booklet { Booklet }
+import ./labels { Name }
 import ./layout
 import ./planning { Estimate, Plan }
 import ./spool { Discard, PlacedSheet, Refusal, Spool }
 
 const time_pattern = "%Y-%m-%d %H:%M"
 
-pub fn status(state: Spool, plan: Plan, local: zone.Zone) -> Text {
+// If there's a `subject`, that booklet's sheets are listed too.
+pub fn status(state: Spool, plan: Plan, subject: Name?, local: zone.Zone) -> Text {
   outlook = plan.outlook()
   var text = "Printer: {activity(state, plan)}\nPaper: {state.paper else "not known"}\n"
   if not outlook.papers.is_empty() { text += "Papers to load: {outlook.papers.join(", then ")}\n" }
-  text + booklet_table(state, outlook.estimates, local) + discard_list(state.discards, local)
+  text += booklet_table(state, outlook.estimates, local)
+  if subject is some(name) { text += sheet_table(name, state.booklets[name]) }
+  text + discard_list(state.discards, local)
 }
 
 pub fn activity(state: Spool, plan: Plan) -> Text {
@@ -61,13 +66,30 @@ fn progress(state: Spool, estimate: Estimate, local: zone.Zone) -> Text {
   "{verdict}, expected {local.format(time_pattern, estimate.ready)}"
 }
 
+fn sheet_table(name: Name, listed: Booklet) -> Text {
+  var rows: List<List<Text>> = [["Sheet of {name}", "Pages", "Paper", "Good", "To print"]]
+  for position, missing in listed.missing() {
+    rows.push([
+      "{position + 1}",
+      page_list(listed.design.pages.size, position),
+      listed.design.sheet(position).paper,
+      "{listed.copies - missing}",
+      "{missing}",
+    ])
+  }
+
+  "\n" + unicode.format_table(rows, [])
+}
+
 fn discard_list(discards: [Discard], local: zone.Zone) -> Text {
   if discards.is_empty() { return "" }
   var text = "\nThrow away, and then say `discarded` with the number:\n"
   for discard in discards {
     sheet = describe_sheet(discard.placed)
     listed_at = local.format("%Y-%m-%d %H:%M:%S", discard.listed_at)
+    copies = discard.count.with_noun("copy", "copies")
     what = match discard.reason {
+      :outdated => "{copies} of {sheet} printed by {listed_at}, from before a correction"
       :unconfirmed =>
         "the copy of {sheet} that was being printed at {listed_at}, if any of it came out"
     }
@@ -79,8 +101,12 @@ fn discard_list(discards: [Discard], local: zone.Zone) -> Text {
 }
 
 fn describe_sheet(placed: PlacedSheet) -> Text {
-  pages = layout.page_numbers(placed.page_count, placed.position).sorted().map(page => "{page}")
-  "sheet {placed.position + 1} of {placed.name} (pages {pages.join(", ")}, on {placed.sheet.paper})"
+  pages = "pages {page_list(placed.page_count, placed.position)} of {placed.page_count}"
+  "sheet {placed.position + 1} of {placed.name} ({pages}, on {placed.sheet.paper})"
+}
+
+fn page_list(page_count: Size, position: Size) -> Text {
+  layout.page_numbers(page_count, position).sorted().map(page => "{page}").join(", ")
 }
 
 pub fn refusal(reason: Refusal) -> Text {

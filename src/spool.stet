@@ -28,7 +28,7 @@ pub type Outcome = confirmed | unconfirmed(Text) | not_sent(Text)
 // Why nothing more is printed until staff resume.
 pub type Hold = paused | fault(Text)
 
-pub type DiscardReason = unconfirmed
+pub type DiscardReason = unconfirmed | outdated
 
 // Printed sheets that staff have to throw away. They all came out before `listed_at`, which tells
 // them from their reprints.
@@ -64,6 +64,38 @@ pub fn Spool.submit(edit self, name: Name, service: Moment, copies: Copies, desi
   @booklets[name] = Booklet.new(service, copies, design)
 }
 
+pub fn Spool.correct(
+  edit self,
+  name: Name,
+  service: Moment,
+  copies: Copies,
+  design: Design,
+  now: Moment,
+) {
+  edit wanted = @booklets.get(name) else fail Refusal.no_such_booklet(name)
+  earlier = copy wanted.design
+  wanted.service = service
+  wanted.copies = copies
+  outdated = wanted.revise(design)
+  @list_piles(name, earlier, outdated, :outdated, now)
+}
+
+// `design` is what the piles were printed for.
+fn Spool.list_piles(
+  edit self,
+  name: Name,
+  design: Design,
+  piles: Map<Sheet, Size>,
+  reason: DiscardReason,
+  now: Moment,
+) {
+  for sheet, count in piles {
+    position = design.sheets().find(sheet) else panic("a booklet only counts its own sheets")
+    placed = PlacedSheet { name, sheet, position, page_count: design.pages.size }
+    if count > 0 { @list_discard(placed, count, reason, now) }
+  }
+}
+
 // Of two booklets with the same service time, the one that was submitted first comes first.
 pub fn Spool.by_service_time(self) -> List<Name> {
   @booklets.keys().sorted_by(name => @booklets[name].service)
@@ -93,13 +125,19 @@ pub fn Spool.feed(edit self, name: Name, position: Size) -> PlacedSheet {
 pub fn Spool.settle(edit self, outcome: Outcome, now: Moment) {
   fed = @feeding.take() else panic("only a sheet that was fed has an outcome")
   match outcome {
-    :confirmed => if edit @booklets.get(fed.name) is some(wanted) { _ = wanted.count(fed.sheet) }
+    // The booklet may have been corrected while this sheet was printing.
+    :confirmed => if not @count(fed) { @list_discard(fed, 1, :outdated, now) }
     :unconfirmed(problem) => {
       @list_discard(fed, 1, :unconfirmed, now)
       @hold = :fault(problem)
     }
     :not_sent(problem) => @hold = :fault(problem)
   }
+}
+
+fn Spool.count(edit self, fed: PlacedSheet) -> Bool {
+  edit wanted = @booklets.get(fed.name) else return false
+  wanted.count(fed.sheet)
 }
 
 pub fn Spool.pause(edit self) {
