@@ -89,10 +89,17 @@ fn Daemon.settle(edit self, outcome: Outcome) {
   @disk.save(@state)
 }
 
-// Starts the next sheet, if one can be printed now.
+// If the printer is free, starts the next sheet or asks for its paper.
 fn Daemon.advance(edit self) {
-  if @state.can_feed() and not @is_stopping and @plan().next() is :print(name, position) {
-    @feed(name, position)
+  if @state.can_feed() and not @is_stopping {
+    match @plan().next() {
+      :print(name, position) => @feed(name, position)
+      :load(_, _) => {
+        @state.ask_for_paper()
+        @disk.save(@state)
+      }
+      :idle => {}
+    }
   }
 
   activity = report.activity(@state, @plan())

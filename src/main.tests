@@ -329,3 +329,32 @@ test "a correction that's partly wrong changes nothing" {
     expect staff("show moore") == before
   })
 }
+
+test "once staff are asked to change the paper, nothing prints until they answer" {
+  with_machine(() => {
+    _ = start_daemon()
+    start_moore()
+    wait(1m)
+
+    // Someone may have put the ivory in already.
+    expect staff(submit("young", "10:00", 1)).contains("waiting to hear which paper is loaded")
+    wait(1m)
+    expect sheets_sent().size == 2
+    expect staff("load white").contains("printing sheet 2 of young")
+  })
+}
+
+test "a sheet isn't counted if other paper was loaded during it, but a refill does no harm" {
+  with_machine(() => {
+    _ = start_daemon()
+    start_moore()
+    _ = staff("load white")
+    wait(15s)
+    _ = staff("load ivory")
+    _ = staff("load white")
+    wait(1m)
+    status = staff("status")
+    expect status.contains("because the paper was changed during a sheet")
+    expect status.contains("1/4") and status.contains("1: the copy of sheet 2 of moore")
+  })
+}

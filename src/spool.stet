@@ -44,8 +44,12 @@ pub type Spool {
   // In the order that they were submitted.
   pub readonly booklets: Map<Name, Booklet> = Map(),
   pub readonly paper: Paper? = none,
+  // Staff have been asked to change the paper and haven't answered, so it may be out of date.
+  pub readonly is_changing_paper: Bool = false,
   // The sheet that's with the printer.
   pub readonly feeding: PlacedSheet? = none,
+  // Other paper has been loaded since that sheet was fed, so it may be on either.
+  is_feed_in_doubt: Bool = false,
   pub readonly hold: Hold? = none,
   // Each stays here until staff say that they've thrown it away. No number is used twice.
   pub readonly discards: List<Discard> = [],
@@ -56,7 +60,13 @@ pub Spool is Json { is_saved = true }
 
 pub fn Spool.new() -> Spool { Spool {} }
 
-pub fn Spool.load(edit self, paper: Paper) { @paper = paper }
+pub fn Spool.ask_for_paper(edit self) { @is_changing_paper = true }
+
+pub fn Spool.load(edit self, paper: Paper) {
+  if @feeding is some(fed) and fed.sheet.paper != paper { @is_feed_in_doubt = true }
+  @paper = paper
+  @is_changing_paper = false
+}
 
 pub fn Spool.submit(edit self, name: Name, service: Moment, copies: Copies, design: Design) {
   if @booklets.has(name) { fail Refusal.name_taken(name) }
@@ -101,7 +111,9 @@ pub fn Spool.by_service_time(self) -> List<Name> {
   @booklets.keys().sorted_by(name => @booklets[name].service)
 }
 
-pub fn Spool.can_feed(self) -> Bool { @feeding is none and @hold is none }
+pub fn Spool.can_feed(self) -> Bool {
+  @feeding is none and @hold is none and not @is_changing_paper
+}
 
 // Notes that a sheet is about to go to the printer, and returns it.
 pub fn Spool.feed(edit self, name: Name, position: Size) -> PlacedSheet {
@@ -118,6 +130,7 @@ pub fn Spool.feed(edit self, name: Name, position: Size) -> PlacedSheet {
   }
 
   @feeding = placed
+  @is_feed_in_doubt = false
   placed
 }
 
@@ -125,6 +138,10 @@ pub fn Spool.feed(edit self, name: Name, position: Size) -> PlacedSheet {
 pub fn Spool.settle(edit self, outcome: Outcome, now: Moment) {
   fed = @feeding.take() else panic("only a sheet that was fed has an outcome")
   match outcome {
+    :confirmed if @is_feed_in_doubt => {
+      @list_discard(fed, 1, :unconfirmed, now)
+      @hold = :fault("the paper was changed during a sheet")
+    }
     // The booklet may have been corrected while this sheet was printing.
     :confirmed => if not @count(fed) { @list_discard(fed, 1, :outdated, now) }
     :unconfirmed(problem) => {
