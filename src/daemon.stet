@@ -9,12 +9,13 @@ import tasks
 import zone
 import ./callers { Callers }
 import ./labels
+import ./layout
 import ./planning { Plan, Timing }
 import ./printer { Printer }
 import ./protocol { Reply, Request }
 import ./report
 import ./requests
-import ./spool { Outcome, Spool }
+import ./spool { Outcome, PlacedSheet, Spool }
 import ./storage { Storage }
 
 type Daemon {
@@ -87,6 +88,7 @@ fn Daemon.plan(self) -> Plan { Plan.new(@state, @timing, Clock.now()) }
 fn Daemon.settle(edit self, outcome: Outcome) {
   @state.settle(outcome, Clock.now())
   @disk.save(@state)
+  @remove_unused_pages()
 }
 
 // If the printer is free, starts the next sheet or asks for its paper.
@@ -109,10 +111,30 @@ fn Daemon.advance(edit self) {
 
 fn Daemon.feed(edit self, name: labels.Name, position: Size) {
   placed = @state.feed(name, position)
+  if @page_problem(placed) is some(problem) { return @settle(:not_sent(problem)) }
 
   // This is saved first, so that after a crash the next run knows that a sheet may have come out.
   @disk.save(@state)
   @press.start(placed, arrays.map(placed.sheet.pages, page => @disk.page_file(page)))
+}
+
+fn Daemon.page_problem(self, placed: PlacedSheet) -> Text? {
+  for at, number in layout.page_numbers(placed.page_count, placed.position) {
+    page = "the spool's copy of page {number} of {placed.name}"
+    is_intact = @disk.is_page_intact(placed.sheet.pages[at]) catch e {
+      return "{page} can't be read: {e}"
+    }
+
+    if not is_intact { return "{page} is damaged, so send it again with `correct`" }
+  }
+
+  none
+}
+
+// A family's pages aren't kept longer than they're needed. If this fails, the next call tries
+// again.
+fn Daemon.remove_unused_pages(self) {
+  @disk.remove_pages_except(@state.pages_in_use()) catch e { Log.line("can't remove a page: {e}") }
 }
 
 fn Daemon.answer(edit self, request: Request) -> Reply {
@@ -126,6 +148,7 @@ fn Daemon.answer(edit self, request: Request) -> Reply {
 
     @disk.save(changed)
     @state = changed
+    @remove_unused_pages()
     @advance()
   }
 

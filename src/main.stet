@@ -27,10 +27,12 @@ type Action =
   | submit(name: Name, pages: List<cli.File>, Submit)  // add a booklet, with a file for each page
   // change a booklet, and reprint only what differs
   | correct(name: Name, pages: List<cli.File>, Correct)
-  | show(name: Name)    // show the status, and each sheet of one booklet
-  | load(paper: Paper)  // say which paper is in the printer now
-  | pause               // print nothing after the current sheet
-  | resume              // go on after a pause or a jam
+  | show(name: Name)     // show the status, and each sheet of one booklet
+  | cancel(name: Name)   // drop a booklet, and list its sheets to throw away
+  | collect(name: Name)  // take a complete booklet off the list
+  | load(paper: Paper)   // say which paper is in the printer now
+  | pause                // print nothing after the current sheet
+  | resume               // go on after a pause or a jam
   // say that you've thrown away damaged sheets, to have them reprinted
   | spoiled(name: Name, Spoiled)
   | discarded(numbers: Numbers)  // say that you've thrown away what the status lists
@@ -141,6 +143,8 @@ fn run(socket: Path, action: Action) -> u8 {
     :status => :status
     :show(name) => :show(name)
     :correct(name, files, correct) => :correct(read_correction(name, files, correct))
+    :cancel(name) => :cancel(name)
+    :collect(name) => :collect(name)
     :pause => :pause
     :resume => :resume
     :spoiled(name, spoiled) => :spoiled(Spoilage { name, page: spoiled.page, count: spoiled.count })

@@ -1,9 +1,10 @@
 // These tests run the real daemon and the real client on a simulated machine.
 import exec { Script }
 import server/scenarios {
-  CommandResult, HostProcess, becomes_true, kill, power_loss, read_file, run_command,
+  CommandResult, HostProcess, becomes_true, kill, power_loss, read_file, remove_file, run_command,
   set_disk_fault, start_command, wait, write_file,
 }
+import ./layout
 
 with scenarios
 
@@ -144,14 +145,19 @@ test "a service time is in the local time of whoever gives it" {
   })
 }
 
-// Returns the text of the four pages of each sheet that has been sent to the printer.
+fn page_file(number: Int) -> Text { "spool/pages/{layout.digest("page {number}")}" }
+
+// Says which of the files p1 to p12 were on each sheet that has been sent to the printer.
 fn sheets_sent() -> List<Text> {
-  Exec.calls.filter(call => call[0] == "press").map(call => {
-    call[1..]
-      .map(file => read_file(file.trim_prefix("./")) else "gone")
-      .join("|")
-      .replace("page ", "")
-  })
+  Exec.calls.filter(call => call[0] == "press").map(call => call[1..].map(number_of).join("|"))
+}
+
+fn number_of(file: Text) -> Text {
+  for number in 1..=12 {
+    if file == "./{page_file(number)}" { return "{number}" }
+  }
+
+  panic("the printer was given {file}")
 }
 
 // Submits two copies of a booklet of eight pages, and starts its inside sheets.
@@ -356,5 +362,44 @@ test "a sheet isn't counted if other paper was loaded during it, but a refill do
     status = staff("status")
     expect status.contains("because the paper was changed during a sheet")
     expect status.contains("1/4") and status.contains("1: the copy of sheet 2 of moore")
+  })
+}
+
+test "only a complete booklet can be collected, and then only its own pages are removed" {
+  with_machine(() => {
+    _ = start_daemon()
+    print_moore()
+    _ = staff(submit("young", "12:00", 1, "p1 p2 p3 p9"))
+    expect refusal("collect young").contains("young isn't complete")
+    expect read_file(page_file(4)) == "page 4"
+    expect not staff("collect moore").contains("moore")
+    expect read_file(page_file(4)) is none and read_file(page_file(3)) == "page 3"
+  })
+}
+
+test "a canceled booklet's sheets are thrown away, including the one that's printing" {
+  with_machine(() => {
+    _ = start_daemon()
+    start_moore()
+    wait(15s)
+    expect staff("cancel moore").contains("1: 1 copy of sheet 2 of moore")
+    expect read_file(page_file(3)) == "page 3"
+    wait(1m)
+    status = staff("status")
+    expect status.starts_with("Printer: idle") and status.count("which was canceled") == 2
+    expect read_file(page_file(3)) is none
+  })
+}
+
+test "a page that was damaged in the spool is never printed" {
+  with_machine(() => {
+    _ = start_daemon()
+    _ = staff(submit("moore", "11:00", 2))
+    if each(true, false) { write_file(page_file(4), "page 5") } else { remove_file(page_file(4)) }
+    expect staff("load white").contains("copy of page 4 of moore is damaged")
+    expect sheets_sent().is_empty()
+
+    _ = staff("correct moore --page 4 p4")
+    expect staff("resume").contains("printing sheet 2 of moore")
   })
 }

@@ -17,6 +17,8 @@ pub type Request =
   | show(Name)
   | submit(Submission)
   | correct(Correction)
+  | cancel(Name)
+  | collect(Name)
   | pause
   | resume
   | spoiled(Spoilage)
@@ -56,7 +58,15 @@ pub fn Request.each_page_file<E>(self, visit: fn([u8]) fails E) {
       for file in correction.pages { visit(file) }
       for (_, file) in correction.single_pages { visit(file) }
     }
-    :status | :show(_) | :load(_) | :pause | :resume | :spoiled(_) | :discarded(_) => {}
+    :status
+      | :show(_)
+      | :cancel(_)
+      | :collect(_)
+      | :load(_)
+      | :pause
+      | :resume
+      | :spoiled(_)
+      | :discarded(_) => {}
   }
 }
 
@@ -66,7 +76,8 @@ pub fn Request.subject(self) -> Name? {
     :show(name) => name
     :correct(correction) => correction.name
     :spoiled(spoilage) => spoilage.name
-    :status | :load(_) | :submit(_) | :pause | :resume | :discarded(_) => none
+    :status | :load(_) | :submit(_) | :cancel(_) | :collect(_) | :pause | :resume | :discarded(_) =>
+      none
   }
 }
 

@@ -91,6 +91,7 @@ fn discard_list(discards: [Discard], local: zone.Zone) -> Text {
     listed_at = local.format("%Y-%m-%d %H:%M:%S", discard.listed_at)
     copies = discard.count.with_noun("copy", "copies")
     what = match discard.reason {
+      :canceled => "{copies} of {sheet} printed by {listed_at}, which was canceled"
       :outdated => "{copies} of {sheet} printed by {listed_at}, from before a correction"
       :unconfirmed =>
         "the copy of {sheet} that was being printed at {listed_at}, if any of it came out"
@@ -120,6 +121,7 @@ pub fn refusal(reason: Refusal) -> Text {
     :no_such_discard(number) => "nothing to throw away has the number {number}"
     :not_yet_discarded(number) =>
       "first throw away the unconfirmed sheet, and say `discarded {number}`"
+    :not_complete(name) => "{name} isn't complete"
     :too_many_booklets => "the spool already has {spool.max_booklets} booklets"
     :service_passed => "that service time has passed"
     :page_count(count) => "a folded booklet needs a multiple of 4 pages, from 4 to "

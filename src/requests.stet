@@ -10,6 +10,8 @@ pub fn apply(edit state: Spool, request: Request, now: Moment) {
     :status => {}
     :show(name) => if not state.booklets.has(name) { fail Refusal.no_such_booklet(name) }
     :correct(correction) => correct(edit state, correction, now)
+    :cancel(name) => state.cancel(name, now)
+    :collect(name) => state.collect(name)
     :pause => state.pause()
     :resume => state.resume()
     :spoiled(spoilage) => state.spoil(spoilage.name, spoilage.page, spoilage.count)

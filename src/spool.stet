@@ -2,7 +2,7 @@
 import json { Json }
 import ./booklet { Booklet, Copies }
 import ./labels { Name, Paper }
-import ./layout { Design, Sheet }
+import ./layout { Design, Digest, Sheet }
 
 pub const max_booklets = 500
 
@@ -10,6 +10,7 @@ pub type Refusal =
   | name_taken(Name)
   | no_such_booklet(Name)
   | too_many_booklets
+  | not_complete(Name)
   | service_passed
   | page_count(Size)
   | no_such_page(page: Int, page_count: Size)
@@ -28,7 +29,7 @@ pub type Outcome = confirmed | unconfirmed(Text) | not_sent(Text)
 // Why nothing more is printed until staff resume.
 pub type Hold = paused | fault(Text)
 
-pub type DiscardReason = unconfirmed | outdated
+pub type DiscardReason = unconfirmed | outdated | canceled
 
 // Printed sheets that staff have to throw away. They all came out before `listed_at`, which tells
 // them from their reprints.
@@ -90,6 +91,20 @@ pub fn Spool.correct(
   @list_piles(name, earlier, outdated, :outdated, now)
 }
 
+// Forgets a booklet, and lists all of its sheets to be thrown away.
+pub fn Spool.cancel(edit self, name: Name, now: Moment) {
+  canceled = copy @booklets.get(name) else fail Refusal.no_such_booklet(name)
+  @booklets.retain((other, _) => other != name)
+  @list_piles(name, canceled.design, canceled.piles, :canceled, now)
+}
+
+// Forgets a complete booklet, whose sheets have been taken away.
+pub fn Spool.collect(edit self, name: Name) {
+  if not @booklets.has(name) { fail Refusal.no_such_booklet(name) }
+  if not @is_complete(name) { fail Refusal.not_complete(name) }
+  @booklets.retain((other, _) => other != name)
+}
+
 // `design` is what the piles were printed for.
 fn Spool.list_piles(
   edit self,
@@ -142,8 +157,10 @@ pub fn Spool.settle(edit self, outcome: Outcome, now: Moment) {
       @list_discard(fed, 1, :unconfirmed, now)
       @hold = :fault("the paper was changed during a sheet")
     }
-    // The booklet may have been corrected while this sheet was printing.
-    :confirmed => if not @count(fed) { @list_discard(fed, 1, :outdated, now) }
+    // The booklet may have been corrected or canceled while this sheet was printing.
+    :confirmed => if not @count(fed) {
+      @list_discard(fed, 1, if @booklets.has(fed.name) { :outdated } else { :canceled }, now)
+    }
     :unconfirmed(problem) => {
       @list_discard(fed, 1, :unconfirmed, now)
       @hold = :fault(problem)
@@ -204,4 +221,12 @@ pub fn Spool.is_complete(self, name: Name) -> Bool {
   wanted.is_printed()
     and @feeding?.name != name
     and not @discards.any(discard => discard.placed.name == name)
+}
+
+// Returns the pages whose files are still needed.
+pub fn Spool.pages_in_use(self) -> Set<Digest> {
+  var pages = Set<Digest>()
+  for _, wanted in @booklets { pages.extend(wanted.design.pages) }
+  if @feeding is some(fed) { pages.extend(fed.sheet.pages) }
+  pages
 }

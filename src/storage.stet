@@ -36,3 +36,18 @@ pub fn Storage.page_file(self, page: Digest) -> Path { "{@folder}/pages/{page}" 
 pub fn Storage.save_page(self, contents: [u8]) {
   io.save_private(@page_file(layout.digest(contents)), contents)
 }
+
+// Returns false if the file has been lost or changed, since printing it wouldn't give the approved
+// text.
+pub fn Storage.is_page_intact(self, page: Digest) -> Bool {
+  contents = io.read(@page_file(page)) catch io.Error { reason: :missing, .. } { return false }
+  layout.digest(contents) == page
+}
+
+// This also removes what a crash during a save has left.
+pub fn Storage.remove_pages_except(self, in_use: Set<Digest>) {
+  for name in io.list_names("{@folder}/pages") {
+    is_in_use = Digest.of(name) is some(page) and in_use.has(page)
+    if not is_in_use { io.remove("{@folder}/pages/{name}", durable: false) }
+  }
+}
