@@ -403,3 +403,17 @@ test "a page that was damaged in the spool is never printed" {
     expect staff("resume").contains("printing sheet 2 of moore")
   })
 }
+
+test "a later booklet's inside is printed before the paper is changed, if there's time" {
+  with_machine(() => {
+    _ = start_daemon()
+
+    // In order, moore is ready at 09:03:40, and young's inside would add a minute to that.
+    (service, expected_sheets) = each(("09:35", 8), ("09:34", 2))
+    _ = staff(submit("moore", service, 2))
+    _ = staff(submit("young", "15:00", 6))
+    expect not staff("load white").contains("LATE")
+    expect becomes_true(5m, () => staff("status").contains("load ivory, for moore"))
+    expect sheets_sent().size == expected_sheets
+  })
+}

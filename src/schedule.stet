@@ -37,10 +37,62 @@ pub data Queue { jobs: List<Job>, now: Int, loaded: Paper?, change_time: Size }
 // `job` is a position in the queue.
 pub type Step = print(job: Size, part: Part) | load(job: Size, paper: Paper)
 
+// Works in order of service time. But before it asks for other paper, it prints the parts of later
+// booklets that use the loaded paper, where the booklets ahead of them can spare the time.
 pub fn Queue.next_step(self) -> Step? {
   first = try @jobs.find_where(job => job.has_work())
   if @jobs[first].part_on(@loaded) is some(part) { return :print(first, part) }
+
+  estimates = @times_in_order()
+  var spare = Int.max_value()
+  for job in first + 1..@jobs.size {
+    // The least that any job ahead can spare rules most parts out, without the slower check.
+    if @jobs[job - 1].has_work() { spare = min(spare, @jobs[job - 1].due - estimates[job - 1]) }
+    part = @jobs[job].part_on(@loaded) else continue
+    if @jobs[job].run(part).time <= spare and @can_print_early(job, part, estimates) {
+      return :print(job, part)
+    }
+  }
+
   :load(first, @jobs[first].paper_to_load())
+}
+
+// Returns when each job would be ready if they were printed whole, one after another.
+fn Queue.times_in_order(self) -> List<Int> {
+  var times = List<Int>(), time = @now, loaded = copy @loaded
+  for job in @jobs {
+    (one, other) = if loaded == job.inside.paper {
+      (job.inside, job.cover)
+    } else {
+      (job.cover, job.inside)
+    }
+
+    for run in [one, other] {
+      if run.time == 0 { continue }
+      if loaded != run.paper {
+        time += @change_time
+        loaded = run.paper
+      }
+
+      time += run.time
+    }
+
+    times.push(time)
+  }
+
+  times
+}
+
+// The whole part has to fit, since printing some of it would save no change. The other jobs are
+// judged as if they were then printed in order, so no promise depends on a later shortcut. A job
+// that's already late can spare no time at all.
+fn Queue.can_print_early(self, early: Size, part: Part, estimates: [Int]) -> Bool {
+  var after = copy self
+  after.print(early, part, @jobs[early].run(part).time)
+  times = after.times_in_order()
+  every at in 0..@jobs.size {
+    not @jobs[at].has_work() or times[at] <= max(@jobs[at].due, estimates[at])
+  }
 }
 
 // Works on one part of a job for this long.

@@ -24,3 +24,30 @@ test "there's no step when there's nothing to print" {
   expect queue("white", []).next_step() is none
   expect queue("white", [Job { due: 0, cover: nothing, inside: nothing }]).next_step() is none
 }
+
+test "with time to spare, all of the work on one paper is done together" {
+  expect queue("white", [usual(999), usual(999), usual(999)]).forecast()
+    == Forecast { ready: [170, 180, 190], papers: ["ivory"] }
+}
+
+test "work is only brought forward if the booklet ahead is still on time, to the millisecond" {
+  expect queue("white", [usual(150), usual(999)]).forecast()
+    == Forecast { ready: [150, 160], papers: ["ivory"] }
+  expect queue("white", [usual(149), usual(999)]).forecast()
+    == Forecast { ready: [130, 260], papers: ["ivory", "white"] }
+}
+
+test "a booklet that's late already isn't made later" {
+  expect queue("white", [usual(-5), usual(999)]).forecast().ready == [130, 260]
+}
+
+test "a short run goes ahead where a long one can't" {
+  long = Job { ..usual(9999), inside: Run { paper: "white", time: 500 } }
+  expect queue("white", [usual(150), long, usual(9999)]).forecast().ready == [150, 770, 170]
+}
+
+test "a booklet that's finished holds nothing up, however long ago it was due" {
+  nothing = Run { paper: "ivory", time: 0 }
+  finished = Job { due: -999, cover: nothing, inside: nothing }
+  expect queue("white", [finished, usual(999), usual(999)]).forecast().papers == ["ivory"]
+}
