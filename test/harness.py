@@ -53,3 +53,13 @@ def send_raw(data):
         connection.sendall(data)
         connection.shutdown(socket.SHUT_WR)
         return json.loads(connection.makefile().readline())
+
+
+def write(name, text):
+    with open(name, "w") as file:
+        file.write(text)
+
+
+def write_printer(script):
+    write("press", "#!/bin/sh\n" + script)
+    os.chmod("press", 0o755)

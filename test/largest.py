@@ -1,0 +1,55 @@
+#!/usr/bin/env python3
+"""The largest spool and the largest request that the limits allow."""
+import datetime
+import hashlib
+import json
+import os
+import time
+from harness import connect, daemon, run, staff, wait_until, write, write_printer
+
+
+def timed(*arguments):
+    started = time.monotonic()
+    reply = staff(*arguments)
+    print(f"{arguments[0]}: {time.monotonic() - started:.2f} s")
+    return reply
+
+
+def booklet(number):
+    """Each is due about when it can be ready, so that the schedule has hard choices."""
+    service = datetime.datetime.now(datetime.timezone.utc) + datetime.timedelta(days=58 * number + 120)
+    pages = [hashlib.sha256(f"{number} {page}".encode()).hexdigest() for page in range(200)]
+    design = {"cover_paper": f"card {number % 7}", "inside_paper": f"plain {number % 3}", "pages": pages}
+    return {"service": service.isoformat(timespec="seconds"), "copies": 10000, "design": design}
+
+
+# Submitting these one by one would take minutes, so they're written as the daemon saves them.
+os.mkdir("spool", 0o700)
+write("spool/state.json", json.dumps({"booklets": {f"b{n}": booklet(n) for n in range(499)}}))
+
+write_printer("echo printed")
+pages = [f"page{number}" for number in range(200)]
+for page in pages:
+    write(page, page.ljust((128 << 20) // 200))
+soon = (datetime.datetime.now(datetime.timezone.utc) + datetime.timedelta(days=1)).isoformat()
+options = ["--service", soon, "--copies", "10000", "--cover", "ivory", "--inside", "white"]
+
+with daemon(printer="./press"):
+    assert timed("submit", "largest", *pages, *options).count("/500000") == 500
+    assert "already has 500" in run("submit", "one more", *pages[:4], *options).stderr
+    assert "more than 128 MiB" in run("submit", "larger", *pages, "page0", *options).stderr
+    timed("load", "white")
+    wait_until(lambda: " 0/500000  LATE" not in staff("status").splitlines()[5])
+    timed("pause")
+    assert "from before a correction" in timed("correct", "largest", *pages[1:], pages[0])
+    timed("status")
+    timed("show", "b498")
+    timed("cancel", "largest")
+
+    with connect() as connection:
+        for _ in range(193):
+            try:
+                connection.sendall(b" " * (1 << 20))
+            except ConnectionError:
+                break  # The daemon has heard enough.
+        assert "too large" in connection.makefile().readline()
