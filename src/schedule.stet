@@ -2,6 +2,8 @@
 // papers and times, which are all in milliseconds.
 import ./labels { Paper }
 
+part schedule_rule
+
 // The printing that's left to do on one part of a booklet.
 pub data Run { paper: Paper, time: Size }
 
@@ -40,8 +42,14 @@ pub type Step = print(job: Size, part: Part) | load(job: Size, paper: Paper)
 // Works in order of service time. But before it asks for other paper, it prints the parts of later
 // booklets that use the loaded paper, where the booklets ahead of them can spare the time.
 pub fn Queue.next_step(self) -> Step? {
+  claim (result is none) == every job in @jobs { not job.has_work() }
+  claim if result is some(step) { is_allowed(self, step) }
+
   first = try @jobs.find_where(job => job.has_work())
-  if @jobs[first].part_on(@loaded) is some(part) { return :print(first, part) }
+  if @jobs[first].part_on(@loaded) is some(part) {
+    proof first_job_is_harmless(self, first, part)
+    return :print(first, part)
+  }
 
   estimates = @times_in_order()
   var spare = Int.max_value()
@@ -59,8 +67,15 @@ pub fn Queue.next_step(self) -> Step? {
 
 // Returns when each job would be ready if they were printed whole, one after another.
 fn Queue.times_in_order(self) -> List<Int> {
+  claim result.size == @jobs.size
+  claim every at in 0..@jobs.size { result[at] == @estimate(at) }
+
   var times = List<Int>(), time = @now, loaded = copy @loaded
-  for job in @jobs {
+  for done, job in @jobs {
+    invariant times.size == done and every at in 0..done { times[at] == @estimate(at) }
+    invariant time == @now + time_for(@jobs, done, @loaded, @change_time)
+    invariant loaded == paper_after(@jobs, done, @loaded)
+
     (one, other) = if loaded == job.inside.paper {
       (job.inside, job.cover)
     } else {
@@ -87,27 +102,54 @@ fn Queue.times_in_order(self) -> List<Int> {
 // judged as if they were then printed in order, so no promise depends on a later shortcut. A job
 // that's already late can spare no time at all.
 fn Queue.can_print_early(self, early: Size, part: Part, estimates: [Int]) -> Bool {
+  proved require early < @jobs.size and estimates.size == @jobs.size
+  proved require every at in 0..@jobs.size { estimates[at] == @estimate(at) }
+  claim if result { is_harmless(self, early, part) }
+
+  whole = @after_printing(early, part, @jobs[early].run(part).time)
+  times = whole.times_in_order()
+  for at, job in @jobs {
+    if job.has_work() and times[at] > max(job.due, estimates[at]) { return false }
+  }
+
+  proof part_is_as_harmless_as_whole(self, whole, early, part)
+  true
+}
+
+// Returns the queue as it would be once one part of a job had been worked on for this long.
+fn Queue.after_printing(self, job: Size, part: Part, time: Size) -> Queue {
+  require job < @jobs.size and time <= @jobs[job].run(part).time
+  claim is_after_print(self, result, job, part, time)
+
   var after = copy self
-  after.print(early, part, @jobs[early].run(part).time)
-  times = after.times_in_order()
-  every at in 0..@jobs.size {
-    not @jobs[at].has_work() or times[at] <= max(@jobs[at].due, estimates[at])
-  }
-}
-
-// Works on one part of a job for this long.
-fn Queue.print(edit self, job: Size, part: Part, time: Size) {
   match part {
-    :cover => @jobs[job].cover.time -= time
-    :inside => @jobs[job].inside.time -= time
+    :cover => after.jobs[job].cover.time -= time
+    :inside => after.jobs[job].inside.time -= time
   }
 
-  @now += time
+  after.now += time
+  after
 }
 
-fn Queue.load(edit self, paper: Paper) {
-  @loaded = paper
-  @now += @change_time
+// Returns the queue as it would be after its next step, of which at most `max_printing` is spent on
+// printing. The daemon decides afresh after each sheet, so the rule has to hold for any part of a
+// step, as well as for the whole.
+fn Queue.after_step(self, step: Step, max_printing: Size) -> Queue {
+  proved require is_allowed(self, step)
+  claim result.jobs.size == @jobs.size and keeps_promises(self, result)
+  claim every at in 0..@jobs.size {
+    result.jobs[at].due == @jobs[at].due
+      and (result.jobs[at] == @jobs[at] or (step is :print(job, _) and job == at))
+  }
+
+  match step {
+    :print(job, part) => @after_printing(job, part, min(@jobs[job].run(part).time, max_printing))
+    :load(job, paper) => {
+      after = Queue { ..copy self, loaded: paper, now: @now + @change_time }
+      proof loading_keeps_promises(self, after, job)
+      after
+    }
+  }
 }
 
 // `ready` says when each job's last sheet will be printed, and `papers` what staff will be asked to
@@ -117,15 +159,29 @@ pub data Forecast { ready: List<Int>, papers: List<Paper> }
 // Plays the steps through to the end, supposing that staff change the paper as soon as they're
 // asked.
 pub fn Queue.forecast(self) -> Forecast {
+  claim result.ready.size == @jobs.size
+  claim every at in 0..@jobs.size {
+    if @jobs[at].has_work() { result.ready[at] <= max(@jobs[at].due, @estimate(at)) }
+  }
+
   var future = copy self, ready = List.filled(@jobs.size, @now), papers = List<Paper>()
   while future.next_step() is some(step) {
+    invariant future.jobs.size == @jobs.size and ready.size == @jobs.size
+    invariant every at in 0..@jobs.size { future.jobs[at].due == @jobs[at].due }
+    invariant every at in 0..@jobs.size {
+      if @jobs[at].has_work() {
+        (if future.jobs[at].has_work() { future.estimate(at) } else { ready[at] })
+          <= max(@jobs[at].due, @estimate(at))
+      }
+    }
+
     match step {
       :print(job, part) => {
-        future.print(job, part, future.jobs[job].run(part).time)
+        future = future.after_step(step, future.jobs[job].run(part).time)
         ready[job] = future.now
       }
       :load(_, paper) => {
-        future.load(paper)
+        future = future.after_step(step, 0)
         papers.push(paper)
       }
     }

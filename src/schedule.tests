@@ -51,3 +51,82 @@ test "a booklet that's finished holds nothing up, however long ago it was due" {
   finished = Job { due: -999, cover: nothing, inside: nothing }
   expect queue("white", [finished, usual(999), usual(999)]).forecast().papers == ["ivory"]
 }
+
+type FewPapers = a | b | c
+type FewSheets = Int where 0 <= it <= 4
+type SoonDue = Int where -5 <= it <= 60
+
+data SmallJob {
+  due: SoonDue,
+  cover: FewPapers,
+  covers: FewSheets,
+  inside: FewPapers,
+  insides: FewSheets,
+}
+
+type SmallJobs = List<SmallJob> where it.size <= 8
+
+// A printer that takes 1 for a sheet, and whose sheets are a plain list of papers for each job.
+data SlowPrinter {
+  sheets: List<List<Text>>,
+  loaded: Text?,
+  change_time: Size,
+  now: Int = 0,
+  ready: List<Int>,
+}
+
+fn SlowPrinter.load(edit self, paper: Text) {
+  @loaded = paper
+  @now += @change_time
+}
+
+fn SlowPrinter.print(edit self, job: Size) {
+  at = @sheets[job].find_where(paper => @loaded == paper) else panic("the wrong paper is loaded")
+  _ = @sheets[job].remove(at)
+  @now += 1
+  @ready[job] = @now
+}
+
+test "deciding afresh after each sheet meets the forecast, and harms no booklet" (
+  small: SmallJobs,
+  loaded: FewPapers?,
+  change_time: FewSheets,
+) {
+  start = SlowPrinter {
+    sheets: small.map(
+      job => List.filled(job.covers, "{job.cover.name}")
+        + List.filled(job.insides, "{job.inside.name}")
+    ),
+    loaded: loaded.map(paper => "{paper.name}"),
+    change_time,
+    ready: List.filled(small.size, 0),
+  }
+
+  var in_order = copy start
+  for job in 0..small.size {
+    while copy in_order.sheets[job].first() is some(first) {
+      if not in_order.sheets[job].any(paper => in_order.loaded == paper) { in_order.load(first) }
+      in_order.print(job)
+    }
+  }
+
+  jobs = small.map(job => Job {
+    due: job.due,
+    cover: Run { paper: "{job.cover.name}", time: job.covers },
+    inside: Run { paper: "{job.inside.name}", time: job.insides },
+  })
+
+  var grouped = copy start, left = Queue { jobs, now: 0, loaded: start.loaded, change_time }
+  forecast = left.forecast()
+  while left.next_step() is some(step) {
+    match step {
+      :print(job, _) => grouped.print(job)
+      :load(_, paper) => grouped.load(paper)
+    }
+
+    left = left.after_step(step, 1)
+  }
+
+  expect grouped.sheets.all(sheets => sheets.is_empty()) and grouped.ready == forecast.ready
+  for at, job in small { expect grouped.ready[at] <= max(job.due, in_order.ready[at]) }
+}
