@@ -25,6 +25,11 @@ pub fn Booklet.counted(self, sheet: Sheet) -> Size { @piles.get(sheet) else 0 }
 
 // Counts one more copy of a sheet. Returns false if it isn't one of the approved sheets.
 pub fn Booklet.count(edit self, sheet: Sheet) -> Bool {
+  claim result == @design.has(sheet)
+  claim every other: Sheet {
+    @counted(other) == (old self).counted(other) + if result and other == sheet { 1 } else { 0 }
+  }
+
   if not @design.has(sheet) { return false }
   @piles[sheet] = @counted(sheet) + 1
   true
@@ -38,6 +43,15 @@ pub fn Booklet.uncount(edit self, sheet: Sheet, count: Size) {
 
 // Makes `design` the approved text, and returns the piles that it has no place for.
 pub fn Booklet.revise(edit self, design: Design) -> Map<Sheet, Size> {
+  claim @design == design and @copies == old @copies and @service == old @service
+  claim every sheet: Sheet {
+    if design.has(sheet) {
+      @counted(sheet) == (old self).counted(sheet) and not result.has(sheet)
+    } else {
+      @counted(sheet) == 0 and result.get(sheet) == (old @piles).get(sheet)
+    }
+  }
+
   var outdated = copy @piles
   outdated.retain((sheet, _) => not design.has(sheet))
   @piles.retain((sheet, _) => design.has(sheet))
@@ -58,6 +72,11 @@ pub fn Booklet.missing(self) -> List<Size> {
 pub fn Booklet.sheets_needed(self) -> Int { @copies * @design.sheet_count() }
 
 pub fn Booklet.is_printed(self) -> Bool {
+  claim result == every position in 0..@design.sheet_count() {
+    @counted(@design.sheet(position))
+      >= @copies * @design.sheets().count(other => other == @design.sheet(position))
+  }
+
   sheets = @design.sheets()
   sheets.all(sheet => @counted(sheet) >= @copies * sheets.count(other => other == sheet))
 }

@@ -110,6 +110,12 @@ fn Daemon.advance(edit self) {
 }
 
 fn Daemon.feed(edit self, name: labels.Name, position: Size) {
+  // The printer gets the sheet that the spool noted, and only once that note is saved.
+  claim before Printer.start(_, sent, _) { last Spool.feed returned noted and sent == noted }
+  claim before Printer.start(_, sent, _) {
+    any Storage.save(_, saved) returned _ { saved.feeding == sent }
+  }
+
   placed = @state.feed(name, position)
   if @page_problem(placed) is some(problem) { return @settle(:not_sent(problem)) }
 

@@ -12,6 +12,12 @@ import ./labels { Name, Paper }
 import ./planning { Timing }
 import ./printer
 import ./protocol { Correction, PageFile, Request, Spoilage, Submission }
+import ./spool
+
+// Nothing counts as confirmed unless the printer command has just confirmed it.
+claim before spool.Spool.settle(_, outcome, _) {
+  outcome is not :confirmed or last printer.Printer.take_outcome returned some(:confirmed)
+}
 
 // Prints funeral booklets in time for their services.
 data Options {

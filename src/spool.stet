@@ -56,8 +56,47 @@ pub type Spool {
   pub readonly discards: List<Discard> = [],
   last_discard: Int = 0,
 }
+  // Only the printer's answer adds to a count.
+  claim every method except [settle] {
+    every name: Name, sheet: Sheet { @counted(name, sheet) <= (old self).counted(name, sheet) }
+  }
+
+  // Only staff take something off the list to throw away, or end a hold.
+  claim every method except [mark_discarded] { @discards.starts_with(old @discards) }
+  claim every method except [resume] { (old @hold) is none or @hold is not none }
 
 pub Spool is Json { is_saved = true }
+
+spec fn Spool.counted(self, name: Name, sheet: Sheet) -> Int {
+  if @booklets.get(name) is some(wanted) { wanted.counted(sheet) } else { 0 }
+}
+
+spec fn Spool.is_approved(self, name: Name, sheet: Sheet) -> Bool {
+  @booklets.get(name) is some(wanted) and wanted.design.has(sheet)
+}
+
+spec fn lists(discards: [Discard], name: Name, sheet: Sheet, count: Int) -> Bool {
+  any discard in discards {
+    discard.placed.name == name and discard.placed.sheet == sheet and discard.count == count
+  }
+}
+
+// Sheets that are still approved stay counted. All the others are newly listed to be thrown away,
+// and nothing else is.
+spec fn is_sorted_out(before: Spool, after: Spool) -> Bool {
+  added = after.discards[before.discards.size..]
+  (every discard in added {
+    not after.is_approved(discard.placed.name, discard.placed.sheet)
+  })
+    and every name: Name, sheet: Sheet {
+      had = before.counted(name, sheet)
+      if after.is_approved(name, sheet) {
+        after.counted(name, sheet) == had
+      } else {
+        after.counted(name, sheet) == 0 and (had == 0 or lists(added, name, sheet, had))
+      }
+    }
+}
 
 pub fn Spool.new() -> Spool { Spool {} }
 
@@ -83,6 +122,13 @@ pub fn Spool.correct(
   design: Design,
   now: Moment,
 ) {
+  claim succeeds == (old @booklets).has(name)
+  claim if succeeds {
+    @booklets[name].design == design and @booklets[name].copies == copies
+  }
+
+  claim if succeeds { is_sorted_out(old self, self) }
+
   edit wanted = @booklets.get(name) else fail Refusal.no_such_booklet(name)
   earlier = copy wanted.design
   wanted.service = service
@@ -93,6 +139,8 @@ pub fn Spool.correct(
 
 // Forgets a booklet, and lists all of its sheets to be thrown away.
 pub fn Spool.cancel(edit self, name: Name, now: Moment) {
+  claim if succeeds { not @booklets.has(name) and is_sorted_out(old self, self) }
+
   canceled = copy @booklets.get(name) else fail Refusal.no_such_booklet(name)
   @booklets.retain((other, _) => other != name)
   @list_piles(name, canceled.design, canceled.piles, :canceled, now)
@@ -114,7 +162,25 @@ fn Spool.list_piles(
   reason: DiscardReason,
   now: Moment,
 ) {
+  claim identical(@booklets, old @booklets)
+  claim every discard in @discards[(old @discards).size..] {
+    discard.placed.name == name and piles.has(discard.placed.sheet)
+  }
+
+  claim every sheet, count in piles {
+    count == 0 or lists(@discards[(old @discards).size..], name, sheet, count)
+  }
+
   for sheet, count in piles {
+    invariant @discards.starts_with(old @discards)
+    invariant every discard in @discards[(old @discards).size..] {
+      discard.placed.name == name and piles.has(discard.placed.sheet)
+    }
+
+    invariant every done, copies in piles {
+      _rest.has(done) or copies == 0 or lists(@discards[(old @discards).size..], name, done, copies)
+    }
+
     position = design.sheets().find(sheet) else panic("a booklet only counts its own sheets")
     placed = PlacedSheet { name, sheet, position, page_count: design.pages.size }
     if count > 0 { @list_discard(placed, count, reason, now) }
@@ -151,6 +217,22 @@ pub fn Spool.feed(edit self, name: Name, position: Size) -> PlacedSheet {
 
 // Notes what came of the sheet that was with the printer.
 pub fn Spool.settle(edit self, outcome: Outcome, now: Moment) {
+  // One count goes up by one, and only for an approved sheet that was confirmed.
+  claim every name: Name, sheet: Sheet {
+    was_fed = (old @feeding) is some(placed) and placed.name == name and placed.sheet == sheet
+    is_good =
+      was_fed and outcome is :confirmed and not old @is_feed_in_doubt and @is_approved(name, sheet)
+    @counted(name, sheet) == (old self).counted(name, sheet) + if is_good { 1 } else { 0 }
+  }
+
+  // A sheet that may have come out is either counted or listed to be thrown away.
+  claim if (old @feeding) is some(placed) and outcome is not :not_sent(_) {
+    @counted(placed.name, placed.sheet) > (old self).counted(placed.name, placed.sheet)
+      or lists(@discards[(old @discards).size..], placed.name, placed.sheet, 1)
+  }
+
+  claim @feeding is none and (outcome is :confirmed or @hold is not none)
+
   fed = @feeding.take() else panic("only a sheet that was fed has an outcome")
   match outcome {
     :confirmed if @is_feed_in_doubt => {
@@ -158,7 +240,7 @@ pub fn Spool.settle(edit self, outcome: Outcome, now: Moment) {
       @hold = :fault("the paper was changed during a sheet")
     }
     // The booklet may have been corrected or canceled while this sheet was printing.
-    :confirmed => if not @count(fed) {
+    :confirmed => if not count_in(edit @booklets, fed) {
       @list_discard(fed, 1, if @booklets.has(fed.name) { :outdated } else { :canceled }, now)
     }
     :unconfirmed(problem) => {
@@ -169,8 +251,8 @@ pub fn Spool.settle(edit self, outcome: Outcome, now: Moment) {
   }
 }
 
-fn Spool.count(edit self, fed: PlacedSheet) -> Bool {
-  edit wanted = @booklets.get(fed.name) else return false
+fn count_in(edit booklets: Map<Name, Booklet>, fed: PlacedSheet) -> Bool {
+  edit wanted = booklets.get(fed.name) else return false
   wanted.count(fed.sheet)
 }
 
@@ -217,6 +299,18 @@ pub fn Spool.spoil(edit self, name: Name, page: Int, count: Size) {
 
 // A booklet isn't complete while a bad sheet could still be folded into it.
 pub fn Spool.is_complete(self, name: Name) -> Bool {
+  claim if result {
+    @booklets.get(name) is some(order) and every position in 0..order.design.sheet_count() {
+      @counted(name, order.design.sheet(position)) >= order.copies
+    }
+  }
+
+  claim result
+    == (@booklets.get(name) is some(order)
+      and order.is_printed()
+      and @feeding?.name != name
+      and every discard in @discards { discard.placed.name != name })
+
   wanted = @booklets.get(name) else return false
   wanted.is_printed()
     and @feeding?.name != name
