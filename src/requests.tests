@@ -1,0 +1,205 @@
+// Plays random days at the funeral home against a model of the real sheets in the tray.
+import ./planning { Plan, Timing }
+import ./protocol { Spoilage, Submission }
+import ./spool { Outcome, PlacedSheet }
+
+// With so few of each, booklets often share papers, and sheets are often alike.
+type Family = moore | young
+type Stock = ivory | white
+type Wording = a | b
+type Few = Int where 1 <= it <= 3
+type PageIndex = Int where 0 <= it < 12
+
+data Order { cover: Stock, inside: Stock, copies: Few, sheets: Few, wordings: [Wording; 12] }
+
+type Event =
+  | order(Family, Order)  // This is a correction if the booklet is there already.
+  | reword(Family, PageIndex)
+  | cancel(Family)
+  | crumple(Family, PageIndex)
+  | change_paper(Stock)
+  | work(sheets: Few)
+  | jam(comes_out: Bool)
+  | tidy_up
+
+// A sheet as a person would see it, with its pages in the order that they're read.
+data RealSheet { name: Text, paper: Text, pages: List<Text> }
+
+fn Order.files(self) -> List<PageFile> {
+  @wordings[..4 * @sheets].map(wording => copy wording.name.bytes)
+}
+
+// Makes one copy, by taking the first two and the last two pages that are left for each sheet.
+fn Order.one_copy(self, name: Str) -> List<RealSheet> {
+  var left = @files().map(file => "{layout.digest(file)}"), sheets = List<RealSheet>()
+  while not left.is_empty() {
+    paper = if sheets.is_empty() { @cover.name } else { @inside.name }
+    sheets.push(RealSheet { name, paper, pages: left[..2] + left[left.size - 2..] })
+    left = copy left[2..left.size - 2]
+  }
+
+  sheets
+}
+
+fn as_seen(placed: PlacedSheet) -> RealSheet {
+  pages = [1, 2, 3, 0].map(side => "{placed.sheet.pages[side]}")
+  RealSheet { name: placed.name, paper: placed.sheet.paper, pages }
+}
+
+data Home {
+  state: Spool = Spool.new(),
+  orders: Map<Text, Order> = Map(),
+  loaded: Text = "",
+  tray: List<RealSheet> = [],
+  // What the jam may have left, which would be the last thing out.
+  mangled: List<RealSheet> = [],
+}
+
+const service = Moment.epoch() + 100h
+
+fn Home.ask(edit self, request: Request) { apply(edit @state, request, Moment.epoch()) }
+
+fn Home.next(self) -> planning.Next {
+  Plan.new(@state, Timing { sheet: 10s, paper_change: 3m, folding: 30m }, Moment.epoch()).next()
+}
+
+fn Home.needed(self, sheet: RealSheet) -> Int {
+  order = @orders.get(sheet.name) else return 0
+  order.copies * order.one_copy(sheet.name).count(other => other == sheet)
+}
+
+// How many would be in the tray if staff threw away all that they've been told to.
+fn Home.kept(self, sheet: RealSheet) -> Int {
+  listed = @state.discards.filter(discard => {
+    discard.reason is not :unconfirmed and as_seen(discard.placed) == sheet
+  })
+
+  @tray.count(other => other == sheet) - listed.sum(discard => discard.count)
+}
+
+fn Home.throw_away(edit self, sheet: RealSheet) {
+  _ = @tray.remove(@tray.find(sheet) else panic("that sheet isn't in the tray"))
+}
+
+fn Home.load(edit self, paper: Str) {
+  @loaded = paper
+  @ask(:load(paper))
+}
+
+// Starts the next sheet, loading its paper first if need be.
+fn Home.feed(edit self) {
+  if not @state.can_feed() { return }
+  if @next() is :load(_, paper) { @load(paper) }
+  :print(name, position) = @next() else return
+  sheet = as_seen(@state.feed(name, position))
+  expect sheet.paper == @loaded
+  expect @kept(sheet) < @needed(sheet)  // No good sheet is printed again.
+}
+
+fn Home.finish_sheet(edit self, outcome: Outcome, comes_out: Bool) {
+  fed = copy @state.feeding else return
+  @state.settle(outcome, Moment.epoch())
+  if not comes_out { return }
+  sheet = RealSheet { ..as_seen(fed), paper: @loaded }
+  if @state.hold is none { @tray.push(sheet) } else { @mangled.push(sheet) }
+}
+
+fn Home.tidy_up(edit self) {
+  for discard in copy @state.discards {
+    if discard.reason is :unconfirmed {
+      @mangled.clear()
+    } else {
+      for _ in 0..discard.count { @throw_away(as_seen(discard.placed)) }
+    }
+
+    @ask(:discarded([discard.number]))
+  }
+
+  @ask(:resume)
+}
+
+fn Home.place_order(edit self, name: Str, order: Order) {
+  (cover_paper, inside_paper, copies) = (order.cover.name, order.inside.name, order.copies)
+  pages = order.files()
+  @ask(
+    if @orders.has(name) {
+      :correct(Correction { name, copies, cover_paper, inside_paper, pages })
+    } else {
+      :submit(Submission { name, service, copies, cover_paper, inside_paper, pages })
+    }
+  )
+
+  @orders[name] = order
+}
+
+fn Home.reword(edit self, name: Str, index: Size) {
+  edit order = @orders.get(name) else return
+  if index >= 4 * order.sheets { return }
+  order.wordings[index] = if order.wordings[index] is :a { :b } else { :a }
+  file = copy order.wordings[index].name.bytes
+  @ask(:correct(Correction { name, single_pages: [(index + 1, file)] }))
+}
+
+fn Home.crumple(edit self, name: Str, index: Size) {
+  order = copy @orders.get(name) else return
+  if index >= 4 * order.sheets { return }
+  leaf = index / 2
+  sheet = order.one_copy(name)[if leaf < order.sheets { leaf } else { 2 * order.sheets - 1 - leaf }]
+  if @kept(sheet) == 0 { return }
+  @throw_away(sheet)
+  @ask(:spoiled(Spoilage { name, page: index + 1, count: 1 }))
+}
+
+fn Home.play(edit self, event: Event) {
+  match event {
+    :order(family, order) => @place_order(family.name, order)
+    :reword(family, index) => @reword(family.name, index)
+    :cancel(family) => if @orders.swap_remove(family.name) is not none {
+      @ask(:cancel(family.name))
+    }
+    :crumple(family, index) => @crumple(family.name, index)
+    :change_paper(stock) => @load(stock.name)
+    :work(sheets) => for _ in 0..sheets {
+      @finish_sheet(:confirmed, true)
+      @feed()
+    }
+    :jam(comes_out) => @finish_sheet(:unconfirmed("jam"), comes_out)
+    :tidy_up => @tidy_up()
+  }
+}
+
+fn Home.check_complete_booklets(self) {
+  for name, order in @orders {
+    if not @state.is_complete(name) { continue }
+    for sheet in order.one_copy(name) {
+      expect @tray.count(other => other == sheet) >= @needed(sheet)
+    }
+
+    expect @tray.all(sheet => sheet.name != name or @needed(sheet) > 0)
+    expect @mangled.all(sheet => sheet.name != name)
+  }
+}
+
+test "whatever happens, a complete booklet has all of its sheets in the tray, and no others" (
+  first: Order,
+  events: List<Event>,
+) {
+  var home = Home {}
+  home.place_order("moore", first)
+  for event in events {
+    home.play(event)
+    home.check_complete_booklets()
+  }
+
+  // With no more trouble, everything gets finished.
+  loop {
+    home.finish_sheet(:confirmed, true)
+    home.tidy_up()
+    home.feed()
+    if home.state.feeding is none { break }
+  }
+
+  expect home.orders.all((name, _) => home.state.is_complete(name))
+  home.check_complete_booklets()
+  expect home.mangled.is_empty() and home.tray.all(sheet => home.needed(sheet) > 0)
+}
