@@ -1,5 +1,6 @@
 // These tests run the real daemon and the real client on a simulated machine.
 import exec { Script }
+import tasks
 import server/scenarios {
   CommandResult, HostProcess, becomes_true, kill, power_loss, read_file, remove_file, run_command,
   set_disk_fault, start_command, wait, write_file,
@@ -415,5 +416,69 @@ test "a later booklet's inside is printed before the paper is changed, if there'
     expect not staff("load white").contains("LATE")
     expect becomes_true(5m, () => staff("status").contains("load ivory, for moore"))
     expect sheets_sent().size == expected_sheets
+  })
+}
+
+test "staff who all act at once each get their own answer" {
+  with_machine(() => {
+    _ = start_daemon()
+    names: [Str] = ["moore", "young", "moore", "adams"]
+    codes = simulate(only: [], () => {
+      tasks.map(names, name => run_command(submit(name, "11:00", 2)).exit_code)
+    })
+
+    expect codes[1] == 0 and codes[3] == 0 and [codes[0], codes[2]].sorted() == [0, 1]
+    expect staff("status").count("0/4") == 3
+  })
+}
+
+test "whatever fails, what was acknowledged is kept, and each sheet sent is accounted for" {
+  set_time_limit(120s)
+  with_machine(() => {
+    _ = start_daemon()
+    _ = staff("load white")
+    (was_submitted, was_corrected) = simulate(() => {
+      submitted = run_command(submit("moore", "11:00", 2))
+      corrected = run_command("correct moore --page 1 p9")
+      wait(25s)
+      (submitted.exit_code == 0, corrected.exit_code == 0)
+    })
+
+    power_loss()
+    _ = start_daemon()
+    shown = run_command("show moore")
+    if shown.exit_code != 0 {
+      expect not was_submitted and sheets_sent().is_empty()
+      return
+    }
+
+    // A sheet may be listed that never reached the printer, but none can reach it unlisted.
+    is_listed = shown.stdout.contains("1: the copy of sheet 2")
+    if is_listed { _ = staff("discarded 1") }
+    _ = staff("resume")
+    _ = staff("load white")
+    wait(30s)
+    _ = staff("load ivory")
+    wait(30s)
+    expect staff("status").contains("4/4     complete")
+
+    insides = sheets_sent().count(sheet => sheet == "6|3|4|5")
+    expect insides == 2 or (is_listed and insides == 3)
+    covers = copy sheets_sent()[insides..]
+    expect covers == ["8|9|2|7", "8|9|2|7"]
+      or (not was_corrected and covers == ["8|1|2|7", "8|1|2|7"])
+  })
+}
+
+test "a second signal doesn't wait for the sheet, which is then unconfirmed" {
+  with_machine(() => {
+    process = start_daemon()
+    start_moore()
+    process.signal(:int)
+    expect process.wait_for_exit(1s) is none
+    process.signal(:int)
+    expect process.wait_for_exit(1s) == 0
+    _ = start_daemon()
+    expect staff("status").contains("the daemon ended during a sheet")
   })
 }
