@@ -44,6 +44,8 @@ pub fn run(socket: Path, folder: Path, printing: printer.Options, timing: Timing
       timing,
     }
 
+    // If staff changed the paper while there was no daemon, they had nobody to tell.
+    daemon.state.ask_for_paper()
     if daemon.state.feeding is not none {
       daemon.settle(:unconfirmed("the daemon ended during a sheet"))
     }

@@ -482,3 +482,16 @@ test "a second signal doesn't wait for the sheet, which is then unconfirmed" {
     expect staff("status").contains("the daemon ended during a sheet")
   })
 }
+
+test "after a restart, nothing prints until staff say which paper is loaded" {
+  with_machine(() => {
+    process = start_daemon()
+    start_moore()
+    process.signal(:term)
+    expect process.wait_for_exit(15s) == 0
+    _ = start_daemon()
+    wait(1m)
+    expect staff("status").contains("waiting to hear which paper") and sheets_sent().size == 1
+    expect staff("load white").contains("printing sheet 2 of moore")
+  })
+}

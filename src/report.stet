@@ -34,7 +34,7 @@ pub fn activity(state: Spool, plan: Plan) -> Text {
   match plan.next() {
     :idle => "idle"
     :print(_, _) if state.is_changing_paper =>
-      "waiting to hear which paper is loaded, even if it hasn't changed"
+      "waiting to hear which paper is loaded: say `load`, even if it hasn't changed"
     :print(name, position) => "ready to print sheet {position + 1} of {name}"
     :load(name, paper) => "waiting for you to load {paper}, for {name}"
   }

@@ -41,6 +41,7 @@ with daemon(printer="./press") as process:
 with daemon(printer="./press") as process:
     wait_for_status("the daemon ended during a sheet")
     staff("discarded", "2")
+    staff("load", "white")
     staff("resume")
     wait_for_status("load ivory card")
     staff("load", "ivory card")
@@ -63,5 +64,6 @@ assert open("tray").read().splitlines() == (
 with daemon(printer="./absent"):
     staff("submit", "young", *"bcde", "--service", "2999-01-01 10:00", "--copies", "1",
           "--cover", "ivory card", "--inside", "white")
+    staff("load", "ivory card")
     wait_for_status("can't be started")
     assert "Throw away" not in staff("status")
