@@ -14,3 +14,19 @@
 5. Nothing is sent to the printer unless we've said that its paper is loaded, or after a jam until we've cleared it.
 6. When the sheets are folded, every page is there once, in order.
 7. Whatever the daemon has said yes to is still there after a crash or a power cut.
+
+## Other rules
+- A page count that isn't a multiple of 4 is refused and not padded, since only staff know where blank pages belong.
+- Two pages have the same text only if their files have the same bytes. So exporting every PDF again may reprint everything, where `--page` wouldn't.
+- A sheet that a correction only moves to another place in the booklet stays good. Undoing a correction doesn't bring back sheets that were listed to be thrown away.
+- Lowering the copy count throws nothing away. The extra sheets are spares, and are listed with the rest if they're corrected.
+- A service time in the past is refused. One with no offset is in the client's time zone, and is the earlier choice where the clocks change. The status is in the daemon's zone.
+- Of two booklets with the same service time, the one that was submitted first goes first. A booklet begins with the paper that's loaded, or else with its cover, and all copies of one sheet are printed together.
+- A later booklet's cover or inside is only brought forward if all of it fits.
+- Estimates suppose that printing goes on now, even while it's paused, jammed or waiting for paper.
+- Once the daemon has asked for paper, and after each restart, nothing prints until staff say `load`, even on the paper that it last knew of.
+- A sheet counts as unconfirmed if other paper is loaded during it, or if the daemon dies during it.
+- Paper names ignore the case of A to Z, and booklet names don't.
+- If the state can't be saved, the daemon exits with 3, and a request that got no answer may or may not have been carried out.
+- Page files are removed from the spool once no booklet uses them.
+- The quotas are 500 booklets, 200 pages and 10,000 copies of each, 128 MiB of page files in a request, and 200 bytes in a name. The daemon serves 64 callers at once, and drops one that's silent for 30 seconds.
