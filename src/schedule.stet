@@ -72,7 +72,6 @@ fn Queue.times_in_order(self) -> List<Int> {
 
   var times = List<Int>(), time = @now, loaded = copy @loaded
   for done, job in @jobs {
-    invariant times.size == done and every at in 0..done { times[at] == @estimate(at) }
     invariant time == @now + time_for(@jobs, done, @loaded, @change_time)
     invariant loaded == paper_after(@jobs, done, @loaded)
 

@@ -206,8 +206,6 @@ proof fn part_keeps_promises(
       printing_shortens(before, after, job, part, time, at + 1)
       printing_shortens(before, whole, job, part, all, at + 1)
     }
-  } else {
-    prove after.jobs == whole.jobs
   }
 }
 

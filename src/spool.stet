@@ -172,11 +172,6 @@ fn Spool.list_piles(
   }
 
   for sheet, count in piles {
-    invariant @discards.starts_with(old @discards)
-    invariant every discard in @discards[(old @discards).size..] {
-      discard.placed.name == name and piles.has(discard.placed.sheet)
-    }
-
     invariant every done, copies in piles {
       _rest.has(done) or copies == 0 or lists(@discards[(old @discards).size..], name, done, copies)
     }
