@@ -118,6 +118,7 @@ fn Daemon.feed(edit self, name: labels.Name, position: Size) {
     any Storage.save(_, saved) returned _ { saved.feeding == sent }
   }
 
+  // allow(slow-guard): it checks the plan's choice once for each sheet, which takes seconds to print.
   placed = @state.feed(name, position)
   if @page_problem(placed) is some(problem) { return @settle(:not_sent(problem)) }
 
