@@ -2,7 +2,6 @@
 //
 // A change is saved before anyone hears of it. If a save fails, nobody knows which state is on the
 // disk, so the daemon stops, and its next run goes on from whichever that is.
-import arrays
 import sockets
 import system
 import tasks
@@ -124,7 +123,7 @@ fn Daemon.feed(edit self, name: labels.Name, position: Size) {
 
   // This is saved first, so that after a crash the next run knows that a sheet may have come out.
   @disk.save(@state)
-  @press.start(placed, arrays.map(placed.sheet.pages, page => @disk.page_file(page)))
+  @press.start(placed, placed.sheet.pages.map(page => @disk.page_file(page)))
 }
 
 fn Daemon.page_problem(self, placed: PlacedSheet) -> Text? {

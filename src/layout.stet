@@ -1,6 +1,5 @@
 // Which pages go on which sheet of a folded booklet. The sheets nest inside one another, and the
 // outermost is the cover, at position 0.
-import arrays
 import codec
 import json { Json }
 import sha256
@@ -44,10 +43,15 @@ pub fn Design.sheet(self, position: Size) -> Sheet {
   require position < @sheet_count()
   claim result.paper == if position == 0 { @cover_paper } else { @inside_paper }
 
-  numbers = page_numbers(@pages.size, position)
+  [front_left, front_right, back_left, back_right] = page_numbers(@pages.size, position)
   Sheet {
     paper: if position == 0 { @cover_paper } else { @inside_paper },
-    pages: arrays.map(numbers, number => @pages[number - 1]),
+    pages: [
+      @pages[front_left - 1],
+      @pages[front_right - 1],
+      @pages[back_left - 1],
+      @pages[back_right - 1],
+    ],
   }
 }
 

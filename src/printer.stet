@@ -21,7 +21,9 @@ pub type Printer {
 pub fn Printer.new(options: Options) -> Printer { Printer { options } }
 
 // `files` are the sheet's four pages, in the order of `layout.page_numbers`.
-pub fn Printer.start(edit self, placed: PlacedSheet, files: [Path; 4]) {
+pub fn Printer.start(edit self, placed: PlacedSheet, files: [Path]) {
+  require files.size == 4
+
   @output = copy "\n".bytes  // So the first line follows a newline, as the others do.
   @errors.clear()
   options = exec.Start {
