@@ -20,8 +20,8 @@ fn with_machine(scene: fn()) {
 
 const serve_command = "serve --spool spool --printer press"
 
-fn start_daemon() -> HostProcess {
-  process = start_command(serve_command)
+fn start_daemon(options: Str = "") -> HostProcess {
+  process = start_command("{serve_command} {options}")
   expect becomes_true(10s, () => process.stderr().contains("listening"))
   process
 }
@@ -493,5 +493,57 @@ test "after a restart, nothing prints until staff say which paper is loaded" {
     wait(1m)
     expect staff("status").contains("waiting to hear which paper") and sheets_sent().size == 1
     expect staff("load white").contains("printing sheet 2 of moore")
+  })
+}
+
+test "each sheet needs its own confirmation, whatever was said of the one before" {
+  with_machine(() => {
+    _ = start_daemon()
+    script = each(
+      Script {},
+      Script { steps: [:stdout("\n")] },
+      Script { steps: [:stdout("not "), :sleep(1s), :stdout("printed\n")] },
+      Script { steps: [:stdout("printed\n"), :sleep(1s), :stdout("x".repeat(5000))] },
+      Script { steps: [:stdout("x".repeat(5000) + "printed\n")] },
+      Script { steps: [:stderr("printed\n")] },
+    )
+    Exec.register_once("press", Script { steps: [:stderr("low toner\n"), :stdout("printed\n")] })
+    Exec.register_once("press", script)
+    start_moore()
+    wait(1m)
+    status = staff("status")
+    expect status.contains("because the printer command didn't say \"printed\"")
+    expect status.contains("1/4") and status.contains("1: the copy of sheet 2 of moore")
+    expect not status.contains("low toner") and sheets_sent().size == 2
+  })
+}
+
+test "a confirmation counts if it comes in pieces, or after a great deal else" {
+  with_machine(() => {
+    _ = start_daemon()
+    script = each(
+      Script { steps: [:stdout("prin"), :sleep(1s), :stdout("ted")] },
+      Script { steps: [:stdout("warming up\n".repeat(5000)), :sleep(1s), :stdout("printed\n")] },
+      Script { steps: [:stdout("printed\n"), :sleep(1s), :stderr("low toner\n".repeat(5000))] },
+    )
+    Exec.register_once("press", script)
+    start_moore()
+    wait(1m)
+    expect staff("status").contains("2/4") and sheets_sent().size == 2
+  })
+}
+
+test "a sheet may take as long as --timeout says, which is 2 minutes by default" {
+  with_machine(() => {
+    (options, limit) = each(("", 2m), ("--timeout 5m", 5m), ("--timeout 20s", 20s))
+    _ = start_daemon(options)
+    for time in [limit - 1s, limit + 1s] {
+      Exec.register_once("press", Script { steps: [:sleep(time), :stdout("printed\n")] })
+    }
+
+    start_moore()
+    wait(15m)
+    status = staff("status")
+    expect status.contains("1/4") and status.contains("the printer command took too long")
   })
 }

@@ -24,6 +24,9 @@ pub fn Printer.new(options: Options) -> Printer { Printer { options } }
 pub fn Printer.start(edit self, placed: PlacedSheet, files: [Path]) {
   require files.size == 4
 
+  // Nothing that an earlier command wrote can speak for this sheet.
+  claim @output == "\n".bytes and @errors.is_empty()
+
   @output = copy "\n".bytes  // So the first line follows a newline, as the others do.
   @errors.clear()
   options = exec.Start {
@@ -53,6 +56,12 @@ pub fn Printer.wait(edit self) { @commands.wait() }
 
 // Returns what came of the sheet, if `wait` has found that the command ended.
 pub fn Printer.take_outcome(edit self) -> Outcome? {
+  claim if result is some(:confirmed) {
+    last children.Children<Int>.next returned some(:exited(_, ended))
+      and ended.status is :exited(0)
+      and says_printed(@output)
+  }
+
   while @commands.next() is some(event) {
     match event {
       :output(_, bytes) => keep_end(edit @output, bytes)
@@ -66,13 +75,24 @@ pub fn Printer.take_outcome(edit self) -> Outcome? {
 }
 
 fn keep_end(edit kept: List<u8>, more: [u8]) {
+  claim (old kept + more).ends_with(kept)
+  claim kept.size == min((old kept).size + more.size, kept_bytes)
+
   kept.extend(more)
   if kept.size > kept_bytes { kept.remove_range(0, kept.size - kept_bytes) }
 }
 
+spec fn says_printed(output: [u8]) -> Bool {
+  output.ends_with("\nprinted\n") or output.ends_with("\nprinted")
+}
+
 fn outcome_of(status: exec.ExitStatus, output: [u8], errors: [u8]) -> Outcome {
-  claim (result is :confirmed)
-    == (status is :exited(0) and (output.ends_with("\nprinted\n") or output.ends_with("\nprinted")))
+  claim (result is :confirmed) == (status is :exited(0) and says_printed(output))
+
+  // A command that may have run may have left a sheet.
+  claim if result is :not_sent(_) {
+    status is :not_runnable | :failed(_) and status is not :failed(:busy | :canceled | :other)
+  }
 
   ending: Text = match status {
     :exited(0) if output.ends_with("\nprinted\n") or output.ends_with("\nprinted") =>
