@@ -547,3 +547,54 @@ test "a sheet may take as long as --timeout says, which is 2 minutes by default"
     expect status.contains("1/4") and status.contains("the printer command took too long")
   })
 }
+
+const twelve_pages = "{eight_pages} p9 p10 p11 p12"
+
+// Prints two copies of a booklet of three sheets.
+fn print_long_moore() {
+  _ = staff(submit("moore", "11:00", 2, twelve_pages))
+  for paper in ["white", "ivory"] {
+    _ = staff("load {paper}")
+    wait(1m)
+  }
+
+  expect staff("status").contains("6/6     complete")
+}
+
+// Returns the status's list of what to throw away, without its times and reasons.
+fn to_throw_away() -> List<Text> {
+  entries = staff("status").lines().filter(line => line.starts_with("  "))
+  entries.map(line => "{line.trim().cut_text(" printed ").0}")
+}
+
+test "each sheet to throw away is listed with its own place, pages and paper" {
+  with_machine(() => {
+    _ = start_daemon()
+    print_long_moore()
+
+    // The places are those of the booklet that was printed, and not of the one that replaces it.
+    _ = staff(each("cancel moore", "correct moore p1 p1 p1 p1 --cover blue"))
+    expect to_throw_away() == [
+      "1: 2 copies of sheet 2 of moore (pages 3, 4, 9, 10 of 12, on white)",
+      "2: 2 copies of sheet 3 of moore (pages 5, 6, 7, 8 of 12, on white)",
+      "3: 2 copies of sheet 1 of moore (pages 1, 2, 11, 12 of 12, on ivory)",
+    ]
+  })
+}
+
+test "`discarded` takes off just the numbers that it's given, and none is used again" {
+  with_machine(() => {
+    _ = start_daemon()
+    print_long_moore()
+    _ = staff("correct moore --page 1 p2 --page 3 p4 --page 5 p6")
+    (numbers, left) = each(("2", "13"), ("3", "12"), ("3 1", "2"), ("2 3 1", ""))
+    _ = staff("discarded {numbers}")
+    expect refusal("discarded {numbers}").contains("nothing to throw away has the number")
+
+    wait(1m)
+    power_loss()
+    _ = start_daemon()
+    _ = staff("cancel moore")
+    expect to_throw_away().map(entry => "{entry[..1]}").join("") == "{left}4"
+  })
+}

@@ -18,7 +18,7 @@ pub type Refusal =
   | no_such_discard(Int)
   | not_yet_discarded(Int)
 
-// A sheet, and where it stood in its booklet when it was printed.
+// A sheet, and where it stood in its booklet when it was fed, or when it was last approved.
 pub data PlacedSheet { name: Name, sheet: Sheet, position: Size, page_count: Size }
   where position < page_count / 4
 
@@ -65,6 +65,22 @@ pub type Spool {
   claim every method except [mark_discarded] { @discards.starts_with(old @discards) }
   claim every method except [resume] { (old @hold) is none or @hold is not none }
 
+  // Each entry that's added to that list gets a number that none has had before.
+  claim every method except [mark_discarded] {
+    every at, discard in @discards[(old @discards).size..] {
+      discard.number == old @last_discard + at + 1
+    }
+  }
+
+  claim every method {
+    @last_discard == old @last_discard + max(@discards.size - (old @discards).size, 0)
+  }
+
+  // Nothing else is added to it, so staff are never told to throw away a sheet for no reason.
+  claim every method except [mark_discarded, settle, correct, cancel, list_piles, list_discard] {
+    @discards == old @discards
+  }
+
 pub Spool is Json { is_saved = true }
 
 spec fn Spool.counted(self, name: Name, sheet: Sheet) -> Int {
@@ -81,12 +97,21 @@ spec fn lists(discards: [Discard], name: Name, sheet: Sheet, count: Int) -> Bool
   }
 }
 
+// Staff find a sheet by its position and its page numbers, so those have to be the sheet's own.
+spec fn PlacedSheet.is_in(self, design: Design) -> Bool {
+  @page_count == design.pages.size and design.sheet(@position) == @sheet
+}
+
 // Sheets that are still approved stay counted. All the others are newly listed to be thrown away,
-// and nothing else is.
+// with their counts and their places, and nothing else is.
 spec fn is_sorted_out(before: Spool, after: Spool) -> Bool {
   added = after.discards[before.discards.size..]
   (every discard in added {
-    not after.is_approved(discard.placed.name, discard.placed.sheet)
+    placed = discard.placed
+    not after.is_approved(placed.name, placed.sheet)
+      and 0 < discard.count == before.counted(placed.name, placed.sheet)
+      and before.booklets.get(placed.name) is some(wanted)
+      and placed.is_in(wanted.design)
   })
     and every name: Name, sheet: Sheet {
       had = before.counted(name, sheet)
@@ -164,7 +189,11 @@ fn Spool.list_piles(
 ) {
   claim identical(@booklets, old @booklets)
   claim every discard in @discards[(old @discards).size..] {
-    discard.placed.name == name and piles.has(discard.placed.sheet)
+    discard.placed.name == name
+      and discard.placed.is_in(design)
+      and discard.count > 0
+      and piles.get(discard.placed.sheet) == discard.count
+      and discard.reason == reason
   }
 
   claim every sheet, count in piles {
@@ -220,10 +249,19 @@ pub fn Spool.settle(edit self, outcome: Outcome, now: Moment) {
     @counted(name, sheet) == (old self).counted(name, sheet) + if is_good { 1 } else { 0 }
   }
 
-  // A sheet that may have come out is either counted or listed to be thrown away.
-  claim if (old @feeding) is some(placed) and outcome is not :not_sent(_) {
-    @counted(placed.name, placed.sheet) > (old self).counted(placed.name, placed.sheet)
-      or lists(@discards[(old @discards).size..], placed.name, placed.sheet, 1)
+  // A sheet that may have come out is either counted or listed to be thrown away, and not both.
+  claim if (old @feeding) is some(placed) {
+    added = @discards[(old @discards).size..]
+    if outcome is :not_sent(_)
+        or @counted(placed.name, placed.sheet) > (old self).counted(placed.name, placed.sheet) {
+      added.is_empty()
+    } else {
+      added.size == 1
+        and added[0].placed == placed
+        and added[0].count == 1
+        and (added[0].reason is :unconfirmed)
+          == (outcome is not :confirmed or old @is_feed_in_doubt)
+    }
   }
 
   claim @feeding is none and (outcome is :confirmed or @hold is not none)
@@ -276,6 +314,14 @@ fn Spool.list_discard(
 }
 
 pub fn Spool.mark_discarded(edit self, number: Int) {
+  claim succeeds == any discard in old @discards { discard.number == number }
+  claim if fails { @discards == old @discards }
+  claim if succeeds { @discards.size == (old @discards).size - 1 }
+  claim every discard in @discards { (old @discards).has(discard) }
+
+  // Nothing that staff haven't thrown away is forgotten.
+  claim every discard in old @discards { discard.number == number or @discards.has(discard) }
+
   at = @discards.find_where(discard => discard.number == number)
     else fail Refusal.no_such_discard(number)
   _ = @discards.remove(at)
