@@ -37,6 +37,9 @@ pub fn Booklet.count(edit self, sheet: Sheet) -> Bool {
 
 pub fn Booklet.uncount(edit self, sheet: Sheet, count: Size) {
   require count <= @counted(sheet)
+  claim every other: Sheet {
+    @counted(other) == (old self).counted(other) - if other == sheet { count } else { 0 }
+  }
 
   if edit @piles.get(sheet) is some(pile) { pile -= count }
 }
@@ -59,9 +62,27 @@ pub fn Booklet.revise(edit self, design: Design) -> Map<Sheet, Size> {
   outdated
 }
 
+// Whether all of the copies together need more of this sheet than have been counted.
+pub spec fn Booklet.is_short_of(self, sheet: Sheet) -> Bool {
+  @counted(sheet) < @copies * @design.uses(sheet)
+}
+
 // Returns how many more copies have to be printed of the sheet at each position. Sheets that are
 // alike, such as blank ones, share a pile, which goes to the outermost first.
 pub fn Booklet.missing(self) -> List<Size> {
+  claim result.size == @design.sheet_count()
+
+  // No sheet is asked for once there are enough good copies of it.
+  claim every position, count in result {
+    if count > 0 { @is_short_of(@design.sheet(position)) }
+  }
+
+  // A sheet that's like no other is missing just the copies that haven't been counted.
+  claim every position, count in result {
+    sheet = @design.sheet(position)
+    if @design.uses(sheet) == 1 { count == max(@copies - @counted(sheet), 0) }
+  }
+
   sheets = @design.sheets()
   List.filled_by(sheets.size, position => {
     alike = sheets[..position + 1].count(other => other == sheets[position])

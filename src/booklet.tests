@@ -50,3 +50,39 @@ test "a sheet that new pages have moved inward is still good" {
   expect order.revise(lettered("abWXcdefYZgh")).is_empty()
   expect order.missing() == [0, 2, 0]
 }
+
+type Letter = a | b
+type FewCopies = Int where 1 <= it <= 3
+type Position = Int where 0 <= it < 5
+
+test "what's missing is just what's needed, however many sheets are alike" (
+  letters: [Letter; 5],
+  is_one_paper: Bool,
+  copies: FewCopies,
+  printed: List<Position>,
+) {
+  // All four pages of a sheet have its letter.
+  half = letters[..].map(letter => letter.name.repeat(2))
+  design = lettered(half.join("") + half.reversed().join(""))
+  var order = Booklet.new(Moment.epoch(), copies, Design {
+    ..design,
+    cover_paper: if is_one_paper { "white" } else { "ivory" },
+  })
+
+  for position in printed { order.print([position]) }
+
+  // Deal each printed sheet to the outermost place that has room for it.
+  var missing: List<Size> = List.filled(5, copies)
+  for position in printed {
+    for place in 0..5 {
+      is_same_paper = is_one_paper or (place == 0) == (position == 0)
+      if letters[place] == letters[position] and is_same_paper and missing[place] > 0 {
+        missing[place] -= 1
+        break
+      }
+    }
+  }
+
+  expect order.missing() == missing
+  expect order.is_printed() == (missing.sum() == 0)
+}

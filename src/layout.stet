@@ -56,12 +56,17 @@ pub fn Design.sheet(self, position: Size) -> Sheet {
 }
 
 pub fn Design.sheets(self) -> List<Sheet> {
+  claim 4 * result.size == @pages.size and every at, sheet in result { sheet == @sheet(at) }
+
   List.filled_by(@sheet_count(), position => @sheet(position))
 }
 
 pub fn Design.has(self, sheet: Sheet) -> Bool {
   any position in 0..@sheet_count() { @sheet(position) == sheet }
 }
+
+// How many of this sheet go into one copy.
+pub spec fn Design.uses(self, sheet: Sheet) -> Int { @sheets().count(other => other == sheet) }
 
 // What a reader finds after turning past `seen` pages of the folded sheets. Up to the middle,
 // that's each sheet's front right and then its back left, going inward. After the middle, it's each

@@ -598,3 +598,19 @@ test "`discarded` takes off just the numbers that it's given, and none is used a
     expect to_throw_away().map(entry => "{entry[..1]}").join("") == "{left}4"
   })
 }
+
+test "as many copies are reprinted as were spoiled, of the sheet with that page" {
+  with_machine(() => {
+    _ = start_daemon()
+    print_long_moore()
+    (page, sheet) = each((3, "10|3|4|9"), (10, "10|3|4|9"), (6, "8|5|6|7"), (7, "8|5|6|7"))
+    count = each(1, 2)
+    expect staff("spoiled moore --page {page} --count {count}").contains("{6 - count}/6")
+    expect refusal("spoiled moore --page 0").contains("no page 0")
+
+    _ = staff("load white")
+    wait(1m)
+    expect staff("status").contains("6/6     complete")
+    expect sheets_sent()[6..] == List.filled(count, "{sheet}")
+  })
+}

@@ -61,6 +61,11 @@ pub type Spool {
     every name: Name, sheet: Sheet { @counted(name, sheet) <= (old self).counted(name, sheet) }
   }
 
+  // A good sheet stays counted until staff say otherwise.
+  claim every method except [correct, cancel, collect, spoil] {
+    every name: Name, sheet: Sheet { @counted(name, sheet) >= (old self).counted(name, sheet) }
+  }
+
   // Only staff take something off the list to throw away, or end a hold.
   claim every method except [mark_discarded] { @discards.starts_with(old @discards) }
   claim every method except [resume] { (old @hold) is none or @hold is not none }
@@ -89,6 +94,15 @@ spec fn Spool.counted(self, name: Name, sheet: Sheet) -> Int {
 
 spec fn Spool.is_approved(self, name: Name, sheet: Sheet) -> Bool {
   @booklets.get(name) is some(wanted) and wanted.design.has(sheet)
+}
+
+// Pages 1 and 2 and the last two are on the cover, the next two from each end on the sheet inside
+// it, and so on.
+spec fn Spool.sheet_with_page(self, name: Name, page: Int) -> Sheet? {
+  design = (try @booklets.get(name)).design
+  if page < 1 or page > design.pages.size { return none }
+  leaf = (page - 1) / 2
+  design.sheet(if leaf < design.sheet_count() { leaf } else { 2 * design.sheet_count() - 1 - leaf })
 }
 
 spec fn lists(discards: [Discard], name: Name, sheet: Sheet, count: Int) -> Bool {
@@ -173,6 +187,12 @@ pub fn Spool.cancel(edit self, name: Name, now: Moment) {
 
 // Forgets a complete booklet, whose sheets have been taken away.
 pub fn Spool.collect(edit self, name: Name) {
+  claim succeeds == (old self).is_complete(name)
+  claim if succeeds { not @booklets.has(name) }
+  claim every other: Name, sheet: Sheet {
+    (succeeds and other == name) or @counted(other, sheet) == (old self).counted(other, sheet)
+  }
+
   if not @booklets.has(name) { fail Refusal.no_such_booklet(name) }
   if not @is_complete(name) { fail Refusal.not_complete(name) }
   @booklets.retain((other, _) => other != name)
@@ -225,6 +245,8 @@ pub fn Spool.feed(edit self, name: Name, position: Size) -> PlacedSheet {
   require @can_feed() and @booklets.has(name)
   require @booklets[name].missing()[position] > 0
   require @paper == @booklets[name].design.sheet(position).paper
+  claim @feeding == result and result.name == name and result.position == position
+  claim result.is_in(@booklets[name].design) and @booklets[name].is_short_of(result.sheet)
 
   design = @booklets[name].design
   placed = PlacedSheet {
@@ -330,6 +352,14 @@ pub fn Spool.mark_discarded(edit self, number: Int) {
 // Stops counting some copies of the sheet that has this page, which were damaged after the printer
 // confirmed them.
 pub fn Spool.spoil(edit self, name: Name, page: Int, count: Size) {
+  claim succeeds
+    == ((old self).sheet_with_page(name, page) is some(sheet)
+      and count <= (old self).counted(name, sheet))
+  claim every other: Name, sheet: Sheet {
+    is_spoiled = succeeds and other == name and (old self).sheet_with_page(name, page) == sheet
+    @counted(other, sheet) == (old self).counted(other, sheet) - if is_spoiled { count } else { 0 }
+  }
+
   edit wanted = @booklets.get(name) else fail Refusal.no_such_booklet(name)
   page_count = wanted.design.pages.size
   if not (1 <= page <= page_count) { fail Refusal.no_such_page(page, page_count) }
