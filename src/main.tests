@@ -153,6 +153,12 @@ fn sheets_sent() -> List<Text> {
   Exec.calls.filter(call => call[0] == "press").map(call => call[1..].map(number_of).join("|"))
 }
 
+// The same, with the paper that the printer was told to expect before each.
+fn sheets_with_papers() -> List<Text> {
+  sheets = sheets_sent()
+  List.filled_by(sheets.size, at => "{Exec.start_settings[at].settings[2].value} {sheets[at]}")
+}
+
 fn number_of(file: Text) -> Text {
   for number in 1..=12 {
     if file == "./{page_file(number)}" { return "{number}" }
@@ -612,5 +618,45 @@ test "as many copies are reprinted as were spoiled, of the sheet with that page"
     wait(1m)
     expect staff("status").contains("6/6     complete")
     expect sheets_sent()[6..] == List.filled(count, "{sheet}")
+  })
+}
+
+test "a correction carries out each of its options, and leaves the rest alone" {
+  with_machine(() => {
+    _ = start_daemon()
+    print_moore()
+    (options, reprints) = each(
+      ("--inside Cream", ["cream 6|3|4|5"]),
+      ("--cover Cream", ["cream 8|1|2|7"]),
+      ("--cover white --inside ivory", ["ivory 6|3|4|5", "white 8|1|2|7"]),
+      ("--page 3 p9 --page 1 p10 --page 6 p11", ["ivory 8|10|2|7", "white 11|9|4|5"]),
+      ("--page 3 p9 --page 3 p10", ["white 6|10|4|5"]),
+      ("--page 8 p12 p1 p2 p9 p4 p5 p6 p7 p8", ["ivory 12|1|2|7", "white 6|9|4|5"]),
+      ("--page 12 p8 p1 p2 p3 p4 p9 p10 p11 p12 p5 p6 p7 p1", ["white 12|9|10|11"]),
+    )
+    _ = staff("correct moore {options}")
+    for paper in ["cream", "ivory", "white"] {
+      wait(1m)
+      _ = staff("load {paper}")
+    }
+
+    wait(1m)
+    expect staff("status").starts_with("Printer: idle")
+    expect sheets_with_papers()[4..] == reprints.flat_map(sheet => List.filled(2, "{sheet}"))
+  })
+}
+
+test "a paper's name in other capitals is the same paper, so it outdates nothing" {
+  with_machine(() => {
+    _ = start_daemon()
+    _ = staff(submit("moore", "11:00", 2).replace("white", "WHITE"))
+    for paper in ["White", "IVORY"] {
+      _ = staff("load {paper}")
+      wait(1m)
+    }
+
+    before = staff("show moore")
+    expect before.contains("4/4     complete")
+    expect staff("correct moore {each("--inside White", "--cover iVory")}") == before
   })
 }

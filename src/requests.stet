@@ -6,6 +6,23 @@ import ./spool { Refusal, Spool }
 
 // If this fails, it may have made part of the change, so give it a copy of the state.
 pub fn apply(edit state: Spool, request: Request, now: Moment) {
+  // What's approved is just what staff sent.
+  claim if succeeds and request is :submit(sent) {
+    state.booklets.get(sent.name) is some(added)
+      and added.service == sent.service
+      and added.copies == sent.copies
+      and added.design.cover_paper == sent.cover_paper.lower_ascii()
+      and added.design.inside_paper == sent.inside_paper.lower_ascii()
+      and added.design.pages == sent.pages.map(file => layout.digest(file))
+  }
+
+  claim if succeeds and request is :correct(sent) { is_corrected(old state, state, sent) }
+  claim if request is :load(paper) {
+    state.paper == paper.lower_ascii()
+  } else {
+    state.paper == old state.paper
+  }
+
   match request {
     :status => {}
     :show(name) => if not state.booklets.has(name) { fail Refusal.no_such_booklet(name) }
@@ -30,17 +47,55 @@ pub fn apply(edit state: Spool, request: Request, now: Moment) {
   }
 }
 
+// Each thing that the correction gives has been changed, and the rest of the booklet is as it was.
+spec fn is_corrected(before: Spool, after: Spool, sent: Correction) -> Bool {
+  was = before.booklets.get(sent.name) else return false
+  changed = after.booklets.get(sent.name) else return false
+  changed.service == (sent.service else was.service)
+    and changed.copies == (sent.copies else was.copies)
+    and changed.design.cover_paper == (sent.cover_paper else was.design.cover_paper).lower_ascii()
+    and changed.design.inside_paper
+      == (sent.inside_paper else was.design.inside_paper).lower_ascii()
+    and changed.design.pages.size
+      == (if sent.pages.is_empty() { was.design.pages.size } else { sent.pages.size })
+    and (every (page, _) in sent.single_pages { 1 <= page <= changed.design.pages.size })
+    and every at, page in changed.design.pages {
+      page == corrected_page(was.design.pages, sent, sent.single_pages.size, at)
+    }
+}
+
+// The page at index `at`, once the first `count` single pages are in. If two are for the same page,
+// the later one wins.
+spec fn corrected_page(
+  pages: [layout.Digest],
+  sent: Correction,
+  count: Int,
+  at: Int,
+) -> layout.Digest? {
+  if count <= 0 or count > sent.single_pages.size {
+    return if sent.pages.is_empty() { pages.get(at) } else { layout.digest(try sent.pages.get(at)) }
+  }
+
+  (page, file) = sent.single_pages[count - 1]
+  if page == at + 1 { layout.digest(file) } else { corrected_page(pages, sent, count - 1, at) }
+}
+
 fn correct(edit state: Spool, correction: Correction, now: Moment) {
+  claim if succeeds { is_corrected(old state, state, correction) }
+
   was = copy state.booklets.get(correction.name) else fail Refusal.no_such_booklet(correction.name)
   if correction.service is some(service) { check_service(service, now) }
 
+  spec earlier = was.design.pages
   var pages: List<layout.Digest> = if correction.pages.is_empty() {
     was.design.pages
   } else {
     pages_of(correction.pages)
   }
 
-  for (page, file) in correction.single_pages {
+  for done, (page, file) in correction.single_pages {
+    invariant every at, digest in pages { digest == corrected_page(earlier, correction, done, at) }
+
     if not (1 <= page <= pages.size) { fail Refusal.no_such_page(page, pages.size) }
     pages[page - 1] = layout.digest(file)
   }

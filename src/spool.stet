@@ -61,6 +61,11 @@ pub type Spool {
     every name: Name, sheet: Sheet { @counted(name, sheet) <= (old self).counted(name, sheet) }
   }
 
+  // Only staff change what's wanted.
+  claim every method except [submit, correct, cancel, collect] {
+    every name: Name { has_same_order(old self, self, name) }
+  }
+
   // A good sheet stays counted until staff say otherwise.
   claim every method except [correct, cancel, collect, spoil] {
     every name: Name, sheet: Sheet { @counted(name, sheet) >= (old self).counted(name, sheet) }
@@ -94,6 +99,15 @@ spec fn Spool.counted(self, name: Name, sheet: Sheet) -> Int {
 
 spec fn Spool.is_approved(self, name: Name, sheet: Sheet) -> Bool {
   @booklets.get(name) is some(wanted) and wanted.design.has(sheet)
+}
+
+// Whether this booklet is wanted, and if so when, how many and with what text, hasn't changed.
+spec fn has_same_order(before: Spool, after: Spool, name: Name) -> Bool {
+  was = before.booklets.get(name) else return not after.booklets.has(name)
+  after.booklets.get(name) is some(wanted)
+    and wanted.service == was.service
+    and wanted.copies == was.copies
+    and wanted.design == was.design
 }
 
 // Pages 1 and 2 and the last two are on the cover, the next two from each end on the sheet inside
@@ -148,6 +162,18 @@ pub fn Spool.load(edit self, paper: Paper) {
 }
 
 pub fn Spool.submit(edit self, name: Name, service: Moment, copies: Copies, design: Design) {
+  claim succeeds == (not (old @booklets).has(name) and (old @booklets).size < max_booklets)
+  claim if succeeds {
+    @booklets.get(name) is some(added)
+      and added.service == service
+      and added.copies == copies
+      and added.design == design
+  }
+
+  claim every other: Name {
+    (succeeds and other == name) or has_same_order(old self, self, other)
+  }
+
   if @booklets.has(name) { fail Refusal.name_taken(name) }
   if @booklets.size >= max_booklets { fail Refusal.too_many_booklets }
   @booklets[name] = Booklet.new(service, copies, design)
@@ -163,9 +189,13 @@ pub fn Spool.correct(
 ) {
   claim succeeds == (old @booklets).has(name)
   claim if succeeds {
-    @booklets[name].design == design and @booklets[name].copies == copies
+    @booklets.get(name) is some(changed)
+      and changed.service == service
+      and changed.copies == copies
+      and changed.design == design
   }
 
+  claim every other: Name { other == name or has_same_order(old self, self, other) }
   claim if succeeds { is_sorted_out(old self, self) }
 
   edit wanted = @booklets.get(name) else fail Refusal.no_such_booklet(name)
@@ -178,6 +208,8 @@ pub fn Spool.correct(
 
 // Forgets a booklet, and lists all of its sheets to be thrown away.
 pub fn Spool.cancel(edit self, name: Name, now: Moment) {
+  claim succeeds == (old @booklets).has(name)
+  claim every other: Name { other == name or has_same_order(old self, self, other) }
   claim if succeeds { not @booklets.has(name) and is_sorted_out(old self, self) }
 
   canceled = copy @booklets.get(name) else fail Refusal.no_such_booklet(name)
@@ -189,6 +221,10 @@ pub fn Spool.cancel(edit self, name: Name, now: Moment) {
 pub fn Spool.collect(edit self, name: Name) {
   claim succeeds == (old self).is_complete(name)
   claim if succeeds { not @booklets.has(name) }
+  claim every other: Name {
+    (succeeds and other == name) or has_same_order(old self, self, other)
+  }
+
   claim every other: Name, sheet: Sheet {
     (succeeds and other == name) or @counted(other, sheet) == (old self).counted(other, sheet)
   }
