@@ -9,7 +9,7 @@ import ./booklet { Copies }
 import ./client
 import ./daemon
 import ./labels { Name, Paper }
-import ./planning { Timing }
+import ./planning { Allowance, SheetTime, Timing }
 import ./printer
 import ./protocol { Correction, PageFile, Request, Spoilage, Submission }
 import ./spool
@@ -53,9 +53,6 @@ data Serve {
   change_time: Allowance = 3m,    // how long staff take to change the paper
   folding_time: Allowance = 30m,  // how long before its service a booklet has to be printed
 }
-
-type SheetTime = Duration where 1ms <= it <= 1h
-type Allowance = Duration where 0s <= it <= 240h
 
 Serve is cli.Cli { spool as "--spool FOLDER", printer as "--printer PROGRAM" }
 

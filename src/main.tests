@@ -660,3 +660,28 @@ test "a paper's name in other capitals is the same paper, so it outdates nothing
     expect staff("correct moore {each("--inside White", "--cover iVory")}") == before
   })
 }
+
+test "the estimates use the operator's timings, or else the usual ones" {
+  with_machine(() => {
+    // There are 30 sheets to print, and two papers to load.
+    (options, expected) = each(
+      ("", "on time, expected 2027-03-01 09:11"),
+      ("--sheet-time 20s", "LATE, expected 2027-03-01 09:16"),
+      ("--change-time 1m", "on time, expected 2027-03-01 09:07"),
+      ("--folding-time 31m", "LATE, expected 2027-03-01 09:11"),
+      ("--sheet-time 1m --change-time 4m --folding-time 2m", "on time, expected 2027-03-01 09:38"),
+    )
+    _ = start_daemon(options)
+    expect staff(submit("moore", "09:41:30", 10, twelve_pages)).contains("0/30    {expected}\n")
+  })
+}
+
+test "a booklet whose service is moved takes its new place in the order" {
+  with_machine(() => {
+    _ = start_daemon()
+    _ = staff(submit("moore", "11:00", 2))
+    _ = staff(submit("young", "12:00", 2))
+    _ = staff("correct young --service '2027-03-01 10:00'")
+    expect staff("load white").contains("printing sheet 2 of young")
+  })
+}

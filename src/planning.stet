@@ -4,8 +4,11 @@ import ./labels { Name, Paper }
 import ./schedule { Job, Queue, Run }
 import ./spool { Spool }
 
+pub type SheetTime = Duration where 1ms <= it <= 1h
+pub type Allowance = Duration where 0s <= it <= 240h
+
 // The operator's estimates. `folding` is how long before its service a booklet has to be printed.
-pub data Timing { sheet: Duration, paper_change: Duration, folding: Duration }
+pub data Timing { sheet: SheetTime, paper_change: Allowance, folding: Allowance }
 
 pub type Next = idle | print(name: Name, position: Size) | load(name: Name, paper: Paper)
 
@@ -18,6 +21,15 @@ pub data Outlook { estimates: List<Estimate>, papers: List<Paper> }
 pub type Plan { state: read Spool, names: List<Name>, queue: Queue }
 
 pub fn Plan.new(state: Spool, timing: Timing, now: Moment) -> Plan {
+  claim identical(result.state, state) and result.names == state.by_service_time()
+  claim result.queue.now == now.ms()
+    and result.queue.loaded == state.paper
+    and result.queue.change_time == timing.paper_change.ms()
+  claim result.queue.jobs.size == result.names.size
+  claim every at, name in result.names {
+    is_job_for(result.queue.jobs[at], state.booklets[name], timing)
+  }
+
   names = state.by_service_time()
   queue = Queue {
     jobs: names.map(name => job_for(state.booklets[name], timing)),
@@ -29,7 +41,18 @@ pub fn Plan.new(state: Spool, timing: Timing, now: Moment) -> Plan {
   Plan { state, names, queue }
 }
 
+// The job allows time for every sheet that's missing, on that sheet's paper.
+spec fn is_job_for(job: Job, wanted: Booklet, timing: Timing) -> Bool {
+  job.due == (wanted.service - timing.folding).ms()
+    and job.cover.paper == wanted.design.cover_paper
+    and job.inside.paper == wanted.design.inside_paper
+    and job.cover.time == wanted.missing()[0] * timing.sheet.ms()
+    and job.cover.time + job.inside.time == wanted.missing().sum() * timing.sheet.ms()
+}
+
 fn job_for(wanted: Booklet, timing: Timing) -> Job {
+  claim is_job_for(result, wanted, timing)
+
   missing = wanted.missing()
   (covers, insides) = (missing[0], missing[1..].sum())
   Job {
@@ -40,6 +63,15 @@ fn job_for(wanted: Booklet, timing: Timing) -> Job {
 }
 
 pub fn Plan.next(self) -> Next {
+  // It's the schedule's own step.
+  claim last Queue.next_step returned step and match step {
+    none => result is :idle
+    some(:load(job, paper)) => result == :load(@names[job], paper)
+    some(:print(job, part)) => result is :print(name, position)
+      and name == @names[job]
+      and (position == 0) == (part is :cover)
+  }
+
   match @queue.next_step() else return :idle {
     :load(job, paper) => :load(@names[job], paper)
     :print(job, :cover) => :print(@names[job], 0)
@@ -49,6 +81,9 @@ pub fn Plan.next(self) -> Next {
 
 // All copies of one sheet are printed together, so that they make one pile to fold or throw away.
 fn next_inside_sheet(wanted: Booklet) -> Size {
+  claim result > 0 and wanted.missing()[result] > 0
+  claim every position in 1..result { wanted.missing()[position] == 0 }
+
   after_cover = wanted.missing()[1..].find_where(count => count > 0)
     else panic("the schedule only chooses a part that has work left")
   after_cover + 1

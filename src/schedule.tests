@@ -130,3 +130,17 @@ test "deciding afresh after each sheet meets the forecast, and harms no booklet"
   expect grouped.sheets.all(sheets => sheets.is_empty()) and grouped.ready == forecast.ready
   for at, job in small { expect grouped.ready[at] <= max(job.due, in_order.ready[at]) }
 }
+
+test "work isn't brought forward if that would cost a booklet behind it a change of paper" {
+  // If the second job no longer ends on white, the third begins with blue and doesn't end on it.
+  nothing = Run { paper: "white", time: 0 }
+  blue = Run { paper: "blue", time: 10 }
+  long = Job { due: 9999, cover: blue, inside: Run { paper: "white", time: 5000 } }
+  ahead: List<Job> = [Job { ..usual(999), inside: nothing }, usual(9999), long]
+
+  // In order, the last job is ready at 5360.
+  expect queue("white", ahead + [Job { due: 5459, cover: blue, inside: nothing }]).next_step()
+    == :load(0, "ivory")
+  expect queue("white", ahead + [Job { due: 5460, cover: blue, inside: nothing }]).next_step()
+    == :print(1, :inside)
+}

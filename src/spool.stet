@@ -269,6 +269,11 @@ fn Spool.list_piles(
 
 // Of two booklets with the same service time, the one that was submitted first comes first.
 pub fn Spool.by_service_time(self) -> List<Name> {
+  claim is_permutation(result, @booklets.keys())
+  claim every at in 1..result.size {
+    @booklets[result[at - 1]].service <= @booklets[result[at]].service
+  }
+
   @booklets.keys().sorted_by(name => @booklets[name].service)
 }
 

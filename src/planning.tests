@@ -1,0 +1,122 @@
+// Prints real spools a sheet at a time, and times them against a plain model that saves no changes.
+import ./layout { Design }
+
+type Stock = ivory | white | cream
+type Few = Int where 1 <= it <= 3
+type Minutes = Int where 0 <= it <= 60
+
+// A blank booklet's sheets are all alike, but for their paper.
+data Order {
+  service: Minutes,
+  copies: Few,
+  sheets: Few,
+  cover: Stock,
+  inside: Stock,
+  is_blank: Bool,
+}
+
+type Orders = List<Order> where it.size <= 5
+
+data Pace { sheet: Few, paper_change: Few, folding: Few }
+
+fn at_minute(minute: Int) -> Moment { Moment.epoch() + 1m * minute }
+
+fn Order.design(self) -> Design {
+  pages = List.filled_by(4 * @sheets, page => layout.digest(if @is_blank { "" } else { "{page}" }))
+  Design { cover_paper: @cover.name, inside_paper: @inside.name, pages }
+}
+
+// Each booklet is named by its position.
+fn spool_of(orders: [Order], loaded: Stock?) -> Spool {
+  var state = Spool.new()
+  if loaded is some(stock) { state.load(stock.name) }
+  for at, order in orders {
+    state.submit("{at}", at_minute(order.service), order.copies, order.design())
+  }
+
+  state
+}
+
+// Returns when each booklet is ready if they're printed whole, in order of service time.
+fn ready_in_order(orders: [Order], first_loaded: Stock?, pace: Pace) -> Map<Text, Moment> {
+  var ready = Map<Text, Moment>(), minute = 0, loaded = first_loaded
+  for service in 0..=60 {
+    for at, order in orders {
+      if order.service != service { continue }
+      var papers: List<Stock> = [order.cover]
+      if order.sheets > 1 {
+        papers.insert(if loaded == order.inside { 0 } else { 1 }, order.inside)
+      }
+
+      for paper in papers {
+        if loaded != paper { minute += pace.paper_change }
+        loaded = paper
+      }
+
+      minute += order.copies * order.sheets * pace.sheet
+      ready["{at}"] = at_minute(minute)
+    }
+  }
+
+  ready
+}
+
+test "a spool that's printed as planned meets its estimates, and no booklet is harmed" (
+  orders: Orders,
+  loaded: Stock?,
+  pace: Pace,
+) {
+  timing = Timing {
+    sheet: 1m * pace.sheet,
+    paper_change: 1m * pace.paper_change,
+    folding: 1m * pace.folding,
+  }
+
+  var state = spool_of(orders, loaded), now = at_minute(0)
+  outlook = Plan.new(state, timing, now).outlook()
+  var ready = Map<Text, Moment>(), papers = List<Paper>(), sheet_count = 0
+  loop {
+    match Plan.new(state, timing, now).next() {
+      :idle => break
+      :load(_, paper) => {
+        now += timing.paper_change
+        state.load(paper)
+        papers.push(paper)
+      }
+      :print(name, position) => {
+        _ = state.feed(name, position)
+        now += timing.sheet
+        state.settle(:confirmed, now)
+        ready[name] = now
+        sheet_count += 1
+      }
+    }
+  }
+
+  expect sheet_count == orders.sum(order => order.copies * order.sheets)
+  expect papers == outlook.papers
+
+  in_order = ready_in_order(orders, loaded, pace)
+  expect outlook.estimates.map(estimate => "{estimate.name}") == in_order.keys()
+  for at, order in orders {
+    (name, due) = ("{at}", at_minute(order.service - pace.folding))
+    expect state.is_complete(name) and ready[name] <= max(due, in_order[name])
+    expect outlook.estimates.has(Estimate { name, ready: ready[name], is_late: ready[name] > due })
+  }
+}
+
+test "a booklet that's ready just when it's due isn't late" {
+  order = Order {
+    service: 10,
+    copies: 2,
+    sheets: 3,
+    cover: :ivory,
+    inside: :white,
+    is_blank: false,
+  }
+
+  timing = Timing { sheet: 1m, paper_change: 3m, folding: 1m }
+  state = spool_of([order], :white)
+  expect not Plan.new(state, timing, at_minute(0)).outlook().estimates[0].is_late
+  expect Plan.new(state, timing, at_minute(0) + 1ms).outlook().estimates[0].is_late
+}
