@@ -12,7 +12,8 @@ pub data Timing { sheet: SheetTime, paper_change: Allowance, folding: Allowance 
 
 pub type Next = idle | print(name: Name, position: Size) | load(name: Name, paper: Paper)
 
-pub data Estimate { name: Name, ready: Moment, is_late: Bool }
+// `ready` is none if it's too far off for a Moment, as a full spool on a very slow printer can be.
+pub data Estimate { name: Name, ready: Moment?, is_late: Bool }
 
 // `estimates` has every booklet, in order of service time.
 pub data Outlook { estimates: List<Estimate>, papers: List<Paper> }
@@ -93,7 +94,7 @@ pub fn Plan.outlook(self) -> Outlook {
   forecast = @queue.forecast()
   estimates = List.filled_by(@names.size, job => Estimate {
     name: @names[job],
-    ready: Moment.from_ms(forecast.ready[job]),
+    ready: Moment.checked_from_ms(forecast.ready[job]),
     is_late: forecast.ready[job] > @queue.jobs[job].due,
   })
 

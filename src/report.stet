@@ -65,7 +65,8 @@ fn progress(state: Spool, estimate: Estimate, local: zone.Zone) -> Text {
   }
 
   verdict = if estimate.is_late { "LATE" } else { "on time" }
-  "{verdict}, expected {local.format(time_pattern, estimate.ready)}"
+  ready = estimate.ready else return "{verdict}, not expected for thousands of years"
+  "{verdict}, expected {local.format(time_pattern, ready)}"
 }
 
 fn sheet_table(name: Name, listed: Booklet) -> Text {

@@ -53,3 +53,7 @@ with daemon(printer="./press"):
             except ConnectionError:
                 break  # The daemon has heard enough.
         assert "too large" in connection.makefile().readline()
+
+# At the slowest pace that's allowed, the last of them is 28,000 years off.
+with daemon("--sheet-time", "1h", "--change-time", "240h"):
+    assert "b498" in timed("status").split("LATE, not expected for thousands of years")[-2]
