@@ -1,6 +1,7 @@
 // The command line. `booklets serve` is the daemon, and each other command sends it one request.
 import cli
 import error
+import exec
 import io
 import settings
 import system
@@ -12,12 +13,20 @@ import ./labels { Name, Paper }
 import ./planning { Allowance, SheetTime, Timing }
 import ./printer
 import ./protocol { Correction, PageFile, Request, Spoilage, Submission }
+import ./requests
 import ./spool
 
 // Nothing counts as confirmed unless the printer command has just confirmed it.
 claim before spool.Spool.settle(_, outcome, _) {
   outcome is not :confirmed or last printer.Printer.take_outcome returned some(:confirmed)
 }
+
+// There's one way to the printer, and only staff's requests load paper or clear a jam.
+claim never uses exec.Exec.spawn except [printer.Printer.start]
+claim never uses printer.Printer.start except [daemon.Daemon.feed]
+claim never uses spool.Spool.load except [requests.apply]
+claim never uses spool.Spool.resume except [requests.apply]
+claim never uses spool.Spool.mark_discarded except [requests.apply]
 
 // Prints funeral booklets in time for their services.
 data Options {

@@ -685,3 +685,56 @@ test "a booklet whose service is moved takes its new place in the order" {
     expect staff("load white").contains("printing sheet 2 of young")
   })
 }
+
+test "after a jam, nothing but `resume` starts the printing, even after a restart" {
+  with_machine(() => {
+    _ = start_daemon()
+    Exec.register_once("press", Script { code: 1, steps: [:stderr("jam\n")] })
+    start_moore()
+    wait(1m)
+    for command in [
+      "pause",
+      "load white",
+      "discarded 1",
+      "correct moore --page 3 p9",
+      submit("young", "10:00", 1),
+      "cancel young",
+    ] {
+      _ = staff(command)
+      wait(1m)
+    }
+
+    kill()
+    _ = start_daemon()
+    expect staff("load white")
+      .contains("stopped until you resume, because the printer command exited with 1: jam")
+    wait(1m)
+    expect sheets_sent().size == 1
+    expect staff("resume").contains("printing sheet 2 of moore")
+  })
+}
+
+test "`resume` doesn't say that the paper has been changed" {
+  with_machine(() => {
+    _ = start_daemon()
+    start_moore()
+    wait(1m)
+    for command in ["pause", "spoiled moore --page 3", "resume"] { _ = staff(command) }
+    wait(1m)
+    expect staff("status").contains("waiting to hear which paper") and sheets_sent().size == 2
+  })
+}
+
+test "a doubt about one sheet's paper doesn't hang over the next" {
+  with_machine(() => {
+    _ = start_daemon()
+    start_moore()
+    _ = staff("load ivory")
+    wait(1m)
+    _ = staff("discarded 1")
+    _ = staff("resume")
+    wait(1m)
+    expect staff("status").contains("2/4") and to_throw_away().is_empty()
+    expect sheets_with_papers() == ["white 6|3|4|5", "ivory 8|1|2|7", "ivory 8|1|2|7"]
+  })
+}

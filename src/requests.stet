@@ -23,6 +23,11 @@ pub fn apply(edit state: Spool, request: Request, now: Moment) {
     state.paper == old state.paper
   }
 
+  claim if request is not :resume and old state.hold is not none { state.hold is not none }
+  claim every discard in old state.discards {
+    state.discards.has(discard) or (request is :discarded(numbers) and numbers.has(discard.number))
+  }
+
   match request {
     :status => {}
     :show(name) => if not state.booklets.has(name) { fail Refusal.no_such_booklet(name) }

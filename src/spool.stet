@@ -75,6 +75,15 @@ pub type Spool {
   claim every method except [mark_discarded] { @discards.starts_with(old @discards) }
   claim every method except [resume] { (old @hold) is none or @hold is not none }
 
+  // Only staff say which paper is loaded, and the question stays open until they do.
+  claim every method except [load] {
+    @paper == old @paper and (@is_changing_paper or not old @is_changing_paper)
+  }
+
+  // The sheet that's with the printer isn't forgotten, and nor is a doubt about its paper.
+  claim every method except [feed, settle] { @feeding == old @feeding }
+  claim every method except [feed, load] { @is_feed_in_doubt == old @is_feed_in_doubt }
+
   // Each entry that's added to that list gets a number that none has had before.
   claim every method except [mark_discarded] {
     every at, discard in @discards[(old @discards).size..] {
@@ -156,6 +165,10 @@ pub fn Spool.new() -> Spool { Spool {} }
 pub fn Spool.ask_for_paper(edit self) { @is_changing_paper = true }
 
 pub fn Spool.load(edit self, paper: Paper) {
+  claim @paper == paper and not @is_changing_paper
+  claim @is_feed_in_doubt
+    == (old @is_feed_in_doubt or (@feeding is some(fed) and fed.sheet.paper != paper))
+
   if @feeding is some(fed) and fed.sheet.paper != paper { @is_feed_in_doubt = true }
   @paper = paper
   @is_changing_paper = false
@@ -287,6 +300,8 @@ pub fn Spool.feed(edit self, name: Name, position: Size) -> PlacedSheet {
   require @booklets[name].missing()[position] > 0
   require @paper == @booklets[name].design.sheet(position).paper
   claim @feeding == result and result.name == name and result.position == position
+  claim old @feeding is none and @hold is none and not @is_changing_paper
+  claim @paper == result.sheet.paper and not @is_feed_in_doubt
   claim result.is_in(@booklets[name].design) and @booklets[name].is_short_of(result.sheet)
 
   design = @booklets[name].design
@@ -327,7 +342,12 @@ pub fn Spool.settle(edit self, outcome: Outcome, now: Moment) {
     }
   }
 
-  claim @feeding is none and (outcome is :confirmed or @hold is not none)
+  claim @feeding is none
+  claim if outcome is :confirmed and not old @is_feed_in_doubt {
+    @hold == old @hold
+  } else {
+    @hold is some(:fault(_))
+  }
 
   fed = @feeding.take() else panic("only a sheet that was fed has an outcome")
   match outcome {
@@ -358,6 +378,9 @@ pub fn Spool.pause(edit self) {
 
 // An unconfirmed sheet can only be told from the good ones while it's the last that came out.
 pub fn Spool.resume(edit self) {
+  claim succeeds == every discard in @discards { discard.reason is not :unconfirmed }
+  claim @hold == if succeeds { none } else { old @hold }
+
   if @discards.first_where(discard => discard.reason is :unconfirmed) is some(discard) {
     fail Refusal.not_yet_discarded(discard.number)
   }
