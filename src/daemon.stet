@@ -87,6 +87,10 @@ fn Daemon.serve(edit self, signals: sockets.SignalQueue) {
 fn Daemon.plan(self) -> Plan { Plan.new(@state, @timing, Clock.now()) }
 
 fn Daemon.settle(edit self, outcome: Outcome) {
+  claim if succeeds {
+    last Storage.save(_, saved) returned _ and identical(saved, @state)
+  }
+
   @state.settle(outcome, Clock.now())
   @disk.save(@state)
   @remove_unused_pages()
@@ -146,6 +150,27 @@ fn Daemon.remove_unused_pages(self) {
 }
 
 fn Daemon.answer(edit self, request: Request) -> Reply {
+  // The daemon only says yes to a change once the state that has it is saved.
+  claim if succeeds and result is :done(_) and request is not :status | :show(_) {
+    any requests.apply(changed, applied, _) returned _ {
+      applied == request and any Storage.save(_, saved) returned _ { identical(saved, changed) }
+    }
+  }
+
+  claim if succeeds and result is :done(_) {
+    Storage.save_page never failed and Storage.save never failed
+  }
+
+  claim if succeeds and result is :refused(_) {
+    identical(@state, old @state) and Storage.save never called
+  }
+
+  // Whichever state a crash leaves, its pages are there.
+  claim before Storage.save_page(_, _) { Storage.save never called }
+  claim before Storage.remove_pages_except(_, in_use) {
+    last Storage.save(_, saved) returned _ and in_use == saved.pages_in_use()
+  }
+
   var changed = copy @state
   requests.apply(edit changed, request, Clock.now()) catch e { return :refused(report.refusal(e)) }
   if request is not :status | :show(_) {

@@ -738,3 +738,61 @@ test "a doubt about one sheet's paper doesn't hang over the next" {
     expect sheets_with_papers() == ["white 6|3|4|5", "ivory 8|1|2|7", "ivory 8|1|2|7"]
   })
 }
+
+test "each kind of request that was acknowledged survives a power cut" {
+  with_machine(() => {
+    _ = start_daemon()
+    print_moore()
+    _ = staff("pause")
+    _ = staff(submit("young", "12:00", 1, "p1 p2 p3 p9"))
+    _ = staff("resume")
+    wait(1m)
+    _ = staff("correct young --page 1 p10 --cover blue")
+    command = each(
+      submit("adams", "13:00", 3, "p11 p12 p1 p2"),
+      "correct moore --page 3 p11 --copies 4 --service '2027-03-01 13:00'",
+      "cancel moore",
+      "collect moore",
+      "spoiled moore --page 3 --count 2",
+      "discarded 1",
+      "load cream",
+      "pause",
+    )
+    before = staff("status")
+    _ = staff(command)
+    after = staff("status")
+    expect after != before
+
+    power_loss()
+    _ = start_daemon()
+    expect staff("status") == after
+  })
+}
+
+test "a correction's pages survive a power cut, and so does each sheet that was counted" {
+  with_machine(() => {
+    _ = start_daemon()
+    _ = staff(submit("moore", "11:00", 1))
+    _ = staff("correct moore --page 3 p10 p9 p2 p3 p4 p5 p6 p7 p8")
+    for paper in ["white", "ivory"] {
+      power_loss()
+      _ = start_daemon()
+      _ = staff("load {paper}")
+      wait(1m)
+    }
+
+    power_loss()
+    _ = start_daemon()
+    expect staff("status").contains("2/2     complete")
+    expect sheets_sent() == ["6|10|4|5", "8|9|2|7"]
+  })
+}
+
+test "a state that can't be read isn't taken for an empty one" {
+  with_machine(() => {
+    write_file("spool/state.json/in the way", "")
+    write_file(page_file(1), "page 1")
+    expect start_command(serve_command).wait_for_exit(5s) == 3
+    expect read_file(page_file(1)) == "page 1"
+  })
+}

@@ -454,6 +454,14 @@ pub fn Spool.is_complete(self, name: Name) -> Bool {
 
 // Returns the pages whose files are still needed.
 pub fn Spool.pages_in_use(self) -> Set<Digest> {
+  claim every _, wanted in @booklets {
+    every page in wanted.design.pages { result.has(page) }
+  }
+
+  claim if @feeding is some(fed) {
+    every page in fed.sheet.pages { result.has(page) }
+  }
+
   var pages = Set<Digest>()
   for _, wanted in @booklets { pages.extend(wanted.design.pages) }
   if @feeding is some(fed) { pages.extend(fed.sheet.pages) }
