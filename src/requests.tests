@@ -1,7 +1,8 @@
 // Plays random days at the funeral home against a model of the real sheets in the tray.
+import json
 import ./planning { Plan, Timing }
 import ./protocol { Spoilage, Submission }
-import ./spool { Outcome, PlacedSheet }
+import ./spool { Discard, Outcome, PlacedSheet }
 
 // With so few of each, booklets often share papers, and sheets are often alike.
 type Family = moore | young
@@ -16,10 +17,13 @@ type Event =
   | order(Family, Order)  // This is a correction if the booklet is there already.
   | reword(Family, PageIndex)
   | cancel(Family)
-  | crumple(Family, PageIndex)
+  | collect(Family)
+  | crumple(Family, PageIndex, copies: Few)
   | change_paper(Stock)
   | work(sheets: Few)
   | jam(comes_out: Bool)
+  | fail_to_send
+  | throw_away_one(from_end: Few)
   | tidy_up
 
 // A sheet as a person would see it, with its pages in the order that they're read.
@@ -104,18 +108,30 @@ fn Home.finish_sheet(edit self, outcome: Outcome, comes_out: Bool) {
   if @state.hold is none { @tray.push(sheet) } else { @mangled.push(sheet) }
 }
 
-fn Home.tidy_up(edit self) {
-  for discard in copy @state.discards {
-    if discard.reason is :unconfirmed {
-      @mangled.clear()
-    } else {
-      for _ in 0..discard.count { @throw_away(as_seen(discard.placed)) }
-    }
-
-    @ask(:discarded([discard.number]))
+fn Home.carry_out(edit self, discard: Discard) {
+  if discard.reason is :unconfirmed {
+    @mangled.clear()
+  } else {
+    for _ in 0..discard.count { @throw_away(as_seen(discard.placed)) }
   }
 
+  @ask(:discarded([discard.number]))
+}
+
+fn Home.tidy_up(edit self) {
+  for discard in copy @state.discards { @carry_out(discard) }
   @ask(:resume)
+}
+
+fn Home.collect(edit self, name: Str) {
+  if not @state.is_complete(name) {
+    expect @ask(:collect(name)) fails
+    return
+  }
+
+  @ask(:collect(name))
+  _ = @orders.swap_remove(name)
+  @tray.retain(sheet => sheet.name != name)
 }
 
 fn Home.place_order(edit self, name: Str, order: Order) {
@@ -140,14 +156,15 @@ fn Home.reword(edit self, name: Str, index: Size) {
   @ask(:correct(Correction { name, single_pages: [(index + 1, file)] }))
 }
 
-fn Home.crumple(edit self, name: Str, index: Size) {
+fn Home.crumple(edit self, name: Str, index: Size, copies: Few) {
   order = copy @orders.get(name) else return
   if index >= 4 * order.sheets { return }
   leaf = index / 2
   sheet = order.one_copy(name)[if leaf < order.sheets { leaf } else { 2 * order.sheets - 1 - leaf }]
-  if @kept(sheet) == 0 { return }
-  @throw_away(sheet)
-  @ask(:spoiled(Spoilage { name, page: index + 1, count: 1 }))
+  count = min(copies, @kept(sheet))
+  if count == 0 { return }
+  for _ in 0..count { @throw_away(sheet) }
+  @ask(:spoiled(Spoilage { name, page: index + 1, count }))
 }
 
 fn Home.play(edit self, event: Event) {
@@ -157,14 +174,33 @@ fn Home.play(edit self, event: Event) {
     :cancel(family) => if @orders.swap_remove(family.name) is not none {
       @ask(:cancel(family.name))
     }
-    :crumple(family, index) => @crumple(family.name, index)
+    :collect(family) => @collect(family.name)
+    :crumple(family, index, copies) => @crumple(family.name, index, copies)
     :change_paper(stock) => @load(stock.name)
     :work(sheets) => for _ in 0..sheets {
       @finish_sheet(:confirmed, true)
       @feed()
     }
     :jam(comes_out) => @finish_sheet(:unconfirmed("jam"), comes_out)
+    :fail_to_send => @finish_sheet(:not_sent("no printer"), false)
+    :throw_away_one(from_end) => if copy @state.discards.get(@state.discards.size - from_end)
+        is some(discard) {
+      @carry_out(discard)
+    }
     :tidy_up => @tidy_up()
+  }
+}
+
+// Staff have been told of every bad sheet, and what's left to print is just what the tray lacks.
+fn Home.check_accounts(self) {
+  expect @tray.all(sheet => @kept(sheet) == 0 or @needed(sheet) > 0)
+  expect @mangled.is_empty() or @state.hold is not none
+  expect @state.booklets.size == @orders.size
+  for name, order in @orders {
+    var sheets = List<RealSheet>()
+    for sheet in order.one_copy(name) { sheets.push_unique(sheet) }
+    expect @state.booklets[name].missing().sum()
+      == sheets.sum(sheet => max(@needed(sheet) - @kept(sheet), 0))
   }
 }
 
@@ -188,8 +224,13 @@ test "whatever happens, a complete booklet has all of its sheets in the tray, an
   home.place_order("moore", first)
   for event in events {
     home.play(event)
+    home.check_accounts()
     home.check_complete_booklets()
   }
+
+  // A restart would find the same state, in the same order.
+  restored = json.decode_saved<Spool>(json.encode(home.state))
+  expect restored == home.state and restored.booklets.keys() == home.state.booklets.keys()
 
   // With no more trouble, everything gets finished.
   loop {
