@@ -68,7 +68,7 @@ pub spec fn Booklet.is_short_of(self, sheet: Sheet) -> Bool {
 }
 
 // Returns how many more copies have to be printed of the sheet at each position. Sheets that are
-// alike, such as blank ones, share a pile, which goes to the outermost first.
+// alike, such as blank ones, share a pile, which goes to each in its turn.
 pub fn Booklet.missing(self) -> List<Size> {
   claim result.size == @design.sheet_count()
 
@@ -85,9 +85,21 @@ pub fn Booklet.missing(self) -> List<Size> {
 
   sheets = @design.sheets()
   List.filled_by(sheets.size, position => {
-    alike = sheets[..position + 1].count(other => other == sheets[position])
-    (@copies * alike - @counted(sheets[position])).clamp(0, @copies)
+    (@copies * turn(sheets, position) - @counted(sheets[position])).clamp(0, @copies)
   })
+}
+
+// Returns this sheet's place among those that are like it, from 1. That's the order they're printed
+// in: the inside ones from the outermost, and then the cover.
+fn turn(sheets: [Sheet], position: Size) -> Size {
+  require position < sheets.size
+  claim 1 <= result <= sheets.count(other => other == sheets[position])
+
+  sheet = sheets[position]
+  if position == 0 { return sheets.count(other => other == sheet) }
+  proof count_join(sheets[..1], sheets[1..=position], other => other == sheet)
+  proof count_join(sheets[..=position], sheets[position + 1..], other => other == sheet)
+  sheets[1..=position].count(other => other == sheet)
 }
 
 pub fn Booklet.sheets_needed(self) -> Int { @copies * @design.sheet_count() }

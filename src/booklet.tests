@@ -71,10 +71,10 @@ test "what's missing is just what's needed, however many sheets are alike" (
 
   for position in printed { order.print([position]) }
 
-  // Deal each printed sheet to the outermost place that has room for it.
+  // Deal each printed sheet to the first place that has room for it, with the cover last.
   var missing: List<Size> = List.filled(5, copies)
   for position in printed {
-    for place in 0..5 {
+    for place in [1, 2, 3, 4, 0] {
       is_same_paper = is_one_paper or (place == 0) == (position == 0)
       if letters[place] == letters[position] and is_same_paper and missing[place] > 0 {
         missing[place] -= 1

@@ -61,11 +61,7 @@ fn ready_in_order(orders: [Order], first_loaded: Stock?, pace: Pace) -> Map<Text
   ready
 }
 
-test "a spool that's printed as planned meets its estimates, and no booklet is harmed" (
-  orders: Orders,
-  loaded: Stock?,
-  pace: Pace,
-) {
+fn check_day(orders: [Order], loaded: Stock?, pace: Pace) {
   timing = Timing {
     sheet: 1m * pace.sheet,
     paper_change: 1m * pace.paper_change,
@@ -84,9 +80,12 @@ test "a spool that's printed as planned meets its estimates, and no booklet is h
         papers.push(paper)
       }
       :print(name, position) => {
+        var missing = state.booklets[name].missing()
         _ = state.feed(name, position)
         now += timing.sheet
         state.settle(:confirmed, now)
+        missing[position] -= 1
+        expect state.booklets[name].missing() == missing
         ready[name] = now
         sheet_count += 1
       }
@@ -103,6 +102,24 @@ test "a spool that's printed as planned meets its estimates, and no booklet is h
     expect state.is_complete(name) and ready[name] <= max(due, in_order[name])
     expect outlook.estimates.has(Estimate { name, ready: ready[name], is_late: ready[name] > due })
   }
+}
+
+test "a spool that's printed as planned meets its estimates, and no booklet is harmed" (
+  orders: Orders,
+  loaded: Stock?,
+  pace: Pace,
+) {
+  check_day(orders, loaded, pace)
+}
+
+test "the estimates are met even if a cover is just like an inside sheet" {
+  card = Order { service: 11, copies: 1, sheets: 1, cover: :cream, inside: :ivory, is_blank: false }
+  blank = Order { ..card, copies: 3, sheets: 3, cover: :ivory, is_blank: true }
+  check_day([card, blank, Order { ..card, service: 0, cover: :ivory }], none, Pace {
+    sheet: 1,
+    paper_change: 1,
+    folding: 1,
+  })
 }
 
 test "a booklet that's ready just when it's due isn't late" {
