@@ -121,6 +121,13 @@ fn Daemon.feed(edit self, name: labels.Name, position: Size) {
     any Storage.save(_, saved) returned _ { saved.feeding == sent }
   }
 
+  // Each of its four pages has just been found intact.
+  claim before Printer.start(_, sent, _) {
+    every at in 0..4 {
+      Storage.is_page_intact(page: sent.sheet.pages[at]) returned true
+    }
+  }
+
   // allow(slow-guard): it checks the plan's choice once for each sheet, which takes seconds to print.
   placed = @state.feed(name, position)
   if @page_problem(placed) is some(problem) { return @settle(:not_sent(problem)) }

@@ -10,6 +10,13 @@ pub type Digest = Text where it.size == 64
 
 pub fn digest(page: [u8]) -> Digest { codec.hex(sha256.sha256(page)) }
 
+test "a digest is of every byte of the file, so the smallest correction changes it" {
+  expect digest("abc") == "ba7816bf8f01cfea414140de5dae2223b00361a396177a9cb410ff61f20015ad"
+  expect digest("a".repeat(1_000_000))
+    == "cdc76e5c9914fb9281a1c7e284d73e67f1809a48a497200e046d39ccc7112cd0"
+  expect digest("McAdam") != digest(each("Mcadam", " McAdam", "McAdam\n"))
+}
+
 pub const max_pages = 200
 
 pub type Pages = List<Digest> where 4 <= it.size <= max_pages and it.size % 4 == 0

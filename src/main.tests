@@ -402,11 +402,18 @@ test "a page that was damaged in the spool is never printed" {
   with_machine(() => {
     _ = start_daemon()
     _ = staff(submit("moore", "11:00", 2))
-    if each(true, false) { write_file(page_file(4), "page 5") } else { remove_file(page_file(4)) }
-    expect staff("load white").contains("copy of page 4 of moore is damaged")
+    page = each(3..=6)
+    damaged: Text? = each("page 9", "", none)
+    if damaged is some(text) {
+      write_file(page_file(page), text)
+    } else {
+      remove_file(page_file(page))
+    }
+
+    expect staff("load white").contains("copy of page {page} of moore is damaged")
     expect sheets_sent().is_empty()
 
-    _ = staff("correct moore --page 4 p4")
+    _ = staff("correct moore --page {page} p{page}")
     expect staff("resume").contains("printing sheet 2 of moore")
   })
 }
@@ -794,5 +801,16 @@ test "a state that can't be read isn't taken for an empty one" {
     write_file(page_file(1), "page 1")
     expect start_command(serve_command).wait_for_exit(5s) == 3
     expect read_file(page_file(1)) == "page 1"
+  })
+}
+
+test "a page that can't be read in the spool is never printed" {
+  with_machine(() => {
+    _ = start_daemon()
+    _ = staff(submit("moore", "11:00", 2))
+    remove_file(page_file(4))
+    write_file("{page_file(4)}/in the way", "")
+    expect staff("load white").contains("copy of page 4 of moore can't be read")
+    expect sheets_sent().is_empty() and to_throw_away().is_empty()
   })
 }

@@ -40,6 +40,10 @@ pub fn Storage.save_page(self, contents: [u8]) {
 // Returns false if the file has been lost or changed, since printing it wouldn't give the approved
 // text.
 pub fn Storage.is_page_intact(self, page: Digest) -> Bool {
+  claim if succeeds and result {
+    last io.read returned contents and layout.digest(contents) == page
+  }
+
   contents = io.read(@page_file(page)) catch io.Error { reason: :missing, .. } { return false }
   layout.digest(contents) == page
 }
