@@ -274,7 +274,8 @@ test "a sheet that's damaged after it was confirmed is printed again" {
     expect refusal("spoiled moore --page 7 --count 3").contains("more than the 2 counted")
     expect refusal("spoiled young --page 7").contains("no booklet named young")
 
-    expect staff("spoiled moore --page 7").contains("3/4     on time")
+    status = staff("spoiled moore --page 7")
+    expect status.contains("3/4     on time") and status.contains("1, 2, 7, 8  ivory  1     1\n")
     wait(1m)
     expect staff("status").contains("complete") and sheets_sent()[4..] == ["8|1|2|7"]
   })
@@ -378,6 +379,7 @@ test "only a complete booklet can be collected, and then only its own pages are 
     print_moore()
     _ = staff(submit("young", "12:00", 1, "p1 p2 p3 p9"))
     expect refusal("collect young").contains("young isn't complete")
+    expect refusal(each("collect adams", "cancel adams")).contains("no booklet named adams")
     expect read_file(page_file(4)) == "page 4"
     expect not staff("collect moore").contains("moore")
     expect read_file(page_file(4)) is none and read_file(page_file(3)) == "page 3"
@@ -812,5 +814,59 @@ test "a page that can't be read in the spool is never printed" {
     write_file("{page_file(4)}/in the way", "")
     expect staff("load white").contains("copy of page 4 of moore can't be read")
     expect sheets_sent().is_empty() and to_throw_away().is_empty()
+  })
+}
+
+test "each entry to throw away has its own count, reason and time, in the daemon's zone" {
+  with_machine(() => {
+    process = start_command("TZ=EST5 {serve_command}")
+    expect becomes_true(10s, () => process.stderr().contains("listening"))
+    _ = staff(submit("moore", "11:00", 3, twelve_pages))
+    _ = staff("load white")
+
+    // Each of these comes in the middle of a sheet, and sheets take 10 seconds.
+    wait(25s)
+    _ = staff("correct moore --page 3 p1")
+    wait(40s)
+    expect staff("show moore").contains("""
+      moore    2027-03-01 06:00  3       3/9     on time, expected 2027-03-01 04:05
+
+      Sheet of moore  Pages         Paper  Good  To print
+      1               1, 2, 11, 12  ivory  0     3
+      2               3, 4, 9, 10   white  3     0
+      3               5, 6, 7, 8    white  0     3
+      """)
+    _ = staff("cancel moore")
+    wait(10s)
+    Exec.register_once("press", Script { code: 1, steps: [:sleep(7s)] })
+    _ = staff(submit("young", "12:00", 1))
+    wait(1m)
+    expect staff("status").ends_with("""
+      Throw away, and then say `discarded` with the number:
+        1: 2 copies of sheet 2 of moore (pages 3, 4, 9, 10 of 12, on white) printed by 2027-03-01 04:00:25, from before a correction
+        2: 1 copy of sheet 2 of moore (pages 3, 4, 9, 10 of 12, on white) printed by 2027-03-01 04:00:30, from before a correction
+        3: 3 copies of sheet 2 of moore (pages 3, 4, 9, 10 of 12, on white) printed by 2027-03-01 04:01:05, which was canceled
+        4: 1 copy of sheet 3 of moore (pages 5, 6, 7, 8 of 12, on white) printed by 2027-03-01 04:01:10, which was canceled
+        5: the copy of sheet 2 of young (pages 3, 4, 5, 6 of 8, on white) that was being printed at 2027-03-01 04:01:22, if any of it came out
+
+      """)
+  })
+}
+
+test "a booklet isn't complete while a spare is printing, but another's bad sheets don't matter" {
+  with_machine(() => {
+    _ = start_daemon()
+    _ = staff(submit("young", "10:00", 1, "p5 p6 p7 p8"))
+    _ = staff(submit("moore", "11:00", 2, "p1 p2 p3 p4"))
+    _ = staff("load ivory")
+    wait(25s)
+    _ = staff("cancel young")
+    expect staff("correct moore --copies 1").contains("1/1     printed, but")
+    expect refusal("collect moore").contains("moore isn't complete")
+    wait(10s)
+    expect staff("status").contains("1/1     complete") and to_throw_away().size == 1
+
+    // The spare is kept, and goes with the other copy if their text changes.
+    expect staff("correct moore --page 1 p9").contains("2: 2 copies of sheet 1 of moore")
   })
 }

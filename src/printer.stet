@@ -126,3 +126,11 @@ test "staff are shown the command's last complaint" {
   expect outcome_of(:exited(2), "\n", "warming up\njam in tray 2\n")
     == :unconfirmed("the printer command exited with 2: jam in tray 2")
 }
+
+test "a complaint can be long, but can't send codes to staff's terminal" {
+  var errors = List<u8>()
+  keep_end(edit errors, "warming up\n".repeat(500) + "\u{1b}[2J" + "jam ".repeat(50))
+  expect outcome_of(:exited(1), "\n", errors) is :unconfirmed(problem)
+    and problem.count("jam") == 50
+    and not problem.contains("\u{1b}")
+}

@@ -59,6 +59,8 @@ fn booklet_table(state: Spool, estimates: [Estimate], local: zone.Zone) -> Text 
 }
 
 fn progress(state: Spool, estimate: Estimate, local: zone.Zone) -> Text {
+  claim (result == "complete") == state.is_complete(estimate.name)
+
   if state.is_complete(estimate.name) { return "complete" }
   if state.booklets[estimate.name].is_printed() {
     return "printed, but bad sheets may be among them"

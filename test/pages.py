@@ -2,6 +2,7 @@
 """The longest booklet reaches the printer byte for byte, and reads in order once it's folded."""
 import os
 import random
+import re
 from pathlib import Path
 from harness import daemon, staff, wait_until, write_printer
 
@@ -45,3 +46,8 @@ with daemon(printer="./press"):
     staff("discarded", "1")
     wait_until(lambda: "50/50   complete" in staff("status"))
     assert read_folded() == pages
+
+    # Every sheet is listed, however many there are.
+    assert staff("cancel", "moore").splitlines()[-1].startswith("  51: 1 copy of sheet ")
+    listed = re.findall(r"sheet (\d+) of moore \(pages (\d+), ", staff("status"))
+    assert sorted((int(sheet), int(page)) for sheet, page in listed) == [(n, 2 * n - 1) for n in range(1, 51)]
