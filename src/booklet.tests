@@ -86,3 +86,11 @@ test "what's missing is just what's needed, however many sheets are alike" (
   expect order.missing() == missing
   expect order.is_printed() == (missing.sum() == 0)
 }
+
+test "the longest blank booklet needs every one of its sheets" {
+  var order = two_copies("_".repeat(layout.max_pages))
+  order.print([0, 0] + List.filled(97, 1))
+  expect order.missing() == List.filled(49, 0) + [1] and not order.is_printed()
+  order.print([49])
+  expect order.missing().sum() == 0 and order.is_printed()
+}

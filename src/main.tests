@@ -870,3 +870,82 @@ test "a booklet isn't complete while a spare is printing, but another's bad shee
     expect staff("correct moore --page 1 p9").contains("2: 2 copies of sheet 1 of moore")
   })
 }
+
+test "where the clocks change, a service time is taken as the earlier moment" {
+  with_machine(() => {
+    _ = start_daemon()
+    _ = staff(submit("moore", "11:00", 2))
+    (given, in_utc) = each(
+      ("2027-11-07 01:30", "2027-11-07 05:30"),
+      ("2027-03-14 02:30", "2027-03-14 06:30"),
+      ("2027-11-07 01:30-05:00", "2027-11-07 06:30"),
+    )
+    expect staff("TZ=EST5EDT,M3.2.0,M11.1.0 correct moore --service '{given}'").contains(in_utc)
+  })
+}
+
+test "a service needs a time of day, which is still to come" {
+  with_machine(() => {
+    _ = start_daemon()
+    _ = staff(submit("moore", "09:01", 2))
+    expect run_command("correct moore --service 2027-03-02").stderr
+      .contains("needs a date and a time")
+    wait(1m)
+    expect refusal("correct moore --service '2027-03-01 09:01'").contains("has passed")
+
+    // A booklet whose service has begun can still be corrected, and keeps its place.
+    _ = staff(submit("young", "15:00", 2))
+    _ = staff("correct moore --page 3 p9")
+    expect staff("load white").contains("printing sheet 2 of moore")
+  })
+}
+
+test "booklets with the same service time keep their order when another leaves" {
+  with_machine(() => {
+    _ = start_daemon()
+    print_moore()
+    _ = staff("pause")
+    for name in ["young", "adams", "clark"] { _ = staff(submit(name, "12:00", 1)) }
+    _ = staff("correct young --page 1 p9")
+    rows = staff(each("cancel moore", "collect moore"))
+      .lines()
+      .filter(line => line.contains("12:00"))
+      .map(row => "{row[..5]}")
+    expect rows == ["young", "adams", "clark"]
+  })
+}
+
+test "after a crash during a sheet, clearing it doesn't say which paper is loaded" {
+  with_machine(() => {
+    _ = start_daemon()
+    start_moore()
+    kill()
+    _ = start_daemon()
+    _ = staff("discarded 1")
+    expect staff("resume").contains("waiting to hear which paper is loaded")
+    wait(1m)
+    expect sheets_sent().size == 1
+  })
+}
+
+test "each signal to stop waits for the sheet, and a jam in it is still there after the restart" {
+  with_machine(() => {
+    process = start_daemon()
+    Exec.register_once("press", Script { code: 1, steps: [:sleep(5s)] })
+    start_moore()
+    process.signal(each(:term, :int, :hup))
+    expect process.wait_for_exit(15s) == 0
+    _ = start_daemon()
+    status = staff("load white")
+    expect status.contains("because the printer command exited with 1")
+    expect status.contains("0/4") and status.contains("1: the copy of sheet 2 of moore")
+  })
+}
+
+test "--socket is used in place of BOOKLETS_SOCKET" {
+  with_machine(() => {
+    _ = start_daemon()
+    expect run_command("--socket other load ivory").exit_code == 3
+    expect staff("BOOKLETS_SOCKET=other --socket socket status").contains("Paper: not known")
+  })
+}

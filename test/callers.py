@@ -1,5 +1,6 @@
 #!/usr/bin/env python3
 """Callers that stall or talk nonsense hold up nobody, and change nothing."""
+import time
 from harness import connect, daemon, run, send_raw, staff
 
 with daemon():
@@ -10,6 +11,17 @@ with daemon():
     for nonsense in [b"", b"\n", b"\xff\n", b'{"load":""}\n', b'{"load":"blue"}', b"[" * 99999 + b"\n"]:
         assert "refused" in send_raw(nonsense), nonsense
     assert "Paper: white" in staff("status")
+
+    # A misspelled field would otherwise be a correction that's acknowledged and does nothing.
+    assert "isn't valid" in send_raw(b'{"correct":{"name":"moore","inside":"blue"}}\n')["refused"]
+
+    # With 63 callers stalled, there's still room for one more.
+    others = [connect() for _ in range(62)]
+    started = time.monotonic()
+    assert "Paper: white" in staff("status") and time.monotonic() - started < 20
+    for other in others:
+        other.sendall(b'"status"\n')
+        assert "Paper: white" in other.makefile().readline()
 
     stalled.sendall(b'"ivory"}\n')
     assert "Paper: ivory" in stalled.makefile().readline()
