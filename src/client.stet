@@ -17,6 +17,8 @@ pub fn ask(socket: Path, request: Request) -> Reply {
 
 // Returns none if there's no reply, in which case the request may still have been carried out.
 fn exchange(connection: net.Conn, request: Request) -> Reply? {
+  claim if result is not none { net.Conn.next_line returned true }
+
   connection.add("{json.encode(request)}\n") catch _ { return none }
   var lines = streams.LineReader.new(system.no_limit)
   has_line = connection.next_line(edit lines) catch _ { return none }

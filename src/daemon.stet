@@ -84,7 +84,16 @@ fn Daemon.serve(edit self, signals: sockets.SignalQueue) {
   tasks.limit_waits(0s, () => @clients.wait())  // This sends the last round's replies.
 }
 
-fn Daemon.plan(self) -> Plan { Plan.new(@state, @timing, Clock.now()) }
+fn Daemon.plan(self) -> Plan {
+  claim before Plan.new(state, timing, now) {
+    identical(state, @state)
+      and timing == @timing
+      and last Clock.now returned read_now
+      and read_now == now
+  }
+
+  Plan.new(@state, @timing, Clock.now())
+}
 
 fn Daemon.settle(edit self, outcome: Outcome) {
   claim if succeeds {
@@ -98,6 +107,10 @@ fn Daemon.settle(edit self, outcome: Outcome) {
 
 // If the printer is free, starts the next sheet or asks for its paper.
 fn Daemon.advance(edit self) {
+  claim before Daemon.feed(_, name, position) {
+    last Plan.next returned next and next == :print(name, position)
+  }
+
   if @state.can_feed() and not @is_stopping {
     match @plan().next() {
       :print(name, position) => @feed(name, position)

@@ -28,6 +28,9 @@ claim never uses spool.Spool.load except [requests.apply]
 claim never uses spool.Spool.resume except [requests.apply]
 claim never uses spool.Spool.mark_discarded except [requests.apply]
 
+// The status and the printing go by the same plan.
+claim never uses planning.Plan.new except [daemon.Daemon.plan]
+
 // Prints funeral booklets in time for their services.
 data Options {
   socket: cli.File?,  // the daemon's socket, if it isn't in BOOKLETS_SOCKET
@@ -121,6 +124,14 @@ fn read_pages(files: [cli.File]) -> List<PageFile> {
 }
 
 fn read_correction(name: Name, files: [cli.File], correct: Correct) -> Correction {
+  claim if succeeds {
+    result.name == name
+      and (result.service is none) == (correct.service is none)
+      and result.copies == correct.copies
+      and result.cover_paper == correct.cover
+      and result.inside_paper == correct.inside
+  }
+
   // They're read together, since they share one limit.
   var pages = read_pages(files + correct.page.map(((_, file)) => file))
   single_pages = pages.split_off(files.size)
@@ -136,6 +147,24 @@ fn read_correction(name: Name, files: [cli.File], correct: Correct) -> Correctio
 }
 
 fn run(socket: Path, action: Action) -> u8 {
+  // The daemon is asked for what staff typed.
+  claim before client.ask(_, request) {
+    match action {
+      :submit(name, _, submit) => request is :submit(sent)
+        and sent.name == name
+        and sent.copies == submit.copies
+        and sent.cover_paper == submit.cover
+        and sent.inside_paper == submit.inside
+      :spoiled(name, spoiled) => request is :spoiled(sent)
+        and sent.name == name
+        and sent.page == spoiled.page
+        and sent.count == spoiled.count
+      :discarded(numbers) => request is :discarded(sent) and sent == numbers
+      :load(paper) => request == :load(paper)
+      else => true
+    }
+  }
+
   request: Request = match action {
     :serve(serve) => {
       timing = Timing {

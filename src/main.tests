@@ -92,10 +92,11 @@ test "the daemon won't start on a folder that's in use, or on a damaged state" {
     expect run_command("--socket other {serve_command}").stderr.contains("another daemon is using")
 
     kill()
-    write_file("spool/state.json", "\{")
+    damaged = each("\{", "")
+    write_file("spool/state.json", damaged)
     ran = run_command(serve_command)
     expect ran.exit_code == 3 and ran.stderr.contains("is damaged")
-    expect read_file("spool/state.json") == "\{"
+    expect read_file("spool/state.json") == damaged
   })
 }
 
@@ -947,5 +948,29 @@ test "--socket is used in place of BOOKLETS_SOCKET" {
     _ = start_daemon()
     expect run_command("--socket other load ivory").exit_code == 3
     expect staff("BOOKLETS_SOCKET=other --socket socket status").contains("Paper: not known")
+  })
+}
+
+test "what's brought forward depends on the operator's timings too" {
+  with_machine(() => {
+    // With the usual ones, there's time for young's inside before moore's cover.
+    _ = start_daemon(each("--sheet-time 20s", "--change-time 4m", "--folding-time 31m"))
+    _ = staff(submit("moore", "09:35", 2))
+    _ = staff(submit("young", "15:00", 6))
+    _ = staff("load white")
+    expect becomes_true(5m, () => staff("status").contains("load ivory, for moore"))
+    expect sheets_sent().size == 2
+  })
+}
+
+test "a long run is counted and listed in full" {
+  with_machine(() => {
+    _ = start_daemon()
+    _ = staff(submit("moore", "11:00", 120, "p1 p2 p3 p4"))
+    _ = staff("load ivory")
+    wait(21m, jumps: 1000)
+    expect staff("pause").contains("120/120  complete") and sheets_sent().size == 120
+    expect staff("spoiled moore --page 1 --count 15").contains("105/120")
+    expect staff("correct moore --page 1 p9").contains("1: 105 copies of sheet 1")
   })
 }

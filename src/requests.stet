@@ -28,6 +28,14 @@ pub fn apply(edit state: Spool, request: Request, now: Moment) {
     state.discards.has(discard) or (request is :discarded(numbers) and numbers.has(discard.number))
   }
 
+  claim if succeeds and request is :discarded(numbers) {
+    state.discards.size == (old state.discards).size - numbers.size
+  }
+
+  claim if succeeds and request is :spoiled(sent) {
+    Spool.spoil(name: sent.name, page: sent.page, count: sent.count) returned _
+  }
+
   match request {
     :status => {}
     :show(name) => if not state.booklets.has(name) { fail Refusal.no_such_booklet(name) }

@@ -269,7 +269,18 @@ fn Spool.list_piles(
     count == 0 or lists(@discards[(old @discards).size..], name, sheet, count)
   }
 
+  // If a pile were listed twice, staff would throw away its reprints too.
+  claim every later in (old @discards).size..@discards.size {
+    every at in (old @discards).size..later {
+      @discards[at].placed.sheet != @discards[later].placed.sheet
+    }
+  }
+
   for sheet, count in piles {
+    invariant every discard in @discards[(old @discards).size..] {
+      not _rest.has(discard.placed.sheet)
+    }
+
     invariant every done, copies in piles {
       _rest.has(done) or copies == 0 or lists(@discards[(old @discards).size..], name, done, copies)
     }
