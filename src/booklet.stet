@@ -97,8 +97,6 @@ fn turn(sheets: [Sheet], position: Size) -> Size {
 
   sheet = sheets[position]
   if position == 0 { return sheets.count(other => other == sheet) }
-  proof count_join(sheets[..1], sheets[1..=position], other => other == sheet)
-  proof count_join(sheets[..=position], sheets[position + 1..], other => other == sheet)
   sheets[1..=position].count(other => other == sheet)
 }
 

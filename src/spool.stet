@@ -281,6 +281,7 @@ fn Spool.list_piles(
       not _rest.has(discard.placed.sheet)
     }
 
+    // Each pile so far has been listed, unless it's empty.
     invariant every done, copies in piles {
       _rest.has(done) or copies == 0 or lists(@discards[(old @discards).size..], name, done, copies)
     }
