@@ -19,11 +19,14 @@
 - A page count that isn't a multiple of 4 is refused and not padded, since only staff know where blank pages belong.
 - Two pages have the same text only if their files have the same bytes. So exporting every PDF again may reprint everything, where `--page` wouldn't.
 - A sheet that a correction only moves to another place in the booklet stays good. Undoing a correction doesn't bring back sheets that were listed to be thrown away.
+- A sheet to throw away is described by the place that it had when it was last approved, or when it was fed if it was never counted.
+- Sheets with the same pages and paper share one count, and are listed together under the outermost's place. If a correction changes one of them, its copies are spares of the others.
 - Lowering the copy count throws nothing away. The extra sheets are spares, and are listed with the rest if they're corrected.
 - A service time in the past is refused. One with no offset is in the client's time zone, and is the earlier choice where the clocks change. The status is in the daemon's zone.
 - Of two booklets with the same service time, the one that was submitted first goes first. A booklet begins with the paper that's loaded, or else with its cover, and all copies of one sheet are printed together.
 - A later booklet's cover or inside is only brought forward if all of it fits.
-- Estimates suppose that printing goes on now, even while it's paused, jammed or waiting for paper.
+- Estimates suppose that printing goes on now, even while it's paused, jammed or waiting for paper. They allow the whole of `--sheet-time` for a sheet that's printing, so a booklet with no time to spare may be shown as late until that sheet ends.
+- An estimate that's more than about 18,000 years off is shown without a date.
 - Once the daemon has asked for paper, and after each restart, nothing prints until staff say `load`, even on the paper that it last knew of.
 - A sheet counts as unconfirmed if other paper is loaded during it, or if the daemon dies during it.
 - Paper names ignore the case of A to Z, and booklet names don't.
