@@ -155,6 +155,11 @@ fn run(socket: Path, action: Action) -> u8 {
         and sent.copies == submit.copies
         and sent.cover_paper == submit.cover
         and sent.inside_paper == submit.inside
+      :correct(name, _, correct) => request is :correct(sent)
+        and sent.name == name
+        and sent.copies == correct.copies
+        and sent.cover_paper == correct.cover
+        and sent.inside_paper == correct.inside
       :spoiled(name, spoiled) => request is :spoiled(sent)
         and sent.name == name
         and sent.page == spoiled.page

@@ -20,7 +20,7 @@ pub fn apply(edit state: Spool, request: Request, now: Moment) {
   claim if request is :load(paper) {
     state.paper == paper.lower_ascii()
   } else {
-    state.paper == old state.paper
+    state.paper == old state.paper and state.is_changing_paper == old state.is_changing_paper
   }
 
   claim if request is not :resume and old state.hold is not none { state.hold is not none }
@@ -34,6 +34,10 @@ pub fn apply(edit state: Spool, request: Request, now: Moment) {
 
   claim if succeeds and request is :spoiled(sent) {
     Spool.spoil(name: sent.name, page: sent.page, count: sent.count) returned _
+  }
+
+  claim if request is not :submit(_) | :correct(_) | :cancel(_) | :collect(_) | :spoiled(_) {
+    identical(state.booklets, old state.booklets)
   }
 
   match request {
