@@ -1,0 +1,45 @@
+#!/usr/bin/env python3
+"""A printer command that queues its job elsewhere, as `lp` does, leaves none behind."""
+import signal
+from pathlib import Path
+from harness import daemon, staff, wait_until, write, write_printer
+
+# The queue outlives the command, and all of it comes out once the printer is online.
+write_printer("""
+trap 'sleep 0.2; : > queue; exit 1' TERM
+echo "$(cat "$1" "$2" "$3" "$4")" >> queue
+until [ -e online ]; do sleep 0.05; done
+cat queue >> tray; : > queue
+echo printed
+""")
+for letter in "abcdX":
+    write(letter, letter)
+write("queue", "")
+
+
+def queued():
+    return Path("queue").read_text()
+
+
+def signal_twice(process):
+    process.send_signal(signal.SIGINT)
+    process.send_signal(signal.SIGTERM)
+    assert process.wait(30) == 0
+
+
+# The sheet with the wrong name mustn't come out later, among the good ones.
+with daemon(printer="./press") as process:
+    staff("submit", "moore", *"abcd", "--service", "2999-01-01 10:00", "--copies", "2",
+          "--cover", "ivory", "--inside", "white")
+    staff("load", "ivory")
+    wait_until(queued)
+    signal_twice(process)
+
+with daemon(printer="./press"):
+    staff("correct", "moore", "--page", "1", "X")
+    write("online", "")
+    staff("discarded", "1")
+    staff("load", "ivory")
+    staff("resume")
+    wait_until(lambda: "complete" in staff("status"))
+    assert Path("tray").read_text().split() == ["dXbc", "dXbc"], Path("tray").read_text()
