@@ -50,7 +50,12 @@ pub fn run(socket: Path, folder: Path, printing: printer.Options, timing: Timing
     }
 
     Log.line("listening on {socket.display()}")
-    daemon.serve(signals)
+    daemon.serve(signals) catch e {
+      daemon.press.stop()
+      fail e
+    }
+
+    daemon.press.stop()
   })
 }
 

@@ -10,6 +10,9 @@ pub data Options { program: cli.Setting, timeout: Duration }
 // Only the end of what the command writes is needed, however much it writes.
 const kept_bytes = 1000
 
+// How long the command has after SIGTERM, to cancel any job that it has queued elsewhere.
+const grace = 3s
+
 pub type Printer {
   options: Options,
   // There's at most one command at a time, so its key means nothing.
@@ -32,8 +35,10 @@ pub fn Printer.start(edit self, placed: PlacedSheet, files: [Path]) {
   options = exec.Start {
     output: :pipe,
     error: :pipe,
-    // Nothing that the command started can go on printing once it, or the daemon, has ended.
+    // Once the command or the daemon has ended, all that's left gets SIGTERM, and is then killed.
     group: :tree(0s),
+    ends_group: :after(grace),
+    parent_death_signal: :term,
     settings: [
       any_env("BOOKLET_NAME", placed.name),
       any_env("BOOKLET_SHEET", "{placed.position + 1}"),
@@ -46,13 +51,16 @@ pub fn Printer.start(edit self, placed: PlacedSheet, files: [Path]) {
     "{program} {any_argument(files[0])} {any_argument(files[1])} {any_argument(files[2])} {any_argument(files[3])}",
     options,
   )
-  if not @commands.add(0, started, @options.timeout, exec.StopOptions { grace: 3s }) {
+  if not @commands.add(0, started, @options.timeout, exec.StopOptions { grace }) {
     panic("the spool only feeds one sheet at a time")
   }
 }
 
 // Waits until the command does something. Nothing is lost if it's canceled.
 pub fn Printer.wait(edit self) { @commands.wait() }
+
+// Ends any command that's running. Just dropping the Printer would kill it without its `grace`.
+pub fn Printer.stop(edit self) { @commands.stop_all() }
 
 // Returns what came of the sheet, if `wait` has found that the command ended.
 pub fn Printer.take_outcome(edit self) -> Outcome? {

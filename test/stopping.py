@@ -8,6 +8,7 @@ from harness import daemon, run, staff, wait_until, write, write_printer
 
 # The queue outlives the command, and all of it comes out once the printer is online.
 write_printer("""
+trap '' PIPE
 trap 'sleep 0.2; : > queue; exit 1' TERM
 echo "$(cat "$1" "$2" "$3" "$4")" >> queue
 until [ -e online ]; do sleep 0.05; done
