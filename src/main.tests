@@ -974,3 +974,12 @@ test "a long run is counted and listed in full" {
     expect staff("correct moore --page 1 p9").contains("1: 105 copies of sheet 1")
   })
 }
+
+test "staff's own page files are kept, if the spool is put in their folder" {
+  with_machine(() => {
+    write_file("spool/pages/moore-1.pdf", "the only copy")
+    _ = start_daemon()
+    _ = staff("load white")
+    expect read_file("spool/pages/moore-1.pdf") == "the only copy"
+  })
+}
