@@ -983,3 +983,29 @@ test "staff's own page files are kept, if the spool is put in their folder" {
     expect read_file("spool/pages/moore-1.pdf") == "the only copy"
   })
 }
+
+test "whatever else is in the spool's folders is left alone, and hinders nothing" {
+  with_machine(() => {
+    digest = layout.digest("notes")
+    name: Text = each(
+      "0",
+      ".hidden",
+      "drafts/{digest}",
+      "{digest}.pdf",
+      "{digest[1..]}",
+      digest.upper_ascii(),
+      "x".repeat(64),
+    )
+    files: List<Text> = ["spool/{name}", "spool/pages/{name}"]
+    for file in files { write_file(file, "notes") }
+
+    _ = start_daemon()
+    print_moore()
+    _ = staff("correct moore --page 1 p9")
+    power_loss()
+    _ = start_daemon()
+    _ = staff("cancel moore")
+    expect files.all(file => read_file(file) == "notes")
+    for page in 1..=9 { expect read_file(page_file(page)) is none }
+  })
+}
