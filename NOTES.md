@@ -31,5 +31,5 @@
 - A sheet counts as unconfirmed if other paper is loaded during it, or if the daemon dies during it.
 - Paper names ignore the case of A to Z, and booklet names don't.
 - If the state can't be saved, the daemon exits with 3, and a request that got no answer may or may not have been carried out.
-- Page files are removed from the spool once no booklet uses them.
+- Page files are removed from the spool once no booklet uses them. Other files there are left alone.
 - The quotas are 500 booklets, 200 pages and 10,000 copies of each, 128 MiB of page files in a request, and 200 bytes in a name. The daemon serves 64 callers at once, and drops one that's silent for 30 seconds.

@@ -10,6 +10,11 @@ pub type Digest = Text where it.size == 64
 
 pub fn digest(page: [u8]) -> Digest { codec.hex(sha256.sha256(page)) }
 
+// Returns none unless `digest` could have given this text.
+pub fn parse_digest(text: Str) -> Digest? {
+  if text.bytes.all(byte => byte is '0'..='9' | 'a'..='f') { Digest.of(text) } else { none }
+}
+
 test "a digest is of every byte of the file, so the smallest correction changes it" {
   expect digest("abc") == "ba7816bf8f01cfea414140de5dae2223b00361a396177a9cb410ff61f20015ad"
   expect digest("a".repeat(1_000_000))

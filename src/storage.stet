@@ -1,6 +1,7 @@
 // The spool folder, which is private to the daemon's user. It has the state in state.json, and a
 // copy of each page file in pages/, named by its digest.
 import error
+import file_changes
 import io
 import json
 import ./layout { Digest }
@@ -48,10 +49,13 @@ pub fn Storage.is_page_intact(self, page: Digest) -> Bool {
   layout.digest(contents) == page
 }
 
-// This also removes what a crash during a save has left.
+// This also removes what a crash during a save has left. The folder may have been there before the
+// daemon was, so files with other names are someone else's.
 pub fn Storage.remove_pages_except(self, in_use: Set<Digest>) {
   for name in io.list_names("{@folder}/pages") {
-    is_in_use = Digest.of(name) is some(page) and in_use.has(page)
-    if not is_in_use { io.remove("{@folder}/pages/{name}", durable: false) }
+    page = layout.parse_digest(name) else continue
+    if not in_use.has(page) { io.remove(@page_file(page), durable: false) }
   }
+
+  _ = file_changes.remove_temps("{@folder}/pages")
 }
