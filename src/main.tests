@@ -2,8 +2,8 @@
 import exec { Script }
 import tasks
 import server/scenarios {
-  CommandResult, HostProcess, becomes_true, kill, power_loss, read_file, remove_file, run_command,
-  set_disk_fault, start_command, wait, write_file,
+  CommandResult, HostProcess, becomes_true, kill, main_host, power_loss, read_file, remove_file,
+  run_command, set_disk_fault, start_command, wait, write_file,
 }
 import ./layout
 
@@ -1007,5 +1007,27 @@ test "whatever else is in the spool's folders is left alone, and hinders nothing
     _ = staff("cancel moore")
     expect files.all(file => read_file(file) == "notes")
     for page in 1..=9 { expect read_file(page_file(page)) is none }
+  })
+}
+
+fn leave_room(bytes: Int) {
+  main_host().edit_disk(disk => { disk.free_bytes = bytes })
+}
+
+// Makes four page files of 10,000 bytes each, and returns their names.
+fn write_scans() -> Text {
+  for number in 1..=4 { write_file("scan{number}", "{number}".repeat(10_000)) }
+  "scan1 scan2 scan3 scan4"
+}
+
+test "a booklet that's refused for lack of room doesn't stop the others from being printed" {
+  with_machine(() => {
+    _ = start_daemon()
+    start_moore()
+    scans = write_scans()
+    leave_room(30_100)
+    expect refusal(submit("young", "12:00", 1, scans)).contains("the pages can't be saved")
+    wait(1m)
+    expect staff("status").contains("2/4")
   })
 }
