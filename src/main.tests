@@ -1031,3 +1031,50 @@ test "a booklet that's refused for lack of room doesn't stop the others from bei
     expect staff("status").contains("2/4")
   })
 }
+
+fn pages_on_disk() -> Set<Text> {
+  files = main_host().edit_disk(disk => disk.files.keys())
+  Set.of(files.filter(file => file.starts_with("spool/pages/")))
+}
+
+test "however little room there is, a request that isn't carried out leaves no pages behind" {
+  with_machine(() => {
+    process = start_daemon()
+    start_moore()
+    scans = write_scans()
+    before = pages_on_disk()
+
+    // With the most room, the pages fit and the state doesn't, which ends the daemon.
+    (room, exit_code) = each((5000, 1), (10_000, 1), (39_999, 1), (40_000, 3))
+    leave_room(room)
+    command = each(submit("young", "12:00", 1, scans), "correct moore {scans}")
+    expect run_command(command).exit_code == exit_code
+    if exit_code == 3 {
+      expect process.wait_for_exit(5s) == 3
+      _ = start_daemon()
+    }
+
+    expect pages_on_disk() == before
+    _ = staff("pause")
+  })
+}
+
+test "whatever fails, the next run keeps just the pages of the booklets that it has" {
+  set_time_limit(120s)
+  with_machine(() => {
+    _ = start_daemon()
+    _ = staff(submit("moore", "11:00", 1, "p1 p2 p3 p4"))
+    simulate(() => {
+      _ = run_command("correct moore p1 p2 p3 p4 p5 p6 p7 p9 --page 1 p8")
+    })
+
+    // A kill can leave a state that's on its way to the disk, for a power cut to take back.
+    kill()
+    for _ in 0..2 {
+      _ = start_daemon()
+      (first, count) = if staff("status").contains("0/2") { (2, 8) } else { (1, 4) }
+      expect pages_on_disk() == Set.of(List.filled_by(count, at => page_file(first + at)))
+      power_loss()
+    }
+  })
+}
