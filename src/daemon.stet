@@ -43,6 +43,9 @@ pub fn run(socket: Path, folder: Path, printing: printer.Options, timing: Timing
       timing,
     }
 
+    // This comes before any save, since the last run may have filled the disk with them.
+    daemon.remove_unused_pages()
+
     // If staff changed the paper while there was no daemon, they had nobody to tell.
     daemon.state.ask_for_paper()
     if daemon.state.feeding is not none {
@@ -193,7 +196,13 @@ fn Daemon.answer(edit self, request: Request) -> Reply {
   // Whichever state a crash leaves, its pages are there.
   claim before Storage.save_page(_, _) { Storage.save never called }
   claim before Storage.remove_pages_except(_, in_use) {
-    last Storage.save(_, saved) returned _ and in_use == saved.pages_in_use()
+    (last Storage.save(_, saved) returned _ and in_use == saved.pages_in_use())
+      or (Storage.save never called and in_use == (old @state).pages_in_use())
+  }
+
+  // A refused request's pages aren't left to fill the disk.
+  claim if succeeds and result is :refused(_) {
+    Storage.save_page never called or Storage.remove_pages_except called
   }
 
   var changed = copy @state
@@ -201,6 +210,7 @@ fn Daemon.answer(edit self, request: Request) -> Reply {
   if request is not :status | :show(_) {
     // The pages are saved first, so that the state never names one that isn't there.
     request.each_page_file(contents => @disk.save_page(contents)) catch e {
+      @remove_unused_pages()
       return :refused("the pages can't be saved: {e}")
     }
 

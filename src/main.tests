@@ -1068,7 +1068,7 @@ test "whatever fails, the next run keeps just the pages of the booklets that it 
       _ = run_command("correct moore p1 p2 p3 p4 p5 p6 p7 p9 --page 1 p8")
     })
 
-    // A kill can leave a state that's on its way to the disk, for a power cut to take back.
+    // The second round is after a power cut, which can bring back what was removed.
     kill()
     for _ in 0..2 {
       _ = start_daemon()

@@ -17,6 +17,10 @@ pub fn Storage.open(folder: Path) -> Storage {
     fail error.other("another daemon is using {folder.display()}")
   }
 
+  // If the last run was killed during a save, a power cut could still bring back the state before
+  // it, whose pages this run is about to remove.
+  io.sync(folder)
+
   io.make_private_folders("{folder}/pages")
   Storage { folder, _lock: lock }
 }
