@@ -1078,3 +1078,12 @@ test "whatever fails, the next run keeps just the pages of the booklets that it 
     }
   })
 }
+
+test "a service from two to three isn't taken to be at five the next morning" {
+  with_machine(() => {
+    _ = start_daemon()
+    ran = run_command(submit("moore", "14:00-15:00", 2))
+    expect ran.exit_code == 3 and ran.stderr.contains("just the time when the service begins")
+    expect not staff("status").contains("moore")
+  })
+}
