@@ -1087,3 +1087,29 @@ test "a service from two to three isn't taken to be at five the next morning" {
     expect not staff("status").contains("moore")
   })
 }
+
+test "a span of time is refused, unless it's read as the time when it begins" {
+  with_machine(() => {
+    _ = start_daemon()
+    _ = staff(submit("moore", "11:00", 2))
+    (zone_name, hours_ahead) = each(("UTC", 0), ("CET-1", 1), ("EST5", -5), ("HST10", -10))
+    for (hour, end) in [(9, "10:00"), (10, "11"), (12, "01:00"), (14, "1530"), (22, "00:00")] {
+      for dash in ["-", " -", " - ", "–"] {
+        span = "2027-03-02 {hour.zero_pad(2)}:00{dash}{end}"
+        ran = run_command("TZ={zone_name} correct moore --service '{span}'")
+        begins = Moment.from_seconds(1_803_945_600) + 1h * (hour - hours_ahead)
+        expect ran.exit_code == 3
+          or ran.stdout.contains(zone.Zone.new_utc().format("moore    %Y-%m-%d %H:%M", begins))
+      }
+    }
+  })
+}
+
+test "a time with an offset that can't be the end of a span is taken at its word" {
+  with_machine(() => {
+    _ = start_daemon()
+    _ = staff(submit("moore", "11:00", 2))
+    given = each("02T09:00-06:00", "02 10:00-05:00", "02 16:00+01:00", "02 15:00Z")
+    expect staff("TZ=EST5 correct moore --service '2027-03-{given}'").contains("2027-03-02 15:00")
+  })
+}
