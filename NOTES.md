@@ -23,6 +23,7 @@
 - Sheets with the same pages and paper share one count, and are listed together under the outermost's place. If a correction changes one of them, its copies are spares of the others.
 - Lowering the copy count throws nothing away. The extra sheets are spares, and are listed with the rest if they're corrected.
 - A service time in the past is refused. One with no offset is in the client's time zone, and is the earlier choice where the clocks change. The status is in the daemon's zone.
+- A span such as `2027-03-01 14:00-15:00` is refused, since its end looks like an offset. So an offset behind UTC needs a `T` in place of the space, unless it's the client's own.
 - Of two booklets with the same service time, the one that was submitted first goes first. A booklet begins with the paper that's loaded, or else with its cover, and all copies of one sheet are printed together.
 - A later booklet's cover or inside is only brought forward if all of it fits.
 - Estimates suppose that printing goes on now, even while it's paused, jammed or waiting for paper. They allow the whole of `--sheet-time` for a sheet that's printing, so a booklet with no time to spare may be shown as late until that sheet ends.

@@ -104,9 +104,21 @@ fn read_time(text: Str) -> Moment {
   parsed = if text.contains(":") { zone.parse_iso8601(text) } else { none }
   written =
     parsed else fail error.other("--service needs a date and a time, as in 2027-03-01 14:00")
-  match written.moment_in(zone.local(system.time_zone())) {
+  local = zone.local(system.time_zone())
+  service = match written.moment_in(local) {
     :unique(moment) | :ambiguous(moment, _) | :skipped(moment, _) => moment
   }
+
+  // The end of a span, as in 14:00-15:00, looks just like an offset from UTC. If it's this zone's
+  // own offset, the service begins at the same moment either way.
+  may_be_span = text.cut(' ').1 is some(time) and time.contains("-")
+  if may_be_span and local.to_local(service) != written.local_time() {
+    fail error.other(
+      "--service needs just the time when the service begins, or for another zone's time a T, as in 2027-03-01T14:00-05:00"
+    )
+  }
+
+  service
 }
 
 fn read_pages(files: [cli.File]) -> List<PageFile> {
