@@ -1113,3 +1113,15 @@ test "a time with an offset that can't be the end of a span is taken at its word
     expect staff("TZ=EST5 correct moore --service '2027-03-{given}'").contains("2027-03-02 15:00")
   })
 }
+
+test "a sheet that a power cut interrupted isn't said to have been printing at the restart" {
+  with_machine(() => {
+    _ = start_daemon()
+    start_moore()
+    power_loss()
+    wait(3h)
+    _ = start_daemon()
+    status = staff("status")
+    expect status.contains("1: the copy of sheet 2") and not status.contains("at 2027-03-01 12:00")
+  })
+}
