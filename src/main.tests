@@ -1,6 +1,7 @@
 // These tests run the real daemon and the real client on a simulated machine.
 import exec { Script }
 import tasks
+import unix
 import server/scenarios {
   CommandResult, HostProcess, becomes_true, kill, main_host, power_loss, read_file, remove_file,
   run_command, set_disk_fault, start_command, wait, write_file,
@@ -1123,5 +1124,38 @@ test "a sheet that a power cut interrupted isn't said to have been printing at t
     _ = start_daemon()
     status = staff("status")
     expect status.contains("1: the copy of sheet 2") and not status.contains("at 2027-03-01 12:00")
+  })
+}
+
+test "however a sheet comes to be unconfirmed, the time that staff are given for it is true" {
+  with_machine(() => {
+    process = start_daemon("--timeout 8s")
+    ending = each("jam", "timeout", "other paper", "signals", "kill", "power cut")
+    if ending == "jam" {
+      Exec.register_once("press", Script { code: 1, steps: [:sleep(5s)] })
+    }
+
+    if ending == "other paper" {
+      Exec.register_once("press", Script { steps: [:sleep(5s), :stdout("printed\n")] })
+    }
+
+    start_moore()
+    match ending {
+      "other paper" => _ = staff("load ivory")
+      "signals" => for signal in [unix.SignalKind.int, :term] { process.signal(signal) }
+      "kill" => kill()
+      "power cut" => power_loss()
+      else => {}
+    }
+
+    wait(3h)
+    if ending is "signals" | "kill" | "power cut" { _ = start_daemon() }
+
+    // The only sheet was with the printer for a few seconds at 09:00.
+    entry = staff("status").cut_text("1: the copy of sheet 2").1 else panic("it isn't listed")
+    (words, some(time)) = entry.cut_text(" 2027-03-01 ") else panic("it has no time")
+    expect sheets_sent().size == 1
+    expect (words.ends_with(" at") and time.starts_with("09:00"))
+      or (words.ends_with(" by") and time >= "09:00")
   })
 }
