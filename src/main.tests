@@ -849,7 +849,7 @@ test "each entry to throw away has its own count, reason and time, in the daemon
         2: 1 copy of sheet 2 of moore (pages 3, 4, 9, 10 of 12, on white) printed by 2027-03-01 04:00:30, from before a correction
         3: 3 copies of sheet 2 of moore (pages 3, 4, 9, 10 of 12, on white) printed by 2027-03-01 04:01:05, which was canceled
         4: 1 copy of sheet 3 of moore (pages 5, 6, 7, 8 of 12, on white) printed by 2027-03-01 04:01:10, which was canceled
-        5: the copy of sheet 2 of young (pages 3, 4, 5, 6 of 8, on white) that was being printed at 2027-03-01 04:01:22, if any of it came out
+        5: the copy of sheet 2 of young (pages 3, 4, 5, 6 of 8, on white) that was the last one sent by 2027-03-01 04:01:22, if any of it came out
 
       """)
   })
@@ -1153,9 +1153,7 @@ test "however a sheet comes to be unconfirmed, the time that staff are given for
 
     // The only sheet was with the printer for a few seconds at 09:00.
     entry = staff("status").cut_text("1: the copy of sheet 2").1 else panic("it isn't listed")
-    (words, some(time)) = entry.cut_text(" 2027-03-01 ") else panic("it has no time")
     expect sheets_sent().size == 1
-    expect (words.ends_with(" at") and time.starts_with("09:00"))
-      or (words.ends_with(" by") and time >= "09:00")
+    expect entry.cut_text("the last one sent by 2027-03-01 ").1 is some(time) and time >= "09:00"
   })
 }

@@ -97,7 +97,7 @@ fn discard_list(discards: [Discard], local: zone.Zone) -> Text {
       :canceled => "{copies} of {sheet} printed by {listed_at}, which was canceled"
       :outdated => "{copies} of {sheet} printed by {listed_at}, from before a correction"
       :unconfirmed =>
-        "the copy of {sheet} that was being printed at {listed_at}, if any of it came out"
+        "the copy of {sheet} that was the last one sent by {listed_at}, if any of it came out"
     }
 
     text += "  {discard.number}: {what}\n"
