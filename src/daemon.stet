@@ -185,6 +185,11 @@ fn Daemon.answer(edit self, request: Request) -> Reply {
     }
   }
 
+  // It goes on from the state that it saved, so its next save can't undo the change.
+  claim if succeeds and result is :done(_) and request is not :status | :show(_) {
+    last Storage.save(_, saved) returned _ and identical(saved, @state)
+  }
+
   claim if succeeds and result is :done(_) {
     Storage.save_page never failed and Storage.save never failed
   }

@@ -178,7 +178,13 @@ fn run(socket: Path, action: Action) -> u8 {
         and sent.count == spoiled.count
       :discarded(numbers) => request is :discarded(sent) and sent == numbers
       :load(paper) => request == :load(paper)
-      else => true
+      :cancel(name) => request == :cancel(name)
+      :collect(name) => request == :collect(name)
+      :show(name) => request == :show(name)
+      :pause => request is :pause
+      :resume => request is :resume
+      :status => request is :status
+      :serve(_) => false
     }
   }
 

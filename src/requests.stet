@@ -36,6 +36,14 @@ pub fn apply(edit state: Spool, request: Request, now: Moment) {
     Spool.spoil(name: sent.name, page: sent.page, count: sent.count) returned _
   }
 
+  // A booklet's sheets are only forgotten if it was complete, or they're listed to be thrown away.
+  claim if succeeds and request is :collect(name) {
+    (old state).is_complete(name) and not state.booklets.has(name)
+  }
+
+  claim if succeeds and request is :cancel(canceled) { Spool.cancel(name: canceled) returned _ }
+  claim if request is :pause { succeeds and not state.can_feed() }
+
   claim if request is not :submit(_) | :correct(_) | :cancel(_) | :collect(_) | :spoiled(_) {
     identical(state.booklets, old state.booklets)
   }

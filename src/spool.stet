@@ -140,7 +140,7 @@ spec fn PlacedSheet.is_in(self, design: Design) -> Bool {
 }
 
 // Sheets that are still approved stay counted. All the others are newly listed to be thrown away,
-// with their counts and their places, and nothing else is.
+// once each, with their counts and their places, and nothing else is.
 spec fn is_sorted_out(before: Spool, after: Spool) -> Bool {
   added = after.discards[before.discards.size..]
   (every discard in added {
@@ -150,6 +150,9 @@ spec fn is_sorted_out(before: Spool, after: Spool) -> Bool {
       and before.booklets.get(placed.name) is some(wanted)
       and placed.is_in(wanted.design)
   })
+    and (every later, discard in added {
+      every at in 0..later { added[at].placed.sheet != discard.placed.sheet }
+    })
     and every name: Name, sheet: Sheet {
       had = before.counted(name, sheet)
       if after.is_approved(name, sheet) {
