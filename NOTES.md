@@ -4,7 +4,12 @@
 - **Who approves a text?** The spec names no step for it. Here, the pages that staff last submitted or corrected are the approved text, so drafts shouldn't be submitted.
 - **How does the printer confirm a sheet?** The spec doesn't say. Here the command has to print the line `printed` last, and exit with 0. An exit code alone isn't enough, since `lp` exits with 0 as soon as a job is queued.
 - **What does "otherwise" mean in the rule about paper changes?** Here it's the estimate for printing whole booklets in order of service time.
-- **Should a booklet that can't be on time give way to those that can?** Here it doesn't, even once its service has begun. It's shown as late, and staff can move or cancel it.
+- **Should a booklet that can't be on time give way to those that can?** Here it doesn't, even once its service has begun. It's shown as late, and staff can move or cancel it. So if its paper is out of stock, nothing else prints, and the others are shown as on time until they can't be.
+- **Should spares be listed to be thrown away?** Here they aren't, and the status doesn't show them. They're left when the copies are lowered, or when a correction changes one of several identical sheets. That booklet is then complete with the sheet's old pile still in the tray. Listing them would be safer, but they couldn't then replace spoiled copies.
+- **Should the estimates allow for time that's already spent?** Here they don't. Grouping can use up a booklet's spare time, and it's then shown as LATE during a sheet or a change of paper, though it finishes on time.
+- **How do staff tell whether an unconfirmed sheet came out?** Here they have to count its pile against `show`. If they throw away a good copy in its place and don't say `spoiled`, the booklet is complete with one too few.
+- **Should a mistaken correction be undoable?** Here its sheets are reprinted even if it's undone before they're thrown away. That includes exporting unchanged pages again, and writing a paper as `CRÈME` for `crème`.
+- **Is an empty page file a mistake?** Here it's passed to the printer command like any other, so a failed export isn't refused.
 
 ## Rules that must always hold
 1. A booklet is never called complete unless every sheet of every copy has the text that we last approved, on the right paper.
@@ -26,7 +31,7 @@
 - A span such as `2027-03-01 14:00-15:00` is refused, since its end looks like an offset. So an offset behind UTC needs a `T` in place of the space, unless it's the client's own.
 - Of two booklets with the same service time, the one that was submitted first goes first. A booklet begins with the paper that's loaded, or else with its cover, and all copies of one sheet are printed together.
 - A later booklet's cover or inside is only brought forward if all of it fits.
-- Estimates suppose that printing goes on now, even while it's paused, jammed or waiting for paper. They allow the whole of `--sheet-time` for a sheet that's printing, so a booklet with no time to spare may be shown as late until that sheet ends.
+- Estimates suppose that printing goes on now, even while it's paused, jammed or waiting for paper. They allow the whole of `--sheet-time` for a sheet that's printing, and of `--change-time` for paper that's been asked for.
 - An estimate that's more than about 18,000 years off is shown without a date.
 - Once the daemon has asked for paper, and after each restart, nothing prints until staff say `load`, even on the paper that it last knew of.
 - A sheet counts as unconfirmed if other paper is loaded during it, or if the daemon dies during it.
