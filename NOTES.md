@@ -1,14 +1,9 @@
 # Notes
 
 ## Open questions about the spec
-- **Who approves a text?** The spec names no step for it. Here, the pages that staff last submitted or corrected are the approved text, so drafts shouldn't be submitted.
-- **How does the printer confirm a sheet?** The spec doesn't say. Here the command has to print the line `printed` last, and exit with 0. An exit code alone isn't enough, since `lp` exits with 0 as soon as a job is queued.
-- **What does "otherwise" mean in the rule about paper changes?** Here it's the estimate for printing whole booklets in order of service time.
-- **Should a booklet that can't be on time give way to those that can?** Here it doesn't, even once its service has begun. It's shown as late, and staff can move or cancel it. So if its paper is out of stock, nothing else prints, and the others are shown as on time until they can't be.
 - **Should spares be listed to be thrown away?** Here they aren't, and the status doesn't show them. They're left when the copies are lowered, or when a correction changes one of several identical sheets. That booklet is then complete with the sheet's old pile still in the tray. Listing them would be safer, but they couldn't then replace spoiled copies.
 - **Should the estimates allow for time that's already spent?** Here they don't. Grouping can use up a booklet's spare time, and it's then shown as LATE during a sheet or a change of paper, though it finishes on time.
-- **How do staff tell whether an unconfirmed sheet came out?** Here they have to count its pile against `show`. If they throw away a good copy in its place and don't say `spoiled`, the booklet is complete with one too few.
-- **Should a mistaken correction be undoable?** Here its sheets are reprinted even if it's undone before they're thrown away. That includes exporting unchanged pages again, and writing a paper as `CRÈME` for `crème`.
+- **Is `CRÈME` the same paper as `crème`?** Here it isn't, so a correction from one to the other reprints its sheets.
 - **Is an empty page file a mistake?** Here it's passed to the printer command like any other, so a failed export isn't refused.
 
 ## Rules that must always hold
@@ -21,9 +16,14 @@
 7. Whatever the daemon has said yes to is still there after a crash or a power cut.
 
 ## Other rules
+- What staff last submitted or corrected is the approved text, so drafts shouldn't be sent.
+- A sheet is confirmed when the printer command prints the line `printed` last, and exits with 0. An exit code alone isn't enough, since `lp` exits with 0 as soon as a job is queued.
+- "Otherwise", in rule 3, means printing whole booklets in order of service time.
+- A booklet that can't be on time keeps its place, even once its service has begun, until staff move it or cancel it. If its paper is out of stock, they can choose another.
+- Staff check whether an unconfirmed sheet came out by counting its pile against `show`.
 - A page count that isn't a multiple of 4 is refused and not padded, since only staff know where blank pages belong.
 - Two pages have the same text only if their files have the same bytes. So exporting every PDF again may reprint everything, where `--page` wouldn't.
-- A sheet that a correction only moves to another place in the booklet stays good. Undoing a correction doesn't bring back sheets that were listed to be thrown away.
+- A sheet that a correction only moves to another place in the booklet stays good. Undoing a correction doesn't bring back sheets that were listed to be thrown away, since they may already be in the bin.
 - A sheet to throw away is described by the place that it had when it was last approved, or when it was fed if it was never counted.
 - Sheets with the same pages and paper share one count, and are listed together under the outermost's place. If a correction changes one of them, its copies are spares of the others.
 - Lowering the copy count throws nothing away. The extra sheets are spares, and are listed with the rest if they're corrected.
