@@ -1157,3 +1157,39 @@ test "however a sheet comes to be unconfirmed, the time that staff are given for
     expect entry.cut_text("the last one sent by 2027-03-01 ").1 is some(time) and time >= "09:00"
   })
 }
+
+// Starts three copies of a booklet that's all on white, and whose sheets 2 and 3 are alike.
+fn start_twins() {
+  _ = staff(submit("moore", "11:00", 3, "p1 p2 {"p3 ".repeat(8)}p11 p12").replace("Ivory", "white"))
+  _ = staff("load white")
+}
+
+fn print_twins() {
+  start_twins()
+  wait(2m)
+  expect staff("status").contains("9/9     complete")
+}
+
+// Returns the Good column of `show`, from the cover inward.
+fn good_copies() -> Text {
+  rows = staff("show moore").lines().filter(line => line.contains("  white  "))
+  rows.map(row => "{row.words().list()[6]}").join(" ")
+}
+
+const second_sheet = "sheet 2 of moore (pages 3, 4, 9, 10 of 12, on white)"
+const third_sheet = "sheet 3 of moore (pages 5, 6, 7, 8 of 12, on white)"
+
+test "correcting one of two identical sheets lists its old pile" {
+  with_machine(() => {
+    _ = start_daemon()
+    print_twins()
+    (page, place) = each((3, second_sheet), (5, third_sheet))
+    _ = staff("correct moore --page {page} p9")
+    expect to_throw_away() == ["1: 3 copies of {place}"]
+    wait(2m)
+    expect sheets_sent()[9..] == ["3|9|3|3", "3|9|3|3", "3|9|3|3"]
+    expect refusal("collect moore").contains("moore isn't complete")
+    _ = staff("discarded 1")
+    _ = staff("collect moore")
+  })
+}
