@@ -45,6 +45,10 @@ fn Order.one_copy(self, name: Str) -> List<RealSheet> {
   sheets
 }
 
+fn Order.places(self, sheet: RealSheet) -> Int {
+  @one_copy(sheet.name).count(other => other == sheet)
+}
+
 fn as_seen(placed: PlacedSheet) -> RealSheet {
   pages = [1, 2, 3, 0].map(side => "{placed.sheet.pages[side]}")
   RealSheet { name: placed.name, paper: placed.sheet.paper, pages }
@@ -57,6 +61,9 @@ data Home {
   tray: List<RealSheet> = [],
   // What the jam may have left, which would be the last thing out.
   mangled: List<RealSheet> = [],
+  // The sheets that lowering the copies may have left spares of, and that haven't lost a place
+  // since.
+  may_be_spare: List<RealSheet> = [],
 }
 
 const service = Moment.epoch() + 100h
@@ -69,7 +76,7 @@ fn Home.next(self) -> planning.Next {
 
 fn Home.needed(self, sheet: RealSheet) -> Int {
   order = @orders.get(sheet.name) else return 0
-  order.copies * order.one_copy(sheet.name).count(other => other == sheet)
+  order.copies * order.places(sheet)
 }
 
 // How many would be in the tray if staff threw away all that they've been told to.
@@ -102,10 +109,13 @@ fn Home.feed(edit self) {
 
 fn Home.finish_sheet(edit self, outcome: Outcome, comes_out: Bool) {
   fed = copy @state.feeding else return
+  sheet = RealSheet { ..as_seen(fed), paper: @loaded }
+  had = @kept(sheet)
   @state.settle(outcome, Moment.epoch())
   if not comes_out { return }
-  sheet = RealSheet { ..as_seen(fed), paper: @loaded }
-  if @state.hold is none { @tray.push(sheet) } else { @mangled.push(sheet) }
+  if @state.hold is not none { return @mangled.push(sheet) }
+  @tray.push(sheet)
+  if had < @needed(sheet) { expect @kept(sheet) == had + 1 }
 }
 
 fn Home.carry_out(edit self, discard: Discard) {
@@ -134,9 +144,25 @@ fn Home.collect(edit self, name: Str) {
   @tray.retain(sheet => sheet.name != name)
 }
 
+// Notes an order that has just been sent. `before` is the home until then.
+fn Home.approve(edit self, name: Str, order: Order, before: Home) {
+  @orders[name] = order
+  earlier = before.orders.get(name) else return
+  for sheet in earlier.one_copy(name) {
+    if order.places(sheet) < earlier.places(sheet) {
+      @may_be_spare.retain(other => other != sheet)
+      expect @kept(sheet) == min(before.kept(sheet), @needed(sheet))
+    } else {
+      if order.copies < earlier.copies { @may_be_spare.push_unique(sheet) }
+      expect @kept(sheet) == before.kept(sheet)
+    }
+  }
+}
+
 fn Home.place_order(edit self, name: Str, order: Order) {
   (cover_paper, inside_paper, copies) = (order.cover.name, order.inside.name, order.copies)
   pages = order.files()
+  before = copy self
   @ask(
     if @orders.has(name) {
       :correct(Correction { name, copies, cover_paper, inside_paper, pages })
@@ -145,15 +171,17 @@ fn Home.place_order(edit self, name: Str, order: Order) {
     }
   )
 
-  @orders[name] = order
+  @approve(name, order, before)
 }
 
 fn Home.reword(edit self, name: Str, index: Size) {
-  edit order = @orders.get(name) else return
+  before = copy self
+  var order = copy @orders.get(name) else return
   if index >= 4 * order.sheets { return }
   order.wordings[index] = if order.wordings[index] is :a { :b } else { :a }
   file = copy order.wordings[index].name.bytes
   @ask(:correct(Correction { name, single_pages: [(index + 1, file)] }))
+  @approve(name, order, before)
 }
 
 fn Home.crumple(edit self, name: Str, index: Size, copies: Few) {
@@ -194,6 +222,7 @@ fn Home.play(edit self, event: Event) {
 // Staff have been told of every bad sheet, and what's left to print is just what the tray lacks.
 fn Home.check_accounts(self) {
   expect @tray.all(sheet => @kept(sheet) == 0 or @needed(sheet) > 0)
+  expect @tray.all(sheet => @kept(sheet) <= @needed(sheet) or @may_be_spare.has(sheet))
   expect @mangled.is_empty() or @state.hold is not none
   expect @state.booklets.size == @orders.size
   for name, order in @orders {
@@ -216,10 +245,7 @@ fn Home.check_complete_booklets(self) {
   }
 }
 
-test "whatever happens, a complete booklet has all of its sheets in the tray, and no others" (
-  first: Order,
-  events: List<Event>,
-) {
+fn check_day(first: Order, events: [Event]) {
   var home = Home {}
   home.place_order("moore", first)
   for event in events {
@@ -243,4 +269,37 @@ test "whatever happens, a complete booklet has all of its sheets in the tray, an
   expect home.orders.all((name, _) => home.state.is_complete(name))
   home.check_complete_booklets()
   expect home.mangled.is_empty() and home.tray.all(sheet => home.needed(sheet) > 0)
+}
+
+test "whatever happens, a complete booklet has all of its sheets in the tray, and no others" (
+  first: Order,
+  events: List<Event>,
+) {
+  check_day(first, events)
+}
+
+// Puts it all on one paper, with one wording for each sheet, so that most of its sheets are alike.
+fn Order.made_alike(self) -> Order {
+  var order = Order { ..self, cover: :white, inside: :white }
+  for page in 0..4 * @sheets {
+    order.wordings[page] = @wordings[min(page, 4 * @sheets - 1 - page) / 2]
+  }
+
+  order
+}
+
+test "whenever sheets that are alike are corrected, all of the surplus is listed, and no more" (
+  first: Order,
+  corrections: [Order; 2],
+  is_printing_between: Bool,
+) {
+  for sheets_fed in 1..=first.copies * first.sheets + 1 {
+    var events = List.filled(sheets_fed, Event.work(1))
+    for correction in corrections {
+      events.push(:order(:moore, correction.made_alike()))
+      if is_printing_between { events.push(:work(1)) }
+    }
+
+    check_day(first.made_alike(), events + [Event.work(1)])
+  }
 }
