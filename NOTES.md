@@ -1,7 +1,6 @@
 # Notes
 
 ## Open questions about the spec
-- **Should spares be listed to be thrown away?** Here they aren't, and the status doesn't show them. They're left when the copies are lowered, or when a correction changes one of several identical sheets. That booklet is then complete with the sheet's old pile still in the tray. Listing them would be safer, but they couldn't then replace spoiled copies.
 - **Should the estimates allow for time that's already spent?** Here they don't. Grouping can use up a booklet's spare time, and it's then shown as LATE during a sheet or a change of paper, though it finishes on time.
 - **Is `CRÈME` the same paper as `crème`?** Here it isn't, so a correction from one to the other reprints its sheets.
 - **Is an empty page file a mistake?** Here it's passed to the printer command like any other, so a failed export isn't refused.
@@ -10,7 +9,7 @@
 1. A booklet is never called complete unless every sheet of every copy has the text that we last approved, on the right paper.
 2. A sheet that the printer didn't confirm is never counted.
 3. Saving a paper change never makes a booklet late that would otherwise have been on time, and never makes a late one later.
-4. After a jam or a correction, we're told of every printed sheet that has to be thrown away, and no good sheet is printed again.
+4. After a jam or a correction, we're told of every printed sheet that has to be thrown away, and no good sheet is printed again. Once we've thrown away what's listed, a correction leaves no surplus copy of a sheet that it replaced, and no copy that's still needed is ever listed.
 5. Nothing is sent to the printer unless we've said that its paper is loaded, or after a jam until we've cleared it.
 6. When the sheets are folded, every page is there once, in order.
 7. Whatever the daemon has said yes to is still there after a crash or a power cut.
@@ -25,7 +24,8 @@
 - Two pages have the same text only if their files have the same bytes. So exporting every PDF again may reprint everything, where `--page` wouldn't.
 - A sheet that a correction only moves to another place in the booklet stays good. Undoing a correction doesn't bring back sheets that were listed to be thrown away, since they may already be in the bin.
 - A sheet to throw away is described by the place that it had when it was last approved, or when it was fed if it was never counted.
-- Sheets with the same pages and paper share one count, and are listed together under the outermost's place. If a correction changes one of them, its copies are spares of the others.
+- Sheets with the same pages and paper share one count. When a correction leaves a sheet in fewer places, it keeps as many copies as its remaining places need at the new copy count. The rest are listed as one entry, under the outermost place that lost it.
+- A copy that's confirmed after its place was corrected is listed too, unless another place is short of it. So is one whose own place has been filled from the pile of an identical sheet that was corrected.
 - Lowering the copy count throws nothing away. The extra sheets are spares, and are listed with the rest if they're corrected.
 - A service time in the past is refused. One with no offset is in the client's time zone, and is the earlier choice where the clocks change. The status is in the daemon's zone.
 - A span such as `2027-03-01 14:00-15:00` is refused, since its end looks like an offset. So an offset behind UTC needs a `T` in place of the space, unless it's the client's own.

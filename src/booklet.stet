@@ -44,26 +44,37 @@ pub fn Booklet.uncount(edit self, sheet: Sheet, count: Size) {
   if edit @piles.get(sheet) is some(pile) { pile -= count }
 }
 
-// Makes `design` the approved text, and returns the piles that it has no place for.
+// Makes `design` the approved text, and returns the copies that it has no place for. A sheet that's
+// left in fewer places keeps just what those need, and any other keeps its spares too.
 pub fn Booklet.revise(edit self, design: Design) -> Map<Sheet, Size> {
   claim @design == design and @copies == old @copies and @service == old @service
   claim every sheet: Sheet {
-    if design.has(sheet) {
-      @counted(sheet) == (old self).counted(sheet) and not result.has(sheet)
+    @counted(sheet) + (result.get(sheet) else 0) == (old self).counted(sheet)
+  }
+
+  claim every sheet: Sheet {
+    if design.uses(sheet) < (old @design).uses(sheet) {
+      @counted(sheet) == min((old self).counted(sheet), @copies * design.uses(sheet))
     } else {
-      @counted(sheet) == 0 and result.get(sheet) == (old @piles).get(sheet)
+      not result.has(sheet)
     }
   }
 
-  var outdated = copy @piles
-  outdated.retain((sheet, _) => not design.has(sheet))
-  @piles.retain((sheet, _) => design.has(sheet))
+  var kept = Map<Sheet, Size>(), outdated = Map<Sheet, Size>()
+  for sheet, count in @piles {
+    places = design.uses(sheet)
+    good = if places < @design.uses(sheet) { min(count, @copies * places) } else { count }
+    if places > 0 { kept[sheet] = good }
+    if good < count { outdated[sheet] = count - good }
+  }
+
+  @piles = kept
   @design = design
   outdated
 }
 
 // Whether all of the copies together need more of this sheet than have been counted.
-pub spec fn Booklet.is_short_of(self, sheet: Sheet) -> Bool {
+pub fn Booklet.is_short_of(self, sheet: Sheet) -> Bool {
   @counted(sheet) < @copies * @design.uses(sheet)
 }
 

@@ -78,7 +78,11 @@ pub fn Design.has(self, sheet: Sheet) -> Bool {
 }
 
 // How many of this sheet go into one copy.
-pub spec fn Design.uses(self, sheet: Sheet) -> Int { @sheets().count(other => other == sheet) }
+pub fn Design.uses(self, sheet: Sheet) -> Size {
+  claim (result > 0) == @has(sheet)
+
+  @sheets().count(other => other == sheet)
+}
 
 // What a reader finds after turning past `seen` pages of the folded sheets. Up to the middle,
 // that's each sheet's front right and then its back left, going inward. After the middle, it's each

@@ -1193,3 +1193,57 @@ test "correcting one of two identical sheets lists its old pile" {
     _ = staff("collect moore")
   })
 }
+
+test "a sheet that loses a place keeps what its other places need, at the new copy count" {
+  with_machine(() => {
+    _ = start_daemon()
+    print_twins()
+    if each(true, false) {
+      expect not staff("correct moore --copies 2").contains("Throw away")
+      _ = staff("correct moore --page 3 p9")
+      expect to_throw_away() == ["1: 4 copies of {second_sheet}"]
+    } else {
+      _ = staff("correct moore --page 3 p9 --copies 6")
+      expect to_throw_away().is_empty() and good_copies() == "3 0 6"
+    }
+  })
+}
+
+test "the copies of a corrected sheet go to an identical one that's short of them" {
+  with_machine(() => {
+    _ = start_daemon()
+    start_twins()
+    (printed, listed, good) = each((4, "1: 1 copy of {second_sheet}", "0 0 3"), (2, "", "0 0 2"))
+    wait(10s * printed - 5s)
+    _ = staff("pause")
+    wait(1m)
+    _ = staff("correct moore --page 3 p9")
+    expect to_throw_away().join("\n") == listed and good_copies() == good
+  })
+}
+
+test "a copy that a correction makes surplus as it prints is listed once it's confirmed" {
+  with_machine(() => {
+    _ = start_daemon()
+    start_twins()
+    wait(35s)
+
+    // Page 5 is on the sheet that's printing. Correcting page 3 frees a pile that takes its place.
+    (page, good) = each((5, "0 3 0"), (3, "0 0 3"))
+    expect staff("correct moore --page {page} p9").contains("printing sheet 3 of moore")
+    expect to_throw_away().is_empty()
+    wait(10s)
+    expect to_throw_away() == ["1: 1 copy of {third_sheet}"] and good_copies() == good
+  })
+}
+
+test "a copy whose place is corrected as it prints still counts, if another place is short of it" {
+  with_machine(() => {
+    _ = start_daemon()
+    start_twins()
+    wait(15s)
+    _ = staff("correct moore --page 3 p9")
+    wait(10s)
+    expect to_throw_away().is_empty() and good_copies() == "0 0 2"
+  })
+}

@@ -51,6 +51,8 @@ pub type Spool {
   pub readonly feeding: PlacedSheet? = none,
   // Other paper has been loaded since that sheet was fed, so it may be on either.
   is_feed_in_doubt: Bool = false,
+  // A correction has taken a place from that sheet since it was fed, so it may be one too many.
+  is_feed_displaced: Bool = false,
   pub readonly hold: Hold? = none,
   // Each stays here until staff say that they've thrown it away. No number is used twice.
   pub readonly discards: List<Discard> = [],
@@ -80,9 +82,10 @@ pub type Spool {
     @paper == old @paper and (@is_changing_paper or not old @is_changing_paper)
   }
 
-  // The sheet that's with the printer isn't forgotten, and nor is a doubt about its paper.
+  // The sheet that's with the printer isn't forgotten, and nor is a doubt about its paper or place.
   claim every method except [feed, settle] { @feeding == old @feeding }
   claim every method except [feed, load] { @is_feed_in_doubt == old @is_feed_in_doubt }
+  claim every method except [feed, correct] { @is_feed_displaced == old @is_feed_displaced }
 
   // Each entry that's added to that list gets a number that none has had before.
   claim every method except [mark_discarded] {
@@ -108,6 +111,18 @@ spec fn Spool.counted(self, name: Name, sheet: Sheet) -> Int {
 
 spec fn Spool.is_approved(self, name: Name, sheet: Sheet) -> Bool {
   @booklets.get(name) is some(wanted) and wanted.design.has(sheet)
+}
+
+spec fn Spool.sheets(self, name: Name) -> [Sheet] {
+  if @booklets.get(name) is some(wanted) { wanted.design.sheets() } else { [] }
+}
+
+spec fn Spool.places(self, name: Name, sheet: Sheet) -> Int {
+  if @booklets.get(name) is some(wanted) { wanted.design.uses(sheet) } else { 0 }
+}
+
+spec fn Spool.needed(self, name: Name, sheet: Sheet) -> Int {
+  if @booklets.get(name) is some(wanted) { wanted.copies * wanted.design.uses(sheet) } else { 0 }
 }
 
 // Whether this booklet is wanted, and if so when, how many and with what text, hasn't changed.
@@ -139,26 +154,37 @@ spec fn PlacedSheet.is_in(self, design: Design) -> Bool {
   @page_count == design.pages.size and design.sheet(@position) == @sheet
 }
 
-// Sheets that are still approved stay counted. All the others are newly listed to be thrown away,
-// once each, with their counts and their places, and nothing else is.
+// It's the outermost place that had this sheet in `design`, and doesn't among the `remaining`
+// sheets.
+spec fn PlacedSheet.is_first_lost(self, design: Design, remaining: [Sheet]) -> Bool {
+  @is_in(design)
+    and remaining.get(@position) != @sheet
+    and every at in 0..@position { design.sheet(at) != @sheet or remaining.get(at) == @sheet }
+}
+
+// A sheet that's left in fewer places keeps the copies that those need, and any other keeps them
+// all. The rest are newly listed to be thrown away, in one entry for each sheet, with their counts
+// and their places, and nothing else is.
 spec fn is_sorted_out(before: Spool, after: Spool) -> Bool {
   added = after.discards[before.discards.size..]
   (every discard in added {
     placed = discard.placed
-    not after.is_approved(placed.name, placed.sheet)
-      and 0 < discard.count == before.counted(placed.name, placed.sheet)
+    0
+        < discard.count
+        == before.counted(placed.name, placed.sheet) - after.counted(placed.name, placed.sheet)
       and before.booklets.get(placed.name) is some(wanted)
-      and placed.is_in(wanted.design)
+      and placed.is_first_lost(wanted.design, after.sheets(placed.name))
   })
     and (every later, discard in added {
       every at in 0..later { added[at].placed.sheet != discard.placed.sheet }
     })
     and every name: Name, sheet: Sheet {
-      had = before.counted(name, sheet)
-      if after.is_approved(name, sheet) {
-        after.counted(name, sheet) == had
+      (had, kept) = (before.counted(name, sheet), after.counted(name, sheet))
+      if after.places(name, sheet) < before.places(name, sheet) {
+        kept == min(had, after.needed(name, sheet))
+          and (kept == had or lists(added, name, sheet, had - kept))
       } else {
-        after.counted(name, sheet) == 0 and (had == 0 or lists(added, name, sheet, had))
+        kept == had
       }
     }
 }
@@ -213,13 +239,29 @@ pub fn Spool.correct(
 
   claim every other: Name { other == name or has_same_order(old self, self, other) }
   claim if succeeds { is_sorted_out(old self, self) }
+  claim if succeeds {
+    @is_feed_displaced
+      == (old @is_feed_displaced
+        or (@feeding is some(fed)
+          and fed.name == name
+          and (@sheets(name).get(fed.position) != fed.sheet
+            or @places(name, fed.sheet) < (old self).places(name, fed.sheet))))
+  }
 
   edit wanted = @booklets.get(name) else fail Refusal.no_such_booklet(name)
   earlier = copy wanted.design
   wanted.service = service
   wanted.copies = copies
   outdated = wanted.revise(design)
-  @list_piles(name, earlier, outdated, :outdated, now)
+  @list_piles(name, earlier, design.sheets(), outdated, :outdated, now)
+
+  // Even if its own place is left, the copies of an identical sheet that lost one may now fill it.
+  if @feeding is some(fed) and fed.name == name {
+    if design.sheets().get(fed.position) != fed.sheet
+        or design.uses(fed.sheet) < earlier.uses(fed.sheet) {
+      @is_feed_displaced = true
+    }
+  }
 }
 
 // Forgets a booklet, and lists all of its sheets to be thrown away.
@@ -230,7 +272,7 @@ pub fn Spool.cancel(edit self, name: Name, now: Moment) {
 
   canceled = copy @booklets.get(name) else fail Refusal.no_such_booklet(name)
   @booklets.retain((other, _) => other != name)
-  @list_piles(name, canceled.design, canceled.piles, :canceled, now)
+  @list_piles(name, canceled.design, [], canceled.piles, :canceled, now)
 }
 
 // Forgets a complete booklet, whose sheets have been taken away.
@@ -250,11 +292,13 @@ pub fn Spool.collect(edit self, name: Name) {
   @booklets.retain((other, _) => other != name)
 }
 
-// `design` is what the piles were printed for.
+// `design` is what the piles were printed for, and `remaining` has the booklet's sheets as they are
+// now.
 fn Spool.list_piles(
   edit self,
   name: Name,
   design: Design,
+  remaining: [Sheet],
   piles: Map<Sheet, Size>,
   reason: DiscardReason,
   now: Moment,
@@ -262,7 +306,7 @@ fn Spool.list_piles(
   claim identical(@booklets, old @booklets)
   claim every discard in @discards[(old @discards).size..] {
     discard.placed.name == name
-      and discard.placed.is_in(design)
+      and discard.placed.is_first_lost(design, remaining)
       and discard.count > 0
       and piles.get(discard.placed.sheet) == discard.count
       and discard.reason == reason
@@ -289,10 +333,18 @@ fn Spool.list_piles(
       _rest.has(done) or copies == 0 or lists(@discards[(old @discards).size..], name, done, copies)
     }
 
-    position = design.sheets().find(sheet) else panic("a booklet only counts its own sheets")
+    position = first_lost_place(sheet, design, remaining)
     placed = PlacedSheet { name, sheet, position, page_count: design.pages.size }
     if count > 0 { @list_discard(placed, count, reason, now) }
   }
+}
+
+fn first_lost_place(sheet: Sheet, design: Design, remaining: [Sheet]) -> Size {
+  for position in 0..design.sheet_count() {
+    if design.sheet(position) == sheet and remaining.get(position) != sheet { return position }
+  }
+
+  panic("a pile is only listed if its sheet has lost a place")
 }
 
 // Of two booklets with the same service time, the one that was submitted first comes first.
@@ -316,7 +368,7 @@ pub fn Spool.feed(edit self, name: Name, position: Size) -> PlacedSheet {
   require @paper == @booklets[name].design.sheet(position).paper
   claim @feeding == result and result.name == name and result.position == position
   claim old @feeding is none and @hold is none and not @is_changing_paper
-  claim @paper == result.sheet.paper and not @is_feed_in_doubt
+  claim @paper == result.sheet.paper and not @is_feed_in_doubt and not @is_feed_displaced
   claim result.is_in(@booklets[name].design) and @booklets[name].is_short_of(result.sheet)
 
   design = @booklets[name].design
@@ -329,16 +381,21 @@ pub fn Spool.feed(edit self, name: Name, position: Size) -> PlacedSheet {
 
   @feeding = placed
   @is_feed_in_doubt = false
+  @is_feed_displaced = false
   placed
 }
 
 // Notes what came of the sheet that was with the printer.
 pub fn Spool.settle(edit self, outcome: Outcome, now: Moment) {
-  // One count goes up by one, and only for an approved sheet that was confirmed.
+  // One count goes up by one, and only for an approved sheet that was confirmed. If it has lost a
+  // place since it was fed, the booklet has to be short of it too.
   claim every name: Name, sheet: Sheet {
     was_fed = (old @feeding) is some(placed) and placed.name == name and placed.sheet == sheet
-    is_good =
-      was_fed and outcome is :confirmed and not old @is_feed_in_doubt and @is_approved(name, sheet)
+    is_good = was_fed
+      and outcome is :confirmed
+      and not old @is_feed_in_doubt
+      and @is_approved(name, sheet)
+      and (not old @is_feed_displaced or (old self).counted(name, sheet) < @needed(name, sheet))
     @counted(name, sheet) == (old self).counted(name, sheet) + if is_good { 1 } else { 0 }
   }
 
@@ -371,7 +428,7 @@ pub fn Spool.settle(edit self, outcome: Outcome, now: Moment) {
       @hold = :fault("the paper was changed during a sheet")
     }
     // The booklet may have been corrected or canceled while this sheet was printing.
-    :confirmed => if not count_in(edit @booklets, fed) {
+    :confirmed => if not count_in(edit @booklets, fed, @is_feed_displaced) {
       @list_discard(fed, 1, if @booklets.has(fed.name) { :outdated } else { :canceled }, now)
     }
     :unconfirmed(problem) => {
@@ -382,8 +439,9 @@ pub fn Spool.settle(edit self, outcome: Outcome, now: Moment) {
   }
 }
 
-fn count_in(edit booklets: Map<Name, Booklet>, fed: PlacedSheet) -> Bool {
+fn count_in(edit booklets: Map<Name, Booklet>, fed: PlacedSheet, is_displaced: Bool) -> Bool {
   edit wanted = booklets.get(fed.name) else return false
+  if is_displaced and not wanted.is_short_of(fed.sheet) { return false }
   wanted.count(fed.sheet)
 }
 
