@@ -1247,3 +1247,21 @@ test "a copy whose place is corrected as it prints still counts, if another plac
     expect to_throw_away().is_empty() and good_copies() == "0 0 2"
   })
 }
+
+test "a failed export is refused, and replaces no good sheet" {
+  with_machine(() => {
+    _ = start_daemon()
+    write_file("empty", "")
+    _ = staff(submit("moore", "11:00", 2, "p1 p2 p3 p4"))
+    _ = staff("load ivory")
+    wait(1m)
+    before = staff("status")
+    expect refusal("correct moore --page 1 empty").contains("page 1 is empty")
+    expect refusal(submit("young", "12:00", 2, "p1 p2 empty p4 p5 empty p7 p8"))
+      .contains("page 3 is empty")
+    expect before.contains("2/2     complete") and staff("status") == before
+
+    write_file("blank", "\n")
+    _ = staff("correct moore --page 2 blank")
+  })
+}
