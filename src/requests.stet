@@ -17,6 +17,17 @@ pub fn apply(edit state: Spool, request: Request, now: Moment) {
   }
 
   claim if succeeds and request is :correct(sent) { is_corrected(old state, state, sent) }
+
+  // A failed export is never approved.
+  claim if succeeds and request is :submit(sent) {
+    every file in sent.pages { not file.is_empty() }
+  }
+
+  claim if succeeds and request is :correct(sent) {
+    (every file in sent.pages { not file.is_empty() })
+      and every (_, file) in sent.single_pages { not file.is_empty() }
+  }
+
   claim if request is :load(paper) {
     state.paper == paper.lower_ascii()
   } else {

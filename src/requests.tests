@@ -2,6 +2,7 @@
 import json
 import ./planning { Plan, Timing }
 import ./protocol { Spoilage, Submission }
+import ./report
 import ./spool { Discard, Outcome, PlacedSheet }
 
 // With so few of each, booklets often share papers, and sheets are often alike.
@@ -301,5 +302,57 @@ test "whenever sheets that are alike are corrected, all of the surplus is listed
     }
 
     check_day(first.made_alike(), events + [Event.work(1)])
+  }
+}
+
+// Returns why the request is refused, or "" if it's carried out.
+fn Home.complaint(edit self, request: Request) -> Text {
+  @ask(request) catch e { return report.refusal(e) }
+  ""
+}
+
+fn exported(has_failed: Bool) -> PageFile {
+  if has_failed { [] } else { ['\n'] }
+}
+
+test "a request is refused just if it sends an empty page, and the lowest of them is named" (
+  empty_pages: List<PageIndex>,
+  singles: List<(PageIndex, Bool)>,
+) {
+  var home = Home {}
+  home.place_order("moore", Order {
+    cover: :ivory,
+    inside: :white,
+    copies: 1,
+    sheets: 3,
+    wordings: [:a; 12],
+  })
+
+  pages = List.filled_by(12, at => exported(empty_pages.any(index => index == at)))
+  single_pages: List<(Int, PageFile)> =
+    singles.map(((index, has_failed)) => (index + 1, exported(has_failed)))
+  empty_singles = singles.filter(single => single.1).map(single => single.0)
+  submission = Submission {
+    name: "young",
+    service,
+    copies: 1,
+    cover_paper: "ivory",
+    inside_paper: "white",
+    pages,
+  }
+
+  (request, empty) = each(
+    (Request.submit(submission), empty_pages),
+    (Request.correct(Correction { name: "moore", single_pages }), empty_singles),
+    (
+      Request.correct(Correction { name: "moore", pages, single_pages }),
+      empty_pages + empty_singles,
+    ),
+  )
+  complaint = home.complaint(request)
+  if empty.min() is some(index) {
+    expect complaint.contains("page {index + 1} is empty")
+  } else {
+    expect complaint == ""
   }
 }
