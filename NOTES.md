@@ -3,7 +3,6 @@
 ## Open questions about the spec
 - **Should the estimates allow for time that's already spent?** Here they don't. Grouping can use up a booklet's spare time, and it's then shown as LATE during a sheet or a change of paper, though it finishes on time.
 - **Is `CRÈME` the same paper as `crème`?** Here it isn't, so a correction from one to the other reprints its sheets.
-- **Is an empty page file a mistake?** Here it's passed to the printer command like any other, so a failed export isn't refused.
 
 ## Rules that must always hold
 1. A booklet is never called complete unless every sheet of every copy has the text that we last approved, on the right paper.
@@ -21,6 +20,7 @@
 - A booklet that can't be on time keeps its place, even once its service has begun, until staff move it or cancel it. If its paper is out of stock, they can choose another.
 - Staff check whether an unconfirmed sheet came out by counting its pile against `show`.
 - A page count that isn't a multiple of 4 is refused and not padded, since only staff know where blank pages belong.
+- A request that sends an empty page is refused, even if it sends that page again with something in it, and the lowest such page is named. One that's already in the spool is still printed, and hinders no correction.
 - Two pages have the same text only if their files have the same bytes. So exporting every PDF again may reprint everything, where `--page` wouldn't.
 - A sheet that a correction only moves to another place in the booklet stays good. Undoing a correction doesn't bring back sheets that were listed to be thrown away, since they may already be in the bin.
 - A sheet to throw away is described by the place that it had when it was last approved, or when it was fed if it was never counted.

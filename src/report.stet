@@ -120,6 +120,8 @@ pub fn refusal(reason: Refusal) -> Text {
     :name_taken(name) => "there's already a booklet named {name}"
     :no_such_booklet(name) => "there's no booklet named {name}"
     :no_such_page(page, page_count) => "there's no page {page} in a booklet of {page_count}"
+    :empty_page(page) =>
+      "page {page} is empty, and even a blank page needs a file with something in it"
     :too_few_printed(count) => "that's more than the {count} counted of that sheet"
     :no_such_discard(number) => "nothing to throw away has the number {number}"
     :not_yet_discarded(number) =>

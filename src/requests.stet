@@ -19,13 +19,9 @@ pub fn apply(edit state: Spool, request: Request, now: Moment) {
   claim if succeeds and request is :correct(sent) { is_corrected(old state, state, sent) }
 
   // A failed export is never approved.
-  claim if succeeds and request is :submit(sent) {
-    every file in sent.pages { not file.is_empty() }
-  }
-
+  claim if succeeds and request is :submit(sent) { has_no_empty_page(sent.pages, []) }
   claim if succeeds and request is :correct(sent) {
-    (every file in sent.pages { not file.is_empty() })
-      and every (_, file) in sent.single_pages { not file.is_empty() }
+    has_no_empty_page(sent.pages, sent.single_pages)
   }
 
   claim if request is :load(paper) {
@@ -78,9 +74,15 @@ pub fn apply(edit state: Spool, request: Request, now: Moment) {
         pages: pages_of(submission.pages),
       }
 
+      check_exported(submission.pages, [])
       state.submit(submission.name, submission.service, submission.copies, design)
     }
   }
+}
+
+spec fn has_no_empty_page(pages: [PageFile], single_pages: [(Int, PageFile)]) -> Bool {
+  (every file in pages { not file.is_empty() })
+    and every (_, file) in single_pages { not file.is_empty() }
 }
 
 // Each thing that the correction gives has been changed, and the rest of the booklet is as it was.
@@ -118,6 +120,7 @@ spec fn corrected_page(
 
 fn correct(edit state: Spool, correction: Correction, now: Moment) {
   claim if succeeds { is_corrected(old state, state, correction) }
+  claim if succeeds { has_no_empty_page(correction.pages, correction.single_pages) }
 
   was = copy state.booklets.get(correction.name) else fail Refusal.no_such_booklet(correction.name)
   if correction.service is some(service) { check_service(service, now) }
@@ -136,6 +139,7 @@ fn correct(edit state: Spool, correction: Correction, now: Moment) {
     pages[page - 1] = layout.digest(file)
   }
 
+  check_exported(correction.pages, correction.single_pages)
   design = Design {
     cover_paper: labels.standard_paper(correction.cover_paper else was.design.cover_paper),
     inside_paper: labels.standard_paper(correction.inside_paper else was.design.inside_paper),
@@ -149,6 +153,19 @@ fn correct(edit state: Spool, correction: Correction, now: Moment) {
 // A mistyped date in the past would put a booklet ahead of all the others.
 fn check_service(service: Moment, now: Moment) {
   if service <= now { fail Refusal.service_passed }
+}
+
+// An empty file is what a failed export leaves.
+fn check_exported(pages: [PageFile], single_pages: [(Int, PageFile)]) {
+  claim succeeds == has_no_empty_page(pages, single_pages)
+
+  var empty = List<Int>()
+  if pages.find_where(file => file.is_empty()) is some(at) { empty.push(at + 1) }
+  for (page, file) in single_pages {
+    if file.is_empty() { empty.push(page) }
+  }
+
+  if empty.min() is some(page) { fail Refusal.empty_page(page) }
 }
 
 fn pages_of(files: [PageFile]) -> Pages {

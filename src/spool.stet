@@ -14,6 +14,7 @@ pub type Refusal =
   | service_passed
   | page_count(Size)
   | no_such_page(page: Int, page_count: Size)
+  | empty_page(Int)
   | too_few_printed(Size)
   | no_such_discard(Int)
   | not_yet_discarded(Int)

@@ -17,7 +17,7 @@ os.mkdir("tray")
 # They aren't text, they have white space at their ends, and they only differ near the end.
 start = b" \r\n\0" + random.Random(1).randbytes(100_000)
 pages = [start + b"%d\r\n " % number for number in range(200)]
-pages[7] = b""
+pages[7] = b"\n"
 pages[100] = start * 30
 for number, page in enumerate(pages):
     Path(f"page{number}").write_bytes(page)
