@@ -1265,3 +1265,25 @@ test "a failed export is refused, and replaces no good sheet" {
     _ = staff("correct moore --page 2 blank")
   })
 }
+
+// With white loaded, moore needs 13 minutes for ivory today, and young needs white for tomorrow.
+// Returns the status as the printing begins.
+fn start_rivals(options: Str, service: Str, young_copies: Int) -> Text {
+  Exec.register("press", Script { steps: [:sleep(60s), :stdout("printed\n")] })
+  _ = start_daemon("--sheet-time 60s --change-time 180s --folding-time 0s {options}")
+  _ = staff("pause")
+  _ = staff("load white")
+  _ = staff(submit("moore", service, 10, "p1 p2 p3 p4"))
+  young = submit("young", "09:00", young_copies, "p5 p6 p7 p8")
+  _ = staff(young.replace("03-01", "03-02").replace("Ivory", "white"))
+  staff("resume")
+}
+
+test "tomorrow's booklet doesn't make today's show as late during a change of paper" {
+  with_machine(() => {
+    _ = start_rivals("", "09:34", 20)
+    while not staff("status").contains("load ivory, for moore") { wait(1m) }
+    wait(2m)
+    expect not staff("status").contains("LATE")
+  })
+}
