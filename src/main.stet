@@ -64,9 +64,12 @@ data Serve {
   sheet_time: SheetTime = 10s,    // how long one sheet takes to print
   change_time: Allowance = 3m,    // how long staff take to change the paper
   folding_time: Allowance = 30m,  // how long before its service a booklet has to be printed
+  margin: Allowance = 10m,        // how much spare time saving a paper change has to leave
 }
 
-Serve is cli.Cli { spool as "--spool FOLDER", printer as "--printer PROGRAM" }
+Serve is cli.Cli {
+  spool as "--spool FOLDER", printer as "--printer PROGRAM", margin as "--margin TIME"
+}
 
 data Submit {
   service: Text,  // when the service begins, such as "2027-03-01 14:00"
@@ -194,6 +197,7 @@ fn run(socket: Path, action: Action) -> u8 {
         sheet: serve.sheet_time,
         paper_change: serve.change_time,
         folding: serve.folding_time,
+        margin: serve.margin,
       }
 
       daemon.run(

@@ -7,8 +7,9 @@ import ./spool { Spool }
 pub type SheetTime = Duration where 1ms <= it <= 1h
 pub type Allowance = Duration where 0s <= it <= 240h
 
-// The operator's estimates. `folding` is how long before its service a booklet has to be printed.
-pub data Timing { sheet: SheetTime, paper_change: Allowance, folding: Allowance }
+// The operator's estimates. `folding` is how long before its service a booklet has to be printed,
+// and `margin` is how much of its spare time is kept from any work that's brought forward.
+pub data Timing { sheet: SheetTime, paper_change: Allowance, folding: Allowance, margin: Allowance }
 
 pub type Next = idle | print(name: Name, position: Size) | load(name: Name, paper: Paper)
 
@@ -26,6 +27,7 @@ pub fn Plan.new(state: Spool, timing: Timing, now: Moment) -> Plan {
   claim result.queue.now == now.ms()
     and result.queue.loaded == state.paper
     and result.queue.change_time == timing.paper_change.ms()
+    and result.queue.margin == timing.margin.ms()
   claim result.queue.jobs.size == result.names.size
   claim every at, name in result.names {
     is_job_for(result.queue.jobs[at], state.booklets[name], timing)
@@ -37,6 +39,7 @@ pub fn Plan.new(state: Spool, timing: Timing, now: Moment) -> Plan {
     now: now.ms(),
     loaded: state.paper,
     change_time: timing.paper_change.ms(),
+    margin: timing.margin.ms(),
   }
 
   Plan { state, names, queue }

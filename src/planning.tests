@@ -17,7 +17,9 @@ data Order {
 
 type Orders = List<Order> where it.size <= 5
 
-data Pace { sheet: Few, paper_change: Few, folding: Few }
+type Margin = Int where 0 <= it <= 15
+
+data Pace { sheet: Few, paper_change: Few, folding: Few, margin: Margin }
 
 fn at_minute(minute: Int) -> Moment { Moment.epoch() + 1m * minute }
 
@@ -66,6 +68,7 @@ fn check_day(orders: [Order], loaded: Stock?, pace: Pace) {
     sheet: 1m * pace.sheet,
     paper_change: 1m * pace.paper_change,
     folding: 1m * pace.folding,
+    margin: 1m * pace.margin,
   }
 
   var state = spool_of(orders, loaded), now = at_minute(0)
@@ -99,7 +102,7 @@ fn check_day(orders: [Order], loaded: Stock?, pace: Pace) {
   expect outlook.estimates.map(estimate => "{estimate.name}") == in_order.keys()
   for at, order in orders {
     (name, due) = ("{at}", at_minute(order.service - pace.folding))
-    expect state.is_complete(name) and ready[name] <= max(due, in_order[name])
+    expect state.is_complete(name) and ready[name] <= max(due - timing.margin, in_order[name])
     expect outlook.estimates.has(Estimate { name, ready: ready[name], is_late: ready[name] > due })
   }
 }
@@ -119,6 +122,7 @@ test "the estimates are met even if a cover is just like an inside sheet" {
     sheet: 1,
     paper_change: 1,
     folding: 1,
+    margin: 0,
   })
 }
 
@@ -132,7 +136,7 @@ test "a booklet that's ready just when it's due isn't late" {
     is_blank: false,
   }
 
-  timing = Timing { sheet: 1m, paper_change: 3m, folding: 1m }
+  timing = Timing { sheet: 1m, paper_change: 3m, folding: 1m, margin: 10m }
   state = spool_of([order], :white)
   expect not Plan.new(state, timing, at_minute(0)).outlook().estimates[0].is_late
   expect Plan.new(state, timing, at_minute(0) + 1ms).outlook().estimates[0].is_late

@@ -72,7 +72,11 @@ const service = Moment.epoch() + 100h
 fn Home.ask(edit self, request: Request) { apply(edit @state, request, Moment.epoch()) }
 
 fn Home.next(self) -> planning.Next {
-  Plan.new(@state, Timing { sheet: 10s, paper_change: 3m, folding: 30m }, Moment.epoch()).next()
+  Plan.new(
+    @state,
+    Timing { sheet: 10s, paper_change: 3m, folding: 30m, margin: 10m },
+    Moment.epoch(),
+  ).next()
 }
 
 fn Home.needed(self, sheet: RealSheet) -> Int {

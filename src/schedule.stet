@@ -33,8 +33,9 @@ fn Job.paper_to_load(self) -> Paper {
   if @cover.time > 0 { @cover.paper } else { @inside.paper }
 }
 
-// The jobs are in order of service time.
-pub data Queue { jobs: List<Job>, now: Int, loaded: Paper?, change_time: Size }
+// The jobs are in order of service time. Saving a change delays none to within `margin` of when
+// it's due.
+pub data Queue { jobs: List<Job>, now: Int, loaded: Paper?, change_time: Size, margin: Size }
 
 // `job` is a position in the queue.
 pub type Step = print(job: Size, part: Part) | load(job: Size, paper: Paper)
@@ -135,7 +136,7 @@ fn Queue.after_printing(self, job: Size, part: Part, time: Size) -> Queue {
 // step, as well as for the whole.
 fn Queue.after_step(self, step: Step, max_printing: Size) -> Queue {
   proved require is_allowed(self, step)
-  claim result.jobs.size == @jobs.size and keeps_promises(self, result)
+  claim result.jobs.size == @jobs.size and result.margin == @margin and keeps_promises(self, result)
   claim every at in 0..@jobs.size {
     result.jobs[at].due == @jobs[at].due
       and (result.jobs[at] == @jobs[at] or (step is :print(job, _) and job == at))
@@ -160,17 +161,21 @@ pub data Forecast { ready: List<Int>, papers: List<Paper> }
 pub fn Queue.forecast(self) -> Forecast {
   claim result.ready.size == @jobs.size
   claim every at in 0..@jobs.size {
-    if @jobs[at].has_work() { result.ready[at] <= max(@jobs[at].due, @estimate(at)) }
+    if @jobs[at].has_work() {
+      result.ready[at] <= max(@jobs[at].due - @margin, @estimate(at))
+    }
   }
 
   var future = copy self, ready = List.filled(@jobs.size, @now), papers = List<Paper>()
   while future.next_step() is some(step) {
-    invariant future.jobs.size == @jobs.size and ready.size == @jobs.size
+    invariant future.jobs.size == @jobs.size
+      and ready.size == @jobs.size
+      and future.margin == @margin
     invariant every at in 0..@jobs.size { future.jobs[at].due == @jobs[at].due }
     invariant every at in 0..@jobs.size {
       if @jobs[at].has_work() {
         (if future.jobs[at].has_work() { future.estimate(at) } else { ready[at] })
-          <= max(@jobs[at].due, @estimate(at))
+          <= max(@jobs[at].due - @margin, @estimate(at))
       }
     }
 

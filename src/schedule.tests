@@ -4,7 +4,7 @@ fn usual(due: Int) -> Job {
 }
 
 fn queue(loaded: Paper?, jobs: List<Job>) -> Queue {
-  Queue { jobs, now: 0, loaded, change_time: 100 }
+  Queue { jobs, now: 0, loaded, change_time: 100, margin: 0 }
 }
 
 test "a booklet begins with the paper that's loaded, or else with its cover" {
@@ -37,6 +37,17 @@ test "work is only brought forward if the booklet ahead is still on time, to the
     == Forecast { ready: [130, 260], papers: ["ivory", "white"] }
 }
 
+test "the booklet ahead keeps its margin, to the millisecond" {
+  (margin, ready) = each((50, 150), (51, 130))
+  expect Queue { ..queue("white", [usual(200), usual(999)]), margin }.forecast().ready[0] == ready
+}
+
+test "a booklet that's within its margin doesn't hold up work that brings it forward" {
+  long = Job { ..usual(700), cover: Run { paper: "ivory", time: 500 } }
+  expect Queue { ..queue("white", [usual(700), long]), margin: 100 }.forecast()
+    == Forecast { ready: [150, 650], papers: ["ivory"] }
+}
+
 test "a booklet that's late already isn't made later" {
   expect queue("white", [usual(-5), usual(999)]).forecast().ready == [130, 260]
 }
@@ -54,6 +65,7 @@ test "a booklet that's finished holds nothing up, however long ago it was due" {
 
 type FewPapers = a | b | c
 type FewSheets = Int where 0 <= it <= 4
+type SmallMargin = Int where 0 <= it <= 20
 type SoonDue = Int where -5 <= it <= 60
 
 data SmallJob {
@@ -91,6 +103,7 @@ test "deciding afresh after each sheet meets the forecast, and harms no booklet"
   small: SmallJobs,
   loaded: FewPapers?,
   change_time: FewSheets,
+  margin: SmallMargin,
 ) {
   start = SlowPrinter {
     sheets: small.map(
@@ -116,7 +129,7 @@ test "deciding afresh after each sheet meets the forecast, and harms no booklet"
     inside: Run { paper: "{job.inside.name}", time: job.insides },
   })
 
-  var grouped = copy start, left = Queue { jobs, now: 0, loaded: start.loaded, change_time }
+  var grouped = copy start, left = Queue { jobs, now: 0, loaded: start.loaded, change_time, margin }
   forecast = left.forecast()
   while left.next_step() is some(step) {
     match step {
@@ -128,7 +141,9 @@ test "deciding afresh after each sheet meets the forecast, and harms no booklet"
   }
 
   expect grouped.sheets.all(sheets => sheets.is_empty()) and grouped.ready == forecast.ready
-  for at, job in small { expect grouped.ready[at] <= max(job.due, in_order.ready[at]) }
+  for at, job in small {
+    expect grouped.ready[at] <= max(job.due - margin, in_order.ready[at])
+  }
 }
 
 test "work isn't brought forward if that would cost a booklet behind it a change of paper" {

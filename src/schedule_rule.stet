@@ -1,4 +1,5 @@
-// The rule that saving a paper change makes no booklet late, and its proof. None of this runs.
+// The rule that saving a paper change eats into no booklet's margin, and its proof. None of it
+// runs.
 part of schedule
 
 // The paper that's in the printer after the first `count` jobs are printed whole and in order. A
@@ -45,6 +46,7 @@ spec fn is_after_print(before: Queue, after: Queue, job: Int, part: Part, time: 
   after.now == before.now + time
     and after.loaded == before.loaded
     and after.change_time == before.change_time
+    and after.margin == before.margin
     and after.jobs.size == before.jobs.size
     and 0 <= job < before.jobs.size
     and (every at in 0..before.jobs.size { at == job or after.jobs[at] == before.jobs[at] })
@@ -57,11 +59,11 @@ spec fn is_after_print(before: Queue, after: Queue, job: Int, part: Part, time: 
       == before.jobs[job].inside.time - (if part is :inside { time } else { 0 })
 }
 
-// Every job that was on time still is, and no late one is later.
+// Every job that's delayed still has its margin to spare, so no late one is later.
 spec fn keeps_promises(before: Queue, after: Queue) -> Bool {
   every at in 0..before.jobs.size {
     if before.jobs[at].has_work() {
-      after.estimate(at) <= max(before.jobs[at].due, before.estimate(at))
+      after.estimate(at) <= max(before.jobs[at].due - before.margin, before.estimate(at))
     }
   }
 }
