@@ -1,13 +1,12 @@
 # Notes
 
 ## Open questions about the spec
-- **Should the estimates allow for time that's already spent?** Here they don't. Grouping can use up a booklet's spare time, and it's then shown as LATE during a sheet or a change of paper, though it finishes on time.
 - **Is `CRÈME` the same paper as `crème`?** Here it isn't, so a correction from one to the other reprints its sheets.
 
 ## Rules that must always hold
 1. A booklet is never called complete unless every sheet of every copy has the text that we last approved, on the right paper.
 2. A sheet that the printer didn't confirm is never counted.
-3. Saving a paper change never makes a booklet late that would otherwise have been on time, and never makes a late one later.
+3. Saving a paper change never makes a booklet late that would otherwise have been on time, and never makes a late one later. It never delays a booklet's estimate to within the margin of its deadline, or beyond.
 4. After a jam or a correction, we're told of every printed sheet that has to be thrown away, and no good sheet is printed again. Once we've thrown away what's listed, a correction leaves no surplus copy of a sheet that it replaced, and no copy that's still needed is ever listed.
 5. Nothing is sent to the printer unless we've said that its paper is loaded, or after a jam until we've cleared it.
 6. When the sheets are folded, every page is there once, in order.
@@ -30,8 +29,8 @@
 - A service time in the past is refused. One with no offset is in the client's time zone, and is the earlier choice where the clocks change. The status is in the daemon's zone.
 - A span such as `2027-03-01 14:00-15:00` is refused, since its end looks like an offset. So an offset behind UTC needs a `T` in place of the space, unless it's the client's own.
 - Of two booklets with the same service time, the one that was submitted first goes first. A booklet begins with the paper that's loaded, or else with its cover, and all copies of one sheet are printed together.
-- A later booklet's cover or inside is only brought forward if all of it fits.
-- Estimates suppose that printing goes on now, even while it's paused, jammed or waiting for paper. They allow the whole of `--sheet-time` for a sheet that's printing, and of `--change-time` for paper that's been asked for.
+- A later booklet's cover or inside is only brought forward if all of it fits, with `--margin` to spare for each booklet that it delays.
+- Estimates suppose that printing goes on now, even while it's paused, jammed or waiting for paper. They allow the whole of `--sheet-time` for a sheet that's printing, and of `--change-time` for paper that's been asked for. So a booklet with less than that to spare can show as LATE for a while, and still finish on time.
 - An estimate that's more than about 18,000 years off is shown without a date.
 - Once the daemon has asked for paper, and after each restart, nothing prints until staff say `load`, even on the paper that it last knew of.
 - A sheet counts as unconfirmed if other paper is loaded during it, or if the daemon dies during it.

@@ -424,11 +424,12 @@ test "a page that was damaged in the spool is never printed" {
 
 test "a later booklet's inside is printed before the paper is changed, if there's time" {
   with_machine(() => {
-    _ = start_daemon()
+    (options, margin) = each(("--margin 0s", 0), ("", 10))
+    _ = start_daemon(options)
 
     // In order, moore is ready at 09:03:40, and young's inside would add a minute to that.
-    (service, expected_sheets) = each(("09:35", 8), ("09:34", 2))
-    _ = staff(submit("moore", service, 2))
+    (minute, expected_sheets) = each((35, 8), (34, 2))
+    _ = staff(submit("moore", "09:{minute + margin}", 2))
     _ = staff(submit("young", "15:00", 6))
     expect not staff("load white").contains("LATE")
     expect becomes_true(5m, () => staff("status").contains("load ivory, for moore"))
@@ -955,8 +956,10 @@ test "--socket is used in place of BOOKLETS_SOCKET" {
 test "what's brought forward depends on the operator's timings too" {
   with_machine(() => {
     // With the usual ones, there's time for young's inside before moore's cover.
-    _ = start_daemon(each("--sheet-time 20s", "--change-time 4m", "--folding-time 31m"))
-    _ = staff(submit("moore", "09:35", 2))
+    _ = start_daemon(
+      each("--sheet-time 20s", "--change-time 4m", "--folding-time 31m", "--margin 11m")
+    )
+    _ = staff(submit("moore", "09:45", 2))
     _ = staff(submit("young", "15:00", 6))
     _ = staff("load white")
     expect becomes_true(5m, () => staff("status").contains("load ivory, for moore"))
@@ -1285,5 +1288,28 @@ test "tomorrow's booklet doesn't make today's show as late during a change of pa
     while not staff("status").contains("load ivory, for moore") { wait(1m) }
     wait(2m)
     expect not staff("status").contains("LATE")
+  })
+}
+
+test "the margin decides what's brought forward, and not what's late" {
+  with_machine(() => {
+    (asks, prints) = ("waiting for you to load ivory, for moore", "printing sheet 1 of young")
+    (options, service, young_copies, activity, moore, young) = each(
+      ("", "09:40", 20, asks, "09:13", "09:36"),
+      ("--margin 0s", "09:40", 20, prints, "09:33", "09:20"),
+      ("", "09:40", 15, prints, "09:28", "09:15"),
+      ("", "09:15", 15, asks, "09:13", "09:31"),
+      ("--margin 240h", "23:00", 15, asks, "09:13", "09:31"),
+    )
+    status = start_rivals(options, service, young_copies)
+    expect status.starts_with("Printer: {activity}\n")
+    expect status.contains("0/10    on time, expected 2027-03-01 {moore}\n")
+    expect status.contains("0/{young_copies}    on time, expected 2027-03-01 {young}\n")
+  })
+}
+
+test "the margin is from 0s to 240h" {
+  with_machine(() => {
+    expect run_command("{serve_command} --margin={each("-1s", "864001s", "soon")}").exit_code == 2
   })
 }

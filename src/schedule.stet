@@ -56,7 +56,10 @@ pub fn Queue.next_step(self) -> Step? {
   var spare = Int.max_value()
   for job in first + 1..@jobs.size {
     // The least that any job ahead can spare rules most parts out, without the slower check.
-    if @jobs[job - 1].has_work() { spare = min(spare, @jobs[job - 1].due - estimates[job - 1]) }
+    if @jobs[job - 1].has_work() {
+      spare = min(spare, @jobs[job - 1].due - @margin - estimates[job - 1])
+    }
+
     part = @jobs[job].part_on(@loaded) else continue
     if @jobs[job].run(part).time <= spare and @can_print_early(job, part, estimates) {
       return :print(job, part)
@@ -100,7 +103,7 @@ fn Queue.times_in_order(self) -> List<Int> {
 
 // The whole part has to fit, since printing some of it would save no change. The other jobs are
 // judged as if they were then printed in order, so no promise depends on a later shortcut. A job
-// that's already late can spare no time at all.
+// that's already late, or within its margin, can spare no time at all.
 fn Queue.can_print_early(self, early: Size, part: Part, estimates: [Int]) -> Bool {
   proved require early < @jobs.size and estimates.size == @jobs.size
   proved require every at in 0..@jobs.size { estimates[at] == @estimate(at) }
@@ -109,7 +112,7 @@ fn Queue.can_print_early(self, early: Size, part: Part, estimates: [Int]) -> Boo
   whole = @after_printing(early, part, @jobs[early].run(part).time)
   times = whole.times_in_order()
   for at, job in @jobs {
-    if job.has_work() and times[at] > max(job.due, estimates[at]) { return false }
+    if job.has_work() and times[at] > max(job.due - @margin, estimates[at]) { return false }
   }
 
   proof part_is_as_harmless_as_whole(self, whole, early, part)
