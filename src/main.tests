@@ -1313,3 +1313,52 @@ test "the margin is from 0s to 240h" {
     expect run_command("{serve_command} --margin={each("-1s", "864001s", "soon")}").exit_code == 2
   })
 }
+
+test "CRÈME is crème, however its accent is typed, and creme isn't" {
+  with_machine(() => {
+    _ = start_daemon()
+    _ = staff(submit("moore", "11:00", 2, "p1 p2 p3 p4").replace("Ivory", "crème"))
+    _ = staff("load crème")
+    wait(1m)
+    before = staff("show moore")
+    expect before.contains("2/2     complete")
+    expect staff("correct moore --cover {each("CRÈME", "cre\u{300}me")}") == before
+    _ = staff("correct moore --cover creme")
+    expect to_throw_away() == ["1: 2 copies of sheet 1 of moore (pages 1, 2, 3, 4 of 4, on crème)"]
+  })
+}
+
+// This was saved when only A to Z were put in lower case, and a page could be empty.
+const old_state = [
+  `{"booklets":{"moore":{"service":"2027-03-01T11:00:00.000Z","copies":3,`,
+  `"design":{"cover_paper":"crÈme","inside_paper":"white","pages":[ONE,EMPTY,ONE,ONE]},`,
+  `"piles":[[{"paper":"crÈme","pages":[ONE,ONE,EMPTY,ONE]},1]]}},`,
+  `"paper":"crÈme","is_changing_paper":false,`,
+  `"feeding":{"name":"moore","sheet":{"paper":"crÈme","pages":[ONE,ONE,EMPTY,ONE]},`,
+  `"position":0,"page_count":4},"is_feed_in_doubt":false,`,
+  `"discards":[{"number":1,"placed":{"name":"moore",`,
+  `"sheet":{"paper":"crÈme","pages":[ONE,ONE,ONE,ONE]},"position":0,"page_count":4},`,
+  `"count":1,"reason":"outdated","listed_at":"2027-03-01T08:29:55.920029Z"}],"last_discard":1}`,
+].join("")
+
+test "an old spool keeps its counts and its list, with an empty page and a paper named crÈme" {
+  with_machine(() => {
+    var saved = copy old_state
+    for (word, page) in [("ONE", "page 1"), ("EMPTY", "")] {
+      write_file("spool/pages/{layout.digest(page)}", page)
+      saved = saved.replace(word, "\"{layout.digest(page)}\"")
+    }
+
+    write_file("spool/state.json", saved)
+    _ = start_daemon()
+    shown = staff(each("show moore", "correct moore --copies 3", "correct moore --cover CRÈME"))
+    expect shown.contains("1/3") and shown.contains("Paper: crème\n") and not shown.contains("È")
+    expect to_throw_away().size == 2
+    expect to_throw_away()[0] == "1: 1 copy of sheet 1 of moore (pages 1, 2, 3, 4 of 4, on crème)"
+
+    for command in ["discarded 1 2", "resume", "load crème"] { _ = staff(command) }
+    wait(1m)
+    expect staff("status").contains("3/3     complete")
+      and Exec.calls.count(call => call[0] == "press") == 2
+  })
+}
