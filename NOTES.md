@@ -1,7 +1,7 @@
 # Notes
 
 ## Open questions about the spec
-- **Is `CRÈME` the same paper as `crème`?** Here it isn't, so a correction from one to the other reprints its sheets.
+- **Should paper names follow Turkish capitals?** Here they follow Unicode's usual rules, where I is the capital of i. So `KIRMIZI` isn't `kırmızı`, and `İPEK` isn't `ipek`. Matching those too would make ı and i the same letter.
 
 ## Rules that must always hold
 1. A booklet is never called complete unless every sheet of every copy has the text that we last approved, on the right paper.
@@ -10,7 +10,7 @@
 4. After a jam or a correction, we're told of every printed sheet that has to be thrown away, and no good sheet is printed again. Once we've thrown away what's listed, a correction leaves no surplus copy of a sheet that it replaced, and no copy that's still needed is ever listed.
 5. Nothing is sent to the printer unless we've said that its paper is loaded, or after a jam until we've cleared it.
 6. When the sheets are folded, every page is there once, in order.
-7. Whatever the daemon has said yes to is still there after a crash or a power cut.
+7. Whatever the daemon has said yes to is still there after a crash or a power cut. A spool that an earlier release saved still opens with its counts and its list, even with an empty page or a paper named "crÈme".
 
 ## Other rules
 - What staff last submitted or corrected is the approved text, so drafts shouldn't be sent.
@@ -34,7 +34,8 @@
 - An estimate that's more than about 18,000 years off is shown without a date.
 - Once the daemon has asked for paper, and after each restart, nothing prints until staff say `load`, even on the paper that it last knew of.
 - A sheet counts as unconfirmed if other paper is loaded during it, or if the daemon dies during it.
-- Paper names ignore the case of A to Z, and booklet names don't.
+- Paper names ignore case in any alphabet, and whether an accent is a separate character, but `creme` isn't `crème`. Booklet names have to match exactly.
+- A paper is shown, and named to the printer command, in one lower-case spelling. So `weiß`, which is `WEISS` in capitals, becomes `weiss`.
 - If the state can't be saved, the daemon exits with 3, and a request that got no answer may or may not have been carried out.
 - Page files are removed from the spool once no booklet uses them. Other files there are left alone.
-- The quotas are 500 booklets, 200 pages and 10,000 copies of each, 128 MiB of page files in a request, and 200 bytes in a name. The daemon serves 64 callers at once, and drops one that's silent for 30 seconds.
+- The quotas are 500 booklets, 200 pages and 10,000 copies of each, 128 MiB of page files in a request, and 200 bytes in a name as it's typed. The daemon serves 64 callers at once, and drops one that's silent for 30 seconds.

@@ -1,5 +1,6 @@
 // One booklet: its approved text, and how many good copies of each sheet have been printed.
 import json { Json }
+import ./labels
 import ./layout { Design, Sheet }
 
 pub type Copies = Int where 1 <= it <= 10_000
@@ -71,6 +72,24 @@ pub fn Booklet.revise(edit self, design: Design) -> Map<Sheet, Size> {
   @piles = kept
   @design = design
   outdated
+}
+
+// If its two papers turn out to be the same, a cover's pile may join an inside sheet's.
+pub fn Booklet.with_standard_papers(self) -> Booklet {
+  design = Design {
+    ..@design,
+    cover_paper: labels.standard_paper(@design.cover_paper),
+    inside_paper: labels.standard_paper(@design.inside_paper),
+  }
+
+  sheets = @design.sheets()
+  var piles = Map<Sheet, Size>()
+  for sheet, count in @piles {
+    position = sheets.find(sheet) else panic("a booklet only counts its own sheets")
+    piles.get_or_insert(design.sheet(position), 0) += count
+  }
+
+  Booklet { ..self, design, piles }
 }
 
 // Whether all of the copies together need more of this sheet than have been counted.

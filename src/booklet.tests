@@ -94,3 +94,11 @@ test "the longest blank booklet needs every one of its sheets" {
   order.print([49])
   expect order.missing().sum() == 0 and order.is_printed()
 }
+
+test "piles that only differed in how their paper was spelled become one" {
+  design = Design { ..lettered("________"), cover_paper: "crÈme", inside_paper: "cre\u{300}me" }
+  var order = Booklet.new(Moment.epoch(), 2, design)
+  order.print([0, 0, 1])
+  standard = order.with_standard_papers()
+  expect standard.piles.values() == [3] and standard.missing() == [1, 0]
+}

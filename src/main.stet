@@ -9,7 +9,7 @@ import zone
 import ./booklet { Copies }
 import ./client
 import ./daemon
-import ./labels { Name, Paper }
+import ./labels { Name, TypedPaper }
 import ./planning { Allowance, SheetTime, Timing }
 import ./printer
 import ./protocol { Correction, PageFile, Request, Spoilage, Submission }
@@ -45,12 +45,12 @@ type Action =
   | submit(name: Name, pages: List<cli.File>, Submit)  // add a booklet, with a file for each page
   // change a booklet, and reprint only what differs
   | correct(name: Name, pages: List<cli.File>, Correct)
-  | show(name: Name)     // show the status, and each sheet of one booklet
-  | cancel(name: Name)   // drop a booklet, and list its sheets to throw away
-  | collect(name: Name)  // take a complete booklet off the list
-  | load(paper: Paper)   // say which paper is in the printer now
-  | pause                // print nothing after the current sheet
-  | resume               // go on after a pause or a jam
+  | show(name: Name)         // show the status, and each sheet of one booklet
+  | cancel(name: Name)       // drop a booklet, and list its sheets to throw away
+  | collect(name: Name)      // take a complete booklet off the list
+  | load(paper: TypedPaper)  // say which paper is in the printer now
+  | pause                    // print nothing after the current sheet
+  | resume                   // go on after a pause or a jam
   // say that you've thrown away damaged sheets, to have them reprinted
   | spoiled(name: Name, Spoiled)
   | discarded(numbers: Numbers)  // say that you've thrown away what the status lists
@@ -74,8 +74,8 @@ Serve is cli.Cli {
 data Submit {
   service: Text,  // when the service begins, such as "2027-03-01 14:00"
   copies: Copies,
-  cover: Paper,   // the cover's paper
-  inside: Paper,  // the other sheets' paper
+  cover: TypedPaper,   // the cover's paper
+  inside: TypedPaper,  // the other sheets' paper
 }
 
 Submit is cli.Cli {
@@ -86,8 +86,8 @@ data Correct {
   page: List<(Int, cli.File)>,  // replace one page
   service: Text?,
   copies: Copies?,
-  cover: Paper?,
-  inside: Paper?,
+  cover: TypedPaper?,
+  inside: TypedPaper?,
 }
 
 Correct is cli.Cli {

@@ -1362,3 +1362,20 @@ test "an old spool keeps its counts and its list, with an empty page and a paper
       and Exec.calls.count(call => call[0] == "press") == 2
   })
 }
+
+test "the longest name for a paper works, even if it's longer in lower case" {
+  with_machine(() => {
+    _ = start_daemon()
+    paper = "Ⱥ".repeat(100)
+    expect run_command("load {paper}x").exit_code == 2
+    _ = staff(
+      submit("moore", "11:00", 1, "p1 p2 p3 p4").replace("Ivory", paper).replace("white", paper)
+    )
+    _ = staff("correct moore --copies 2")
+    power_loss()
+    _ = start_daemon()
+    expect staff("load {paper}").contains("Paper: {"ⱥ".repeat(100)}\n")
+    wait(1m)
+    expect staff("status").contains("2/2     complete")
+  })
+}

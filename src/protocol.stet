@@ -2,7 +2,7 @@
 // the same way.
 import json { Json }
 import ./booklet { Copies }
-import ./labels { Name, Paper }
+import ./labels { Name, TypedPaper }
 
 // The most that one request's page files may add up to. They're a third larger as base64.
 pub const max_page_bytes = 128 << 20
@@ -13,7 +13,7 @@ pub type PageFile = List<u8>
 
 pub type Request =
   | status
-  | load(Paper)
+  | load(TypedPaper)
   | show(Name)
   | submit(Submission)
   | correct(Correction)
@@ -30,8 +30,8 @@ pub data Submission {
   name: Name,
   service: Moment,
   copies: Copies,
-  cover_paper: Paper,
-  inside_paper: Paper,
+  cover_paper: TypedPaper,
+  inside_paper: TypedPaper,
   pages: List<PageFile>,
 }
 
@@ -40,8 +40,8 @@ pub data Correction {
   name: Name,
   service: Moment? = none,
   copies: Copies? = none,
-  cover_paper: Paper? = none,
-  inside_paper: Paper? = none,
+  cover_paper: TypedPaper? = none,
+  inside_paper: TypedPaper? = none,
   // If there are any, they replace all of the pages.
   pages: List<PageFile> = [],
   // Each of these then replaces the page with that number.

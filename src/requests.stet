@@ -11,8 +11,8 @@ pub fn apply(edit state: Spool, request: Request, now: Moment) {
     state.booklets.get(sent.name) is some(added)
       and added.service == sent.service
       and added.copies == sent.copies
-      and added.design.cover_paper == sent.cover_paper.lower_ascii()
-      and added.design.inside_paper == sent.inside_paper.lower_ascii()
+      and added.design.cover_paper == labels.standard_paper(sent.cover_paper)
+      and added.design.inside_paper == labels.standard_paper(sent.inside_paper)
       and added.design.pages == sent.pages.map(file => layout.digest(file))
   }
 
@@ -25,7 +25,7 @@ pub fn apply(edit state: Spool, request: Request, now: Moment) {
   }
 
   claim if request is :load(paper) {
-    state.paper == paper.lower_ascii()
+    state.paper == labels.standard_paper(paper)
   } else {
     state.paper == old state.paper and state.is_changing_paper == old state.is_changing_paper
   }
@@ -91,9 +91,10 @@ spec fn is_corrected(before: Spool, after: Spool, sent: Correction) -> Bool {
   changed = after.booklets.get(sent.name) else return false
   changed.service == (sent.service else was.service)
     and changed.copies == (sent.copies else was.copies)
-    and changed.design.cover_paper == (sent.cover_paper else was.design.cover_paper).lower_ascii()
+    and changed.design.cover_paper
+      == labels.standard_paper(sent.cover_paper else was.design.cover_paper)
     and changed.design.inside_paper
-      == (sent.inside_paper else was.design.inside_paper).lower_ascii()
+      == labels.standard_paper(sent.inside_paper else was.design.inside_paper)
     and changed.design.pages.size
       == (if sent.pages.is_empty() { was.design.pages.size } else { sent.pages.size })
     and (every (page, _) in sent.single_pages { 1 <= page <= changed.design.pages.size })

@@ -260,7 +260,7 @@ fn check_day(first: Order, events: [Event]) {
   }
 
   // A restart would find the same state, in the same order.
-  restored = json.decode_saved<Spool>(json.encode(home.state))
+  restored = json.decode_saved<Spool>(json.encode(home.state)).with_standard_papers()
   expect restored == home.state and restored.booklets.keys() == home.state.booklets.keys()
 
   // With no more trouble, everything gets finished.

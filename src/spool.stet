@@ -192,6 +192,18 @@ spec fn is_sorted_out(before: Spool, after: Spool) -> Bool {
 
 pub fn Spool.new() -> Spool { Spool {} }
 
+pub fn Spool.with_standard_papers(self) -> Spool {
+  var state = copy self
+  state.paper = @paper.map(paper => labels.standard_paper(paper))
+  for name, wanted in @booklets { state.booklets[name] = wanted.with_standard_papers() }
+  if edit state.feeding is some(fed) { fed.sheet.paper = labels.standard_paper(fed.sheet.paper) }
+  for edit discard in state.discards {
+    discard.placed.sheet.paper = labels.standard_paper(discard.placed.sheet.paper)
+  }
+
+  state
+}
+
 pub fn Spool.ask_for_paper(edit self) { @is_changing_paper = true }
 
 pub fn Spool.load(edit self, paper: Paper) {

@@ -29,9 +29,12 @@ fn Storage.state_file(self) -> Path { "{@folder}/state.json" }
 
 pub fn Storage.load(self) -> Spool {
   saved = io.read(@state_file()) catch io.Error { reason: :missing, .. } { return Spool.new() }
-  json.decode_saved<Spool>(saved) catch e {
+  state = json.decode_saved<Spool>(saved) catch e {
     fail error.other("{@state_file().display()} is damaged: {e}")
   }
+
+  // An earlier release may have spelled its papers otherwise, as in "crÈme".
+  state.with_standard_papers()
 }
 
 pub fn Storage.save(self, state: Spool) { io.save_private(@state_file(), json.encode(state)) }
