@@ -1,5 +1,6 @@
 // These tests run the real daemon and the real client on a simulated machine.
 import exec { Script }
+import net
 import tasks
 import unix
 import server/scenarios {
@@ -1377,5 +1378,17 @@ test "the longest name for a paper works, even if it's longer in lower case" {
     expect staff("load {paper}").contains("Paper: {"ⱥ".repeat(100)}\n")
     wait(1m)
     expect staff("status").contains("2/2     complete")
+  })
+}
+
+test "callers that say nothing are dropped after 30 seconds, so they can't lock staff out" {
+  with_machine(() => {
+    _ = start_daemon()
+    connected_at = Clock.now()
+    var silent = List<net.Conn>()
+    for _ in 0..64 { silent.push(net.connect_at("socket")) }
+    expect staff("status").starts_with("Printer: idle")
+    expect 30s <= Clock.now() - connected_at <= 31s
+    silent.clear()  // Until now, none of them has hung up.
   })
 }
