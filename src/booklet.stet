@@ -63,8 +63,8 @@ pub fn Booklet.revise(edit self, design: Design) -> Map<Sheet, Size> {
 
   var kept = Map<Sheet, Size>(), outdated = Map<Sheet, Size>()
   for sheet, count in @piles {
-    places = design.uses(sheet)
-    good = if places < @design.uses(sheet) { min(count, @copies * places) } else { count }
+    places = design.count_places(sheet)
+    good = if places < @design.count_places(sheet) { min(count, @copies * places) } else { count }
     if places > 0 { kept[sheet] = good }
     if good < count { outdated[sheet] = count - good }
   }
@@ -93,7 +93,7 @@ pub fn Booklet.with_standard_papers(self) -> Booklet {
 }
 
 // Whether all of the copies together need more of this sheet than have been counted.
-pub fn Booklet.is_short_of(self, sheet: Sheet) -> Bool {
+pub spec fn Booklet.is_short_of(self, sheet: Sheet) -> Bool {
   @counted(sheet) < @copies * @design.uses(sheet)
 }
 

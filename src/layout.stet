@@ -78,8 +78,14 @@ pub fn Design.has(self, sheet: Sheet) -> Bool {
 }
 
 // How many of this sheet go into one copy.
-pub fn Design.uses(self, sheet: Sheet) -> Size {
+pub spec fn Design.uses(self, sheet: Sheet) -> Int {
   claim (result > 0) == @has(sheet)
+
+  @sheets().count(other => other == sheet)
+}
+
+pub fn Design.count_places(self, sheet: Sheet) -> Size {
+  claim result == @uses(sheet)
 
   @sheets().count(other => other == sheet)
 }

@@ -170,9 +170,8 @@ spec fn is_sorted_out(before: Spool, after: Spool) -> Bool {
   added = after.discards[before.discards.size..]
   (every discard in added {
     placed = discard.placed
-    0
-        < discard.count
-        == before.counted(placed.name, placed.sheet) - after.counted(placed.name, placed.sheet)
+    surplus = before.counted(placed.name, placed.sheet) - after.counted(placed.name, placed.sheet)
+    0 < discard.count == surplus
       and before.booklets.get(placed.name) is some(wanted)
       and placed.is_first_lost(wanted.design, after.sheets(placed.name))
   })
@@ -271,7 +270,7 @@ pub fn Spool.correct(
   // Even if its own place is left, the copies of an identical sheet that lost one may now fill it.
   if @feeding is some(fed) and fed.name == name {
     if design.sheets().get(fed.position) != fed.sheet
-        or design.uses(fed.sheet) < earlier.uses(fed.sheet) {
+        or design.count_places(fed.sheet) < earlier.count_places(fed.sheet) {
       @is_feed_displaced = true
     }
   }
@@ -454,7 +453,8 @@ pub fn Spool.settle(edit self, outcome: Outcome, now: Moment) {
 
 fn count_in(edit booklets: Map<Name, Booklet>, fed: PlacedSheet, is_displaced: Bool) -> Bool {
   edit wanted = booklets.get(fed.name) else return false
-  if is_displaced and not wanted.is_short_of(fed.sheet) { return false }
+  needed = wanted.copies * wanted.design.count_places(fed.sheet)
+  if is_displaced and wanted.counted(fed.sheet) >= needed { return false }
   wanted.count(fed.sheet)
 }
 
