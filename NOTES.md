@@ -1,21 +1,26 @@
 # Notes
 
 ## Open questions about the spec
-- **Should paper names follow Turkish capitals?** Here they follow Unicode's usual rules, where I is the capital of i. So `KIRMIZI` isn't `kırmızı`, and `İPEK` isn't `ipek`. Matching those too would make ı and i the same letter.
+- **Should a proof wait if it would only cost a booklet the benefit of grouping?** Here a delay is measured from printing in order of service time, as it is for saving a paper change. Say that a draft's service is in 45 minutes, and a booklet of 30 white sheets has its own in 46, with a minute for a sheet. The proof goes first, and that booklet is expected at 38, as it is in order. That's within its margin, where printing it before the proof's ivory cover would have given 31.
 
 ## Rules that must always hold
-1. A booklet is never called complete unless every sheet of every copy has the text that we last approved, on the right paper.
+1. A booklet is never called complete unless every sheet of every copy has the text that we last approved, on the right paper. That's without counting any proof that the family kept, and a draft is never complete.
 2. A sheet that the printer didn't confirm is never counted.
 3. Saving a paper change never makes a booklet late that would otherwise have been on time, and never makes a late one later. It never delays a booklet's estimate to within the margin of its deadline, or beyond.
 4. After a jam or a correction, we're told of every printed sheet that has to be thrown away, and no good sheet is printed again. Once we've thrown away what's listed, a correction leaves no surplus copy of a sheet that it replaced, and no copy that's still needed is ever listed.
 5. Nothing is sent to the printer unless we've said that its paper is loaded, or after a jam until we've cleared it.
 6. When the sheets are folded, every page is there once, in order.
 7. Whatever the daemon has said yes to is still there after a crash or a power cut. A spool that an earlier release saved still opens with its counts and its list, even with an empty page or a paper named "crÈme".
+8. A sheet is only fed for a draft if its proof is short of that sheet. A draft only becomes approved when we give the number of a ready proof of just its present pages and papers, even across a crash. No proof number is used twice.
+9. Moving a proof ahead never delays another booklet's estimate to within the margin of its deadline, or beyond.
 
 ## Other rules
-- What staff last submitted or corrected is the approved text, so drafts shouldn't be sent.
+- Unless a booklet is a draft, what staff last submitted or corrected is its approved text.
+- A draft's proof is made up from any good sheets that it has, so a printed booklet that becomes a draft may have its proof ready at once.
+- A draft keeps its proof number if a correction changes none of its sheets, as with its copies, its service time, or the inside paper of a booklet of 4 pages.
 - A sheet is confirmed when the printer command prints the line `printed` last, and exits with 0. An exit code alone isn't enough, since `lp` exits with 0 as soon as a job is queued.
-- "Otherwise", in rule 3, means printing whole booklets in order of service time.
+- "Otherwise", in rule 3, means printing whole booklets in order of service time, with just its proof for a draft. A delay in rule 9 is measured from that too, and another draft's proof counts as a booklet.
+- Which proof goes ahead is decided again after each sheet and each change of paper. So a proof that fits isn't begun early if it would then be broken off, and that would break rule 9 or have staff load a paper for nothing. The daemon then chooses as if no proof fitted.
 - A booklet that can't be on time keeps its place, even once its service has begun, until staff move it or cancel it. If its paper is out of stock, they can choose another.
 - Staff check whether an unconfirmed sheet came out by counting its pile against `show`.
 - A page count that isn't a multiple of 4 is refused and not padded, since only staff know where blank pages belong.
@@ -31,10 +36,11 @@
 - Of two booklets with the same service time, the one that was submitted first goes first. A booklet begins with the paper that's loaded, or else with its cover, and all copies of one sheet are printed together.
 - A later booklet's cover or inside is only brought forward if all of it fits, with `--margin` to spare for each booklet that it delays.
 - Estimates suppose that printing goes on now, even while it's paused, jammed or waiting for paper. They allow the whole of `--sheet-time` for a sheet that's printing, and of `--change-time` for paper that's been asked for. So a booklet with less than that to spare can show as LATE for a while, and still finish on time.
-- An estimate that's more than about 18,000 years off is shown without a date.
+- An estimate or a time to approve by that's more than about 18,000 years off is shown without a date.
 - Once the daemon has asked for paper, and after each restart, nothing prints until staff say `load`, even on the paper that it last knew of.
 - A sheet counts as unconfirmed if other paper is loaded during it, or if the daemon dies during it.
 - Paper names ignore case in any alphabet, and whether an accent is a separate character, but `creme` isn't `crème`. Booklet names have to match exactly.
+- Paper names needn't follow Turkish capitals, so `KIRMIZI` isn't `kırmızı`, and `İPEK` isn't `ipek`.
 - A paper is shown, and named to the printer command, in one lower-case spelling. So `weiß`, which is `WEISS` in capitals, becomes `weiss`.
 - If the state can't be saved, the daemon exits with 3, and a request that got no answer may or may not have been carried out.
 - Page files are removed from the spool once no booklet uses them. Other files there are left alone.
