@@ -1,4 +1,4 @@
-// One booklet: its approved text, and how many good copies of each sheet have been printed.
+// One booklet: its present text, and how many good copies of each sheet have been printed.
 import json { Json }
 import ./labels
 import ./layout { Design, Sheet }
@@ -12,8 +12,10 @@ pub type Booklet {
   pub copies: Copies,
   pub readonly design: Design,
   pub readonly piles: Map<Sheet, Size> = Map(),
+  // Only a draft has one. Without it, the booklet is approved.
+  pub proof_number: Int? = none,
 }
-  // Only the approved text on the approved paper is ever counted.
+  // Only the present text on the present paper is ever counted.
   claim every sheet, _ in @piles { @design.has(sheet) }
 
 pub Booklet is Json
@@ -22,9 +24,33 @@ pub fn Booklet.new(service: Moment, copies: Copies, design: Design) -> Booklet {
   Booklet { service, copies, design }
 }
 
+pub fn Booklet.is_draft(self) -> Bool { @proof_number is not none }
+
+// The family keeps a draft's proof, so that's an extra copy.
+pub spec fn Booklet.allowed_copies(self) -> Int {
+  if @proof_number is none { @copies } else { @copies + 1 }
+}
+
+pub fn Booklet.copies_with_proof(self) -> Size {
+  claim result == @allowed_copies()
+
+  if @is_draft() { @copies + 1 } else { @copies }
+}
+
+// A draft's run is held until it's approved, so just its proof may be printed.
+pub spec fn Booklet.printable_copies(self) -> Int {
+  if @proof_number is none { @copies } else { 1 }
+}
+
+fn Booklet.copies_to_print(self) -> Size {
+  claim result == @printable_copies()
+
+  if @is_draft() { 1 } else { @copies }
+}
+
 pub fn Booklet.counted(self, sheet: Sheet) -> Size { @piles.get(sheet) else 0 }
 
-// Counts one more copy of a sheet. Returns false if it isn't one of the approved sheets.
+// Counts one more copy of a sheet. Returns false if it isn't one of the booklet's sheets.
 pub fn Booklet.count(edit self, sheet: Sheet) -> Bool {
   claim result == @design.has(sheet)
   claim every other: Sheet {
@@ -45,17 +71,18 @@ pub fn Booklet.uncount(edit self, sheet: Sheet, count: Size) {
   if edit @piles.get(sheet) is some(pile) { pile -= count }
 }
 
-// Makes `design` the approved text, and returns the copies that it has no place for. A sheet that's
+// Makes `design` the present text, and returns the copies that it has no place for. A sheet that's
 // left in fewer places keeps just what those need, and any other keeps its spares too.
 pub fn Booklet.revise(edit self, design: Design) -> Map<Sheet, Size> {
   claim @design == design and @copies == old @copies and @service == old @service
+  claim @proof_number == old @proof_number
   claim every sheet: Sheet {
     @counted(sheet) + (result.get(sheet) else 0) == (old self).counted(sheet)
   }
 
   claim every sheet: Sheet {
     if design.uses(sheet) < (old @design).uses(sheet) {
-      @counted(sheet) == min((old self).counted(sheet), @copies * design.uses(sheet))
+      @counted(sheet) == min((old self).counted(sheet), @allowed_copies() * design.uses(sheet))
     } else {
       not result.has(sheet)
     }
@@ -64,7 +91,8 @@ pub fn Booklet.revise(edit self, design: Design) -> Map<Sheet, Size> {
   var kept = Map<Sheet, Size>(), outdated = Map<Sheet, Size>()
   for sheet, count in @piles {
     places = design.count_places(sheet)
-    good = if places < @design.count_places(sheet) { min(count, @copies * places) } else { count }
+    needed = @copies_with_proof() * places
+    good = if places < @design.count_places(sheet) { min(count, needed) } else { count }
     if places > 0 { kept[sheet] = good }
     if good < count { outdated[sheet] = count - good }
   }
@@ -92,30 +120,36 @@ pub fn Booklet.with_standard_papers(self) -> Booklet {
   Booklet { ..self, design, piles }
 }
 
-// Whether all of the copies together need more of this sheet than have been counted.
-pub spec fn Booklet.is_short_of(self, sheet: Sheet) -> Bool {
-  @counted(sheet) < @copies * @design.uses(sheet)
+// Whether that many copies together need more of this sheet than have been counted.
+pub spec fn Booklet.is_short_of(self, sheet: Sheet, copies: Int) -> Bool {
+  @counted(sheet) < copies * @design.uses(sheet)
 }
 
-// Returns how many more copies have to be printed of the sheet at each position. Sheets that are
-// alike, such as blank ones, share a pile, which goes to each in its turn.
-pub fn Booklet.missing(self) -> List<Size> {
+// All that's missing at each position, including a draft's run.
+pub fn Booklet.missing(self) -> List<Size> { @missing_for(@copies_with_proof()) }
+
+// As much of that as may be printed now.
+pub fn Booklet.to_print(self) -> List<Size> { @missing_for(@copies_to_print()) }
+
+// Returns how many more of the sheet at each position it takes to make that many copies. Sheets
+// that are alike, such as blank ones, share a pile, which goes to each in its turn.
+fn Booklet.missing_for(self, copies: Size) -> List<Size> {
   claim result.size == @design.sheet_count()
 
   // No sheet is asked for once there are enough good copies of it.
   claim every position, count in result {
-    if count > 0 { @is_short_of(@design.sheet(position)) }
+    if count > 0 { @is_short_of(@design.sheet(position), copies) }
   }
 
   // A sheet that's like no other is missing just the copies that haven't been counted.
   claim every position, count in result {
     sheet = @design.sheet(position)
-    if @design.uses(sheet) == 1 { count == max(@copies - @counted(sheet), 0) }
+    if @design.uses(sheet) == 1 { count == max(copies - @counted(sheet), 0) }
   }
 
   sheets = @design.sheets()
   List.filled_by(sheets.size, position => {
-    (@copies * turn(sheets, position) - @counted(sheets[position])).clamp(0, @copies)
+    (copies * turn(sheets, position) - @counted(sheets[position])).clamp(0, copies)
   })
 }
 
@@ -130,14 +164,15 @@ fn turn(sheets: [Sheet], position: Size) -> Size {
   sheets[1..=position].count(other => other == sheet)
 }
 
-pub fn Booklet.sheets_needed(self) -> Int { @copies * @design.sheet_count() }
+pub fn Booklet.sheets_needed(self) -> Int { @copies_with_proof() * @design.sheet_count() }
 
+// For a draft, this is about its proof.
 pub fn Booklet.is_printed(self) -> Bool {
   claim result == every position in 0..@design.sheet_count() {
     @counted(@design.sheet(position))
-      >= @copies * @design.sheets().count(other => other == @design.sheet(position))
+      >= @printable_copies() * @design.sheets().count(other => other == @design.sheet(position))
   }
 
   sheets = @design.sheets()
-  sheets.all(sheet => @counted(sheet) >= @copies * sheets.count(other => other == sheet))
+  sheets.all(sheet => @counted(sheet) >= @copies_to_print() * sheets.count(other => other == sheet))
 }

@@ -76,6 +76,7 @@ data Submit {
   copies: Copies,
   cover: TypedPaper,   // the cover's paper
   inside: TypedPaper,  // the other sheets' paper
+  draft: Bool,         // print just a proof, until it's approved
 }
 
 Submit is cli.Cli {
@@ -88,6 +89,7 @@ data Correct {
   copies: Copies?,
   cover: TypedPaper?,
   inside: TypedPaper?,
+  draft: Bool,  // print just a proof, until it's approved
 }
 
 Correct is cli.Cli {
@@ -145,6 +147,7 @@ fn read_correction(name: Name, files: [cli.File], correct: Correct) -> Correctio
       and result.copies == correct.copies
       and result.cover_paper == correct.cover
       and result.inside_paper == correct.inside
+      and result.draft == correct.draft
   }
 
   // They're read together, since they share one limit.
@@ -158,6 +161,7 @@ fn read_correction(name: Name, files: [cli.File], correct: Correct) -> Correctio
     inside_paper: correct.inside,
     pages,
     single_pages: List.filled_by(single_pages.size, at => (correct.page[at].0, single_pages[at])),
+    draft: correct.draft,
   }
 }
 
@@ -170,11 +174,13 @@ fn run(socket: Path, action: Action) -> u8 {
         and sent.copies == submit.copies
         and sent.cover_paper == submit.cover
         and sent.inside_paper == submit.inside
+        and sent.draft == submit.draft
       :correct(name, _, correct) => request is :correct(sent)
         and sent.name == name
         and sent.copies == correct.copies
         and sent.cover_paper == correct.cover
         and sent.inside_paper == correct.inside
+        and sent.draft == correct.draft
       :spoiled(name, spoiled) => request is :spoiled(sent)
         and sent.name == name
         and sent.page == spoiled.page
@@ -224,6 +230,7 @@ fn run(socket: Path, action: Action) -> u8 {
       cover_paper: submit.cover,
       inside_paper: submit.inside,
       pages: read_pages(files),
+      draft: submit.draft,
     })
     :load(paper) => :load(paper)
   }

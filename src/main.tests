@@ -1392,3 +1392,118 @@ test "callers that say nothing are dropped after 30 seconds, so they can't lock 
     silent.clear()  // Until now, none of them has hung up.
   })
 }
+
+const slow_estimates = "--sheet-time 60s --change-time 180s --folding-time 0s"
+
+// The estimates allow a minute for a sheet, which really takes a tenth of a second. So it's still
+// 09:00 once the printing is done.
+fn start_on_white() {
+  Exec.register("press", Script { steps: [:sleep(100ms), :stdout("printed\n")] })
+  _ = start_daemon(slow_estimates)
+  _ = staff("load white")
+}
+
+// Runs a command, and lets the printer do all that it then can.
+fn print_after(command: Str) {
+  _ = staff(command)
+  while staff("status").starts_with("Printer: printing") { wait(500ms) }
+}
+
+// Returns a booklet's Copies, Sheets and State, with single spaces and without today's date.
+fn row_of(name: Str) -> Text {
+  status = staff("status").replace("2027-03-01 ", "")
+  row = status.lines().first_where(line => line.starts_with("{name} "))
+    else panic("it isn't listed")
+  row.words().list()[2..].join(" ")
+}
+
+fn submit_draft(name: Str, time: Str) -> Text { "{submit(name, time, 20)} --draft" }
+
+fn print_moores_proof() {
+  print_after(submit_draft("moore", "14:00"))
+  print_after("load ivory")
+}
+
+test "just a proof is printed for a draft" {
+  with_machine(() => {
+    start_on_white()
+    expect staff(submit_draft("moore", "14:00")).contains("proof 1 expected 2027-03-01 09:05")
+    wait(1s)
+    expect staff("status").contains("load ivory, for moore") and sheets_sent().size == 1
+
+    print_after("load ivory")
+    expect staff("status").starts_with("Printer: idle")
+    expect sheets_with_papers() == ["white 6|3|4|5", "ivory 8|1|2|7"]
+    expect row_of("moore") == "20 2/42 proof 1 ready"
+    expect refusal("collect moore").contains("moore isn't complete")
+  })
+}
+
+test "a draft gets a new proof number just when its sheets change, and none is used again" {
+  with_machine(() => {
+    start_on_white()
+    print_moores_proof()
+    print_after("correct moore --page 1 p9")
+    expect to_throw_away() == ["1: 1 copy of sheet 1 of moore (pages 1, 2, 7, 8 of 8, on ivory)"]
+    expect sheets_sent()[2..] == ["8|9|2|7"]
+    expect row_of("moore") == "20 2/42 proof 2 may have bad sheets"
+
+    _ = staff("discarded 1")
+    _ = staff("correct moore --page 1 p9 --copies 30 --draft")
+    expect row_of("moore") == "30 2/62 proof 2 ready"
+
+    expect staff("correct moore --page 1 p1").contains("proof 3 expected")
+    print_after("cancel moore")
+    power_loss()
+    _ = start_daemon()
+    expect staff(submit_draft("moore", "14:00")).contains("proof 4 expected")
+  })
+}
+
+test "other paper or another order of sheets is a new proof, unless no sheet is on that paper" {
+  with_machine(() => {
+    start_on_white()
+    (pages, change, number) = each(
+      (twelve_pages, "--cover cream", 2),
+      (twelve_pages, "--inside cream", 2),
+      (twelve_pages, "p1 p2 p5 p6 p3 p4 p9 p10 p7 p8 p11 p12", 2),
+      (twelve_pages, "--inside WHITE --service '2027-03-01 15:00'", 1),
+      ("p1 p2 p3 p4", "--inside cream", 1),
+    )
+    _ = staff("{submit("moore", "14:00", 20, pages)} --draft")
+    expect staff("correct moore {change}").contains("proof {number} expected")
+  })
+}
+
+test "a complete booklet that becomes a draft keeps enough for its copies and a proof" {
+  with_machine(() => {
+    _ = start_daemon()
+    print_twins()
+    _ = staff("correct moore --page 3 p9 --draft")
+    wait(1m)
+    expect to_throw_away() == ["1: 2 copies of {second_sheet}"]
+    expect sheets_sent()[9..] == ["3|9|3|3"] and good_copies() == "3 1 4"
+  })
+}
+
+test "a run stops when its booklet becomes a draft, whose proof outlasts a jam and a crash" {
+  with_machine(() => {
+    start_on_white()
+    _ = staff(submit("moore", "14:00", 20))
+    while sheets_sent().size < 5 { wait(10ms) }
+    print_after("correct moore --draft")
+    expect staff("status").contains("load ivory, for moore") and sheets_sent().size == 5
+
+    Exec.register_once("press", Script { code: 1 })
+    print_after("load ivory")
+    expect staff("status").contains("1: the copy of sheet 1 of moore")
+    _ = staff("discarded 1")
+    print_after("resume")
+    expect sheets_sent()[5..] == ["8|1|2|7", "8|1|2|7"]
+
+    kill()
+    _ = start_daemon(slow_estimates)
+    expect row_of("moore") == "20 6/42 proof 1 ready"
+    expect staff("show moore").contains("ivory  1     20\n") and good_copies() == "5"
+  })
+}

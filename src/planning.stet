@@ -45,19 +45,19 @@ pub fn Plan.new(state: Spool, timing: Timing, now: Moment) -> Plan {
   Plan { state, names, queue }
 }
 
-// The job allows time for every sheet that's missing, on that sheet's paper.
+// The job allows time for every sheet that's to be printed, on that sheet's paper.
 spec fn is_job_for(job: Job, wanted: Booklet, timing: Timing) -> Bool {
   job.due == (wanted.service - timing.folding).ms()
     and job.cover.paper == wanted.design.cover_paper
     and job.inside.paper == wanted.design.inside_paper
-    and job.cover.time == wanted.missing()[0] * timing.sheet.ms()
-    and job.cover.time + job.inside.time == wanted.missing().sum() * timing.sheet.ms()
+    and job.cover.time == wanted.to_print()[0] * timing.sheet.ms()
+    and job.cover.time + job.inside.time == wanted.to_print().sum() * timing.sheet.ms()
 }
 
 fn job_for(wanted: Booklet, timing: Timing) -> Job {
   claim is_job_for(result, wanted, timing)
 
-  missing = wanted.missing()
+  missing = wanted.to_print()
   (covers, insides) = (missing[0], missing[1..].sum())
   Job {
     due: (wanted.service - timing.folding).ms(),
@@ -85,10 +85,10 @@ pub fn Plan.next(self) -> Next {
 
 // All copies of one sheet are printed together, so that they make one pile to fold or throw away.
 fn next_inside_sheet(wanted: Booklet) -> Size {
-  claim result > 0 and wanted.missing()[result] > 0
-  claim every position in 1..result { wanted.missing()[position] == 0 }
+  claim result > 0 and wanted.to_print()[result] > 0
+  claim every position in 1..result { wanted.to_print()[position] == 0 }
 
-  after_cover = wanted.missing()[1..].find_where(count => count > 0)
+  after_cover = wanted.to_print()[1..].find_where(count => count > 0)
     else panic("the schedule only chooses a part that has work left")
   after_cover + 1
 }

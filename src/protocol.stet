@@ -33,6 +33,7 @@ pub data Submission {
   cover_paper: TypedPaper,
   inside_paper: TypedPaper,
   pages: List<PageFile>,
+  draft: Bool = false,
 }
 
 // Whatever is left out stays as it was.
@@ -46,6 +47,8 @@ pub data Correction {
   pages: List<PageFile> = [],
   // Each of these then replaces the page with that number.
   single_pages: List<(Int, PageFile)> = [],
+  // True makes the booklet a draft. False leaves it as it was, so it approves nothing.
+  draft: Bool = false,
 }
 
 // `page` is any page on the sheet.

@@ -62,13 +62,25 @@ fn progress(state: Spool, estimate: Estimate, local: zone.Zone) -> Text {
   claim (result == "complete") == state.is_complete(estimate.name)
 
   if state.is_complete(estimate.name) { return "complete" }
-  if state.booklets[estimate.name].is_printed() {
-    return "printed, but bad sheets may be among them"
+  listed = state.booklets[estimate.name]
+  if listed.proof_number is some(number) {
+    return "proof {number} {proof_progress(state, estimate, local)}"
   }
 
+  if listed.is_printed() { return "printed, but bad sheets may be among them" }
+
   verdict = if estimate.is_late { "LATE" } else { "on time" }
-  ready = estimate.ready else return "{verdict}, not expected for thousands of years"
-  "{verdict}, expected {local.format(time_pattern, ready)}"
+  "{verdict}, {expected(estimate, local)}"
+}
+
+fn proof_progress(state: Spool, estimate: Estimate, local: zone.Zone) -> Text {
+  if not state.booklets[estimate.name].is_printed() { return expected(estimate, local) }
+  if state.may_have_bad_sheets(estimate.name) { "may have bad sheets" } else { "ready" }
+}
+
+fn expected(estimate: Estimate, local: zone.Zone) -> Text {
+  ready = estimate.ready else return "not expected for thousands of years"
+  "expected {local.format(time_pattern, ready)}"
 }
 
 fn sheet_table(name: Name, listed: Booklet) -> Text {
@@ -78,7 +90,7 @@ fn sheet_table(name: Name, listed: Booklet) -> Text {
       "{position + 1}",
       page_list(listed.design.pages.size, position),
       listed.design.sheet(position).paper,
-      "{listed.copies - missing}",
+      "{listed.copies_with_proof() - missing}",
       "{missing}",
     ])
   }

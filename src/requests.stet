@@ -6,11 +6,12 @@ import ./spool { Refusal, Spool }
 
 // If this fails, it may have made part of the change, so give it a copy of the state.
 pub fn apply(edit state: Spool, request: Request, now: Moment) {
-  // What's approved is just what staff sent.
+  // What's wanted is just what staff sent.
   claim if succeeds and request is :submit(sent) {
     state.booklets.get(sent.name) is some(added)
       and added.service == sent.service
       and added.copies == sent.copies
+      and (added.proof_number is not none) == sent.draft
       and added.design.cover_paper == labels.standard_paper(sent.cover_paper)
       and added.design.inside_paper == labels.standard_paper(sent.inside_paper)
       and added.design.pages == sent.pages.map(file => layout.digest(file))
@@ -75,7 +76,7 @@ pub fn apply(edit state: Spool, request: Request, now: Moment) {
       }
 
       check_exported(submission.pages, [])
-      state.submit(submission.name, submission.service, submission.copies, design)
+      state.submit(submission.name, submission.service, submission.copies, design, submission.draft)
     }
   }
 }
@@ -91,6 +92,7 @@ spec fn is_corrected(before: Spool, after: Spool, sent: Correction) -> Bool {
   changed = after.booklets.get(sent.name) else return false
   changed.service == (sent.service else was.service)
     and changed.copies == (sent.copies else was.copies)
+    and (changed.proof_number is not none) == (sent.draft or was.proof_number is not none)
     and changed.design.cover_paper
       == labels.standard_paper(sent.cover_paper else was.design.cover_paper)
     and changed.design.inside_paper
@@ -148,7 +150,8 @@ fn correct(edit state: Spool, correction: Correction, now: Moment) {
   }
 
   service = correction.service else was.service
-  state.correct(correction.name, service, correction.copies else was.copies, design, now)
+  copies = correction.copies else was.copies
+  state.correct(correction.name, service, copies, design, correction.draft, now)
 }
 
 // A mistyped date in the past would put a booklet ahead of all the others.

@@ -58,6 +58,7 @@ pub type Spool {
   // Each stays here until staff say that they've thrown it away. No number is used twice.
   pub readonly discards: List<Discard> = [],
   last_discard: Int = 0,
+  last_proof: Int = 0,
 }
   // Only the printer's answer adds to a count.
   claim every method except [settle] {
@@ -123,7 +124,11 @@ spec fn Spool.places(self, name: Name, sheet: Sheet) -> Int {
 }
 
 spec fn Spool.needed(self, name: Name, sheet: Sheet) -> Int {
-  if @booklets.get(name) is some(wanted) { wanted.copies * wanted.design.uses(sheet) } else { 0 }
+  if @booklets.get(name) is some(wanted) {
+    wanted.allowed_copies() * wanted.design.uses(sheet)
+  } else {
+    0
+  }
 }
 
 // Whether this booklet is wanted, and if so when, how many and with what text, hasn't changed.
@@ -215,7 +220,14 @@ pub fn Spool.load(edit self, paper: Paper) {
   @is_changing_paper = false
 }
 
-pub fn Spool.submit(edit self, name: Name, service: Moment, copies: Copies, design: Design) {
+pub fn Spool.submit(
+  edit self,
+  name: Name,
+  service: Moment,
+  copies: Copies,
+  design: Design,
+  as_draft: Bool = false,
+) {
   claim succeeds == (not (old @booklets).has(name) and (old @booklets).size < max_booklets)
   claim if succeeds {
     @booklets.get(name) is some(added)
@@ -230,7 +242,13 @@ pub fn Spool.submit(edit self, name: Name, service: Moment, copies: Copies, desi
 
   if @booklets.has(name) { fail Refusal.name_taken(name) }
   if @booklets.size >= max_booklets { fail Refusal.too_many_booklets }
-  @booklets[name] = Booklet.new(service, copies, design)
+  var wanted = Booklet.new(service, copies, design)
+  if as_draft {
+    @last_proof += 1
+    wanted.proof_number = @last_proof
+  }
+
+  @booklets[name] = wanted
 }
 
 pub fn Spool.correct(
@@ -239,6 +257,7 @@ pub fn Spool.correct(
   service: Moment,
   copies: Copies,
   design: Design,
+  as_draft: Bool,
   now: Moment,
 ) {
   claim succeeds == (old @booklets).has(name)
@@ -262,6 +281,12 @@ pub fn Spool.correct(
 
   edit wanted = @booklets.get(name) else fail Refusal.no_such_booklet(name)
   earlier = copy wanted.design
+  needs_new_proof = if wanted.is_draft() { design.sheets() != earlier.sheets() } else { as_draft }
+  if needs_new_proof {
+    @last_proof += 1
+    wanted.proof_number = @last_proof
+  }
+
   wanted.service = service
   wanted.copies = copies
   outdated = wanted.revise(design)
@@ -376,12 +401,16 @@ pub fn Spool.can_feed(self) -> Bool {
 // Notes that a sheet is about to go to the printer, and returns it.
 pub fn Spool.feed(edit self, name: Name, position: Size) -> PlacedSheet {
   require @can_feed() and @booklets.has(name)
-  require @booklets[name].missing()[position] > 0
+  require @booklets[name].to_print()[position] > 0
   require @paper == @booklets[name].design.sheet(position).paper
   claim @feeding == result and result.name == name and result.position == position
   claim old @feeding is none and @hold is none and not @is_changing_paper
   claim @paper == result.sheet.paper and not @is_feed_in_doubt and not @is_feed_displaced
-  claim result.is_in(@booklets[name].design) and @booklets[name].is_short_of(result.sheet)
+  claim result.is_in(@booklets[name].design)
+  claim @booklets[name].is_short_of(result.sheet, @booklets[name].copies)
+
+  // Nothing is printed for a draft but what its proof lacks.
+  claim @booklets[name].proof_number is none or @booklets[name].is_short_of(result.sheet, 1)
 
   design = @booklets[name].design
   placed = PlacedSheet {
@@ -453,7 +482,7 @@ pub fn Spool.settle(edit self, outcome: Outcome, now: Moment) {
 
 fn count_in(edit booklets: Map<Name, Booklet>, fed: PlacedSheet, is_displaced: Bool) -> Bool {
   edit wanted = booklets.get(fed.name) else return false
-  needed = wanted.copies * wanted.design.count_places(fed.sheet)
+  needed = wanted.copies_with_proof() * wanted.design.count_places(fed.sheet)
   if is_displaced and wanted.counted(fed.sheet) >= needed { return false }
   wanted.count(fed.sheet)
 }
@@ -528,14 +557,17 @@ pub fn Spool.is_complete(self, name: Name) -> Bool {
 
   claim result
     == (@booklets.get(name) is some(order)
+      and order.proof_number is none
       and order.is_printed()
       and @feeding?.name != name
       and every discard in @discards { discard.placed.name != name })
 
   wanted = @booklets.get(name) else return false
-  wanted.is_printed()
-    and @feeding?.name != name
-    and not @discards.any(discard => discard.placed.name == name)
+  not wanted.is_draft() and wanted.is_printed() and not @may_have_bad_sheets(name)
+}
+
+pub fn Spool.may_have_bad_sheets(self, name: Name) -> Bool {
+  @feeding?.name == name or @discards.any(discard => discard.placed.name == name)
 }
 
 // Returns the pages whose files are still needed.
