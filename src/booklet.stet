@@ -102,6 +102,14 @@ pub fn Booklet.revise(edit self, design: Design) -> Map<Sheet, Size> {
   outdated
 }
 
+// The family keeps the proof, so one whole copy comes off the counts.
+pub fn Booklet.approve(edit self) {
+  require @is_draft() and @is_printed()
+
+  for sheet, edit count in @piles { count -= @design.count_places(sheet) }
+  @proof_number = none
+}
+
 // If its two papers turn out to be the same, a cover's pile may join an inside sheet's.
 pub fn Booklet.with_standard_papers(self) -> Booklet {
   design = Design {

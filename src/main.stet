@@ -12,7 +12,7 @@ import ./daemon
 import ./labels { Name, TypedPaper }
 import ./planning { Allowance, SheetTime, Timing }
 import ./printer
-import ./protocol { Correction, PageFile, Request, Spoilage, Submission }
+import ./protocol { Approval, Correction, PageFile, Request, Spoilage, Submission }
 import ./requests
 import ./spool
 
@@ -45,6 +45,8 @@ type Action =
   | submit(name: Name, pages: List<cli.File>, Submit)  // add a booklet, with a file for each page
   // change a booklet, and reprint only what differs
   | correct(name: Name, pages: List<cli.File>, Correct)
+  // say that the family has approved that proof, and print the run
+  | approve(name: Name, number: Int)
   | show(name: Name)         // show the status, and each sheet of one booklet
   | cancel(name: Name)       // drop a booklet, and list its sheets to throw away
   | collect(name: Name)      // take a complete booklet off the list
@@ -185,6 +187,8 @@ fn run(socket: Path, action: Action) -> u8 {
         and sent.name == name
         and sent.page == spoiled.page
         and sent.count == spoiled.count
+      :approve(name, number) =>
+        request is :approve(sent) and sent.name == name and sent.number == number
       :discarded(numbers) => request is :discarded(sent) and sent == numbers
       :load(paper) => request == :load(paper)
       :cancel(name) => request == :cancel(name)
@@ -217,6 +221,7 @@ fn run(socket: Path, action: Action) -> u8 {
     :status => :status
     :show(name) => :show(name)
     :correct(name, files, correct) => :correct(read_correction(name, files, correct))
+    :approve(name, number) => :approve(Approval { name, number })
     :cancel(name) => :cancel(name)
     :collect(name) => :collect(name)
     :pause => :pause

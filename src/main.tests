@@ -1342,15 +1342,19 @@ const old_state = [
   `"count":1,"reason":"outdated","listed_at":"2027-03-01T08:29:55.920029Z"}],"last_discard":1}`,
 ].join("")
 
+fn write_old_spool() {
+  var saved = copy old_state
+  for (word, page) in [("ONE", "page 1"), ("EMPTY", "")] {
+    write_file("spool/pages/{layout.digest(page)}", page)
+    saved = saved.replace(word, "\"{layout.digest(page)}\"")
+  }
+
+  write_file("spool/state.json", saved)
+}
+
 test "an old spool keeps its counts and its list, with an empty page and a paper named crÈme" {
   with_machine(() => {
-    var saved = copy old_state
-    for (word, page) in [("ONE", "page 1"), ("EMPTY", "")] {
-      write_file("spool/pages/{layout.digest(page)}", page)
-      saved = saved.replace(word, "\"{layout.digest(page)}\"")
-    }
-
-    write_file("spool/state.json", saved)
+    write_old_spool()
     _ = start_daemon()
     shown = staff(each("show moore", "correct moore --copies 3", "correct moore --cover CRÈME"))
     expect shown.contains("1/3") and shown.contains("Paper: crème\n") and not shown.contains("È")
@@ -1483,6 +1487,11 @@ test "a complete booklet that becomes a draft keeps enough for its copies and a 
     wait(1m)
     expect to_throw_away() == ["1: 2 copies of {second_sheet}"]
     expect sheets_sent()[9..] == ["3|9|3|3"] and good_copies() == "3 1 4"
+
+    for command in ["discarded 1", "pause", "approve moore 1"] { _ = staff(command) }
+    expect good_copies() == "2 0 3"
+    print_after("resume")
+    expect sheets_sent().size == 14 and row_of("moore") == "3 9/9 complete"
   })
 }
 
@@ -1505,5 +1514,82 @@ test "a run stops when its booklet becomes a draft, whose proof outlasts a jam a
     _ = start_daemon(slow_estimates)
     expect row_of("moore") == "20 6/42 proof 1 ready"
     expect staff("show moore").contains("ivory  1     20\n") and good_copies() == "5"
+
+    _ = staff("approve moore 1")
+    power_loss()
+    _ = start_daemon(slow_estimates)
+    expect staff("show moore").contains("ivory  0     20\n") and good_copies() == "4"
+    expect row_of("moore").starts_with("20 4/40 on time")
+  })
+}
+
+test "the run is printed once its proof is approved, and the proof isn't one of its copies" {
+  with_machine(() => {
+    start_on_white()
+    print_after(submit_draft("moore", "14:00"))
+    expect refusal("approve moore 1").contains("some of it is still to be printed")
+    print_after("load ivory")
+    _ = staff("approve moore 1")
+    expect row_of("moore") == "20 0/40 on time, expected 09:43" and to_throw_away().is_empty()
+
+    print_after("status")
+    print_after("load white")
+    expect sheets_sent().size == 42 and row_of("moore") == "20 40/40 complete"
+    expect refusal("approve moore 1").contains("moore is already approved")
+    _ = staff("collect moore")
+    expect refusal("approve moore 1").contains("no booklet named moore")
+  })
+}
+
+test "only the current proof can be approved, and only once its bad sheets are gone" {
+  with_machine(() => {
+    start_on_white()
+    print_moores_proof()
+    print_after("correct moore --page 1 p9")
+    expect refusal("approve moore 2").contains("listed to be thrown away")
+    expect refusal("approve moore 1").contains("which is proof 2")
+    _ = staff("discarded 1")
+    expect refusal("approve moore {each(0, 1, 3)}").contains("which is proof 2")
+    _ = staff("approve moore 2")
+  })
+}
+
+test "a spoiled proof is printed again under the same number" {
+  with_machine(() => {
+    start_on_white()
+    print_moores_proof()
+    _ = staff("spoiled moore --page 3")
+    expect refusal("approve moore 1").contains("proof 1 isn't ready")
+    print_after("load white")
+    expect sheets_sent()[2..] == ["6|3|4|5"]
+    _ = staff("approve moore 1")
+  })
+}
+
+test "an approval that races a new draft never approves the new text" {
+  with_machine(() => {
+    start_on_white()
+    print_moores_proof()
+    commands: [Str] = ["approve moore 1", "correct moore --page 1 p9 --draft", "approve moore 1"]
+    codes = simulate(only: [], () => tasks.map(commands, command => run_command(command).exit_code))
+    expect codes == [0, 0, 1] or codes == [1, 0, 0] or codes == [1, 0, 1]
+    print_after("status")
+    expect row_of("moore").contains("proof 2")
+    expect sheets_sent().count(sheet => sheet == "8|9|2|7") == 1
+  })
+}
+
+test "an old spool's booklets are approved, and its first draft has proof 1" {
+  with_machine(() => {
+    write_old_spool()
+    start_on_white()
+    expect refusal("approve moore 1").contains("moore is already approved")
+    for command in ["discarded 1 2", "resume", "load crème"] { print_after(command) }
+
+    print_after("{submit("young", "14:00", 1, "p1 p2 p3 p4")} --draft".replace("Ivory", "crème"))
+    expect row_of("young").starts_with("1 1/2 proof 1 ready")
+    print_after("approve young 1")
+    expect row_of("young") == "1 1/1 complete" and row_of("moore") == "3 3/3 complete"
+    expect Exec.calls.count(call => call[0] == "press") == 4
   })
 }

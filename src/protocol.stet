@@ -17,6 +17,7 @@ pub type Request =
   | show(Name)
   | submit(Submission)
   | correct(Correction)
+  | approve(Approval)
   | cancel(Name)
   | collect(Name)
   | pause
@@ -51,6 +52,9 @@ pub data Correction {
   draft: Bool = false,
 }
 
+// `number` is that of the proof that the family read.
+pub data Approval { name: Name, number: Int }
+
 // `page` is any page on the sheet.
 pub data Spoilage { name: Name, page: Int, count: Copies }
 
@@ -63,6 +67,7 @@ pub fn Request.each_page_file<E>(self, visit: fn([u8]) fails E) {
     }
     :status
       | :show(_)
+      | :approve(_)
       | :cancel(_)
       | :collect(_)
       | :load(_)
@@ -79,8 +84,15 @@ pub fn Request.subject(self) -> Name? {
     :show(name) => name
     :correct(correction) => correction.name
     :spoiled(spoilage) => spoilage.name
-    :status | :load(_) | :submit(_) | :cancel(_) | :collect(_) | :pause | :resume | :discarded(_) =>
-      none
+    :status
+      | :load(_)
+      | :submit(_)
+      | :approve(_)
+      | :cancel(_)
+      | :collect(_)
+      | :pause
+      | :resume
+      | :discarded(_) => none
   }
 }
 

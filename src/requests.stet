@@ -52,7 +52,12 @@ pub fn apply(edit state: Spool, request: Request, now: Moment) {
   claim if succeeds and request is :cancel(canceled) { Spool.cancel(name: canceled) returned _ }
   claim if request is :pause { succeeds and not state.can_feed() }
 
-  claim if request is not :submit(_) | :correct(_) | :cancel(_) | :collect(_) | :spoiled(_) {
+  claim if request is not :submit(_)
+      | :correct(_)
+      | :approve(_)
+      | :cancel(_)
+      | :collect(_)
+      | :spoiled(_) {
     identical(state.booklets, old state.booklets)
   }
 
@@ -60,6 +65,7 @@ pub fn apply(edit state: Spool, request: Request, now: Moment) {
     :status => {}
     :show(name) => if not state.booklets.has(name) { fail Refusal.no_such_booklet(name) }
     :correct(correction) => correct(edit state, correction, now)
+    :approve(approval) => state.approve(approval.name, approval.number)
     :cancel(name) => state.cancel(name, now)
     :collect(name) => state.collect(name)
     :pause => state.pause()

@@ -11,6 +11,10 @@ pub type Refusal =
   | no_such_booklet(Name)
   | too_many_booklets
   | not_complete(Name)
+  | not_a_draft(Name)
+  | other_proof(name: Name, current: Int)
+  | proof_not_printed(Int)
+  | proof_may_be_bad(Int)
   | service_passed
   | page_count(Size)
   | no_such_page(page: Int, page_count: Size)
@@ -71,7 +75,7 @@ pub type Spool {
   }
 
   // A good sheet stays counted until staff say otherwise.
-  claim every method except [correct, cancel, collect, spoil] {
+  claim every method except [correct, approve, cancel, collect, spoil] {
     every name: Name, sheet: Sheet { @counted(name, sheet) >= (old self).counted(name, sheet) }
   }
 
@@ -299,6 +303,16 @@ pub fn Spool.correct(
       @is_feed_displaced = true
     }
   }
+}
+
+pub fn Spool.approve(edit self, name: Name, number: Int) {
+  may_be_bad = @may_have_bad_sheets(name)
+  edit wanted = @booklets.get(name) else fail Refusal.no_such_booklet(name)
+  current = wanted.proof_number else fail Refusal.not_a_draft(name)
+  if number != current { fail Refusal.other_proof(name, current) }
+  if not wanted.is_printed() { fail Refusal.proof_not_printed(number) }
+  if may_be_bad { fail Refusal.proof_may_be_bad(number) }
+  wanted.approve()
 }
 
 // Forgets a booklet, and lists all of its sheets to be thrown away.
