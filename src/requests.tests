@@ -1,7 +1,7 @@
 // Plays random days at the funeral home against a model of the real sheets in the tray.
 import json
 import ./planning { Plan, Timing }
-import ./protocol { Spoilage, Submission }
+import ./protocol { Approval, Spoilage, Submission }
 import ./report
 import ./spool { Discard, Outcome, PlacedSheet }
 
@@ -12,11 +12,19 @@ type Wording = a | b
 type Few = Int where 1 <= it <= 3
 type PageIndex = Int where 0 <= it < 12
 
-data Order { cover: Stock, inside: Stock, copies: Few, sheets: Few, wordings: [Wording; 12] }
+data Order {
+  cover: Stock,
+  inside: Stock,
+  copies: Few,
+  sheets: Few,
+  wordings: [Wording; 12],
+  as_draft: Bool = false,
+}
 
 type Event =
   | order(Family, Order)  // This is a correction if the booklet is there already.
   | reword(Family, PageIndex)
+  | approve(Family)
   | cancel(Family)
   | collect(Family)
   | crumple(Family, PageIndex, copies: Few)
@@ -58,6 +66,9 @@ fn as_seen(placed: PlacedSheet) -> RealSheet {
 data Home {
   state: Spool = Spool.new(),
   orders: Map<Text, Order> = Map(),
+  // Each draft's proof number.
+  drafts: Map<Text, Int> = Map(),
+  proof_count: Int = 0,
   loaded: Text = "",
   tray: List<RealSheet> = [],
   // What the jam may have left, which would be the last thing out.
@@ -81,7 +92,7 @@ fn Home.next(self) -> planning.Next {
 
 fn Home.needed(self, sheet: RealSheet) -> Int {
   order = @orders.get(sheet.name) else return 0
-  order.copies * order.places(sheet)
+  (order.copies + if @drafts.has(sheet.name) { 1 } else { 0 }) * order.places(sheet)
 }
 
 // How many would be in the tray if staff threw away all that they've been told to.
@@ -110,6 +121,7 @@ fn Home.feed(edit self) {
   sheet = as_seen(@state.feed(name, position))
   expect sheet.paper == @loaded
   expect @kept(sheet) < @needed(sheet)  // No good sheet is printed again.
+  if @drafts.has(name) { expect @kept(sheet) < @orders[name].places(sheet) }
 }
 
 fn Home.finish_sheet(edit self, outcome: Outcome, comes_out: Bool) {
@@ -149,8 +161,37 @@ fn Home.collect(edit self, name: Str) {
   @tray.retain(sheet => sheet.name != name)
 }
 
+// The tray has a whole copy, and none of the booklet's sheets is printing or to be thrown away.
+fn Home.has_clean_copy(self, name: Str) -> Bool {
+  order = @orders.get(name) else return false
+  order.one_copy(name).all(sheet => @kept(sheet) >= order.places(sheet))
+    and @state.feeding?.name != name
+    and @state.discards.all(discard => discard.placed.name != name)
+}
+
+// Tries every number, and gives the family their proof if one works.
+fn Home.approve(edit self, name: Str) {
+  for number in 0..=@proof_count + 1 {
+    request = Request.approve(Approval { name, number })
+    if @drafts.get(name) == number and @has_clean_copy(name) {
+      @ask(request)
+      _ = @drafts.swap_remove(name)
+      for sheet in @orders[name].one_copy(name) { @throw_away(sheet) }
+    } else {
+      expect @ask(request) fails
+    }
+  }
+}
+
 // Notes an order that has just been sent. `before` is the home until then.
-fn Home.approve(edit self, name: Str, order: Order, before: Home) {
+fn Home.note_order(edit self, name: Str, order: Order, before: Home) {
+  becomes_draft = order.as_draft and not @drafts.has(name)
+  changes_draft = @drafts.has(name) and @orders[name].one_copy(name) != order.one_copy(name)
+  if becomes_draft or changes_draft {
+    @proof_count += 1
+    @drafts[name] = @proof_count
+  }
+
   @orders[name] = order
   earlier = before.orders.get(name) else return
   for sheet in earlier.one_copy(name) {
@@ -166,17 +207,17 @@ fn Home.approve(edit self, name: Str, order: Order, before: Home) {
 
 fn Home.place_order(edit self, name: Str, order: Order) {
   (cover_paper, inside_paper, copies) = (order.cover.name, order.inside.name, order.copies)
-  pages = order.files()
+  (pages, draft) = (order.files(), order.as_draft)
   before = copy self
   @ask(
     if @orders.has(name) {
-      :correct(Correction { name, copies, cover_paper, inside_paper, pages })
+      :correct(Correction { name, copies, cover_paper, inside_paper, pages, draft })
     } else {
-      :submit(Submission { name, service, copies, cover_paper, inside_paper, pages })
+      :submit(Submission { name, service, copies, cover_paper, inside_paper, pages, draft })
     }
   )
 
-  @approve(name, order, before)
+  @note_order(name, order, before)
 }
 
 fn Home.reword(edit self, name: Str, index: Size) {
@@ -186,7 +227,7 @@ fn Home.reword(edit self, name: Str, index: Size) {
   order.wordings[index] = if order.wordings[index] is :a { :b } else { :a }
   file = copy order.wordings[index].name.bytes
   @ask(:correct(Correction { name, single_pages: [(index + 1, file)] }))
-  @approve(name, order, before)
+  @note_order(name, Order { ..order, as_draft: false }, before)
 }
 
 fn Home.crumple(edit self, name: Str, index: Size, copies: Few) {
@@ -204,7 +245,9 @@ fn Home.play(edit self, event: Event) {
   match event {
     :order(family, order) => @place_order(family.name, order)
     :reword(family, index) => @reword(family.name, index)
+    :approve(family) => @approve(family.name)
     :cancel(family) => if @orders.swap_remove(family.name) is not none {
+      _ = @drafts.swap_remove(family.name)
       @ask(:cancel(family.name))
     }
     :collect(family) => @collect(family.name)
@@ -231,6 +274,7 @@ fn Home.check_accounts(self) {
   expect @mangled.is_empty() or @state.hold is not none
   expect @state.booklets.size == @orders.size
   for name, order in @orders {
+    expect @state.booklets[name].proof_number == @drafts.get(name)
     var sheets = List<RealSheet>()
     for sheet in order.one_copy(name) { sheets.push_unique(sheet) }
     expect @state.booklets[name].missing().sum()
@@ -241,6 +285,7 @@ fn Home.check_accounts(self) {
 fn Home.check_complete_booklets(self) {
   for name, order in @orders {
     if not @state.is_complete(name) { continue }
+    expect not @drafts.has(name)
     for sheet in order.one_copy(name) {
       expect @tray.count(other => other == sheet) >= @needed(sheet)
     }
@@ -267,6 +312,7 @@ fn check_day(first: Order, events: [Event]) {
   loop {
     home.finish_sheet(:confirmed, true)
     home.tidy_up()
+    for name in home.drafts.keys() { home.approve(name) }
     home.feed()
     if home.state.feeding is none { break }
   }
