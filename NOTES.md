@@ -17,6 +17,7 @@
 ## Other rules
 - Unless a booklet is a draft, what staff last submitted or corrected is its approved text.
 - A draft's proof is made up from any good sheets that it has, so a printed booklet that becomes a draft may have its proof ready at once.
+- `show` fills a draft's identical sheets in turn, as for any booklet. So a ready proof with two alike shows 2 good of the first and 0 of the second.
 - A draft keeps its proof number if a correction changes none of its sheets, as with its copies, its service time, or the inside paper of a booklet of 4 pages.
 - A sheet is confirmed when the printer command prints the line `printed` last, and exits with 0. An exit code alone isn't enough, since `lp` exits with 0 as soon as a job is queued.
 - "Otherwise", in rule 3, means printing whole booklets in order of service time, with just its proof for a draft. A delay in rule 9 is measured from that too, and another draft's proof counts as a booklet.

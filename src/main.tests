@@ -1438,7 +1438,7 @@ test "just a proof is printed for a draft" {
     print_after("load ivory")
     expect staff("status").starts_with("Printer: idle")
     expect sheets_with_papers() == ["white 6|3|4|5", "ivory 8|1|2|7"]
-    expect row_of("moore") == "20 2/42 proof 1 ready"
+    expect row_of("moore") == "20 2/42 proof 1 ready, approve by 13:04"
     expect refusal("collect moore").contains("moore isn't complete")
   })
 }
@@ -1450,11 +1450,11 @@ test "a draft gets a new proof number just when its sheets change, and none is u
     print_after("correct moore --page 1 p9")
     expect to_throw_away() == ["1: 1 copy of sheet 1 of moore (pages 1, 2, 7, 8 of 8, on ivory)"]
     expect sheets_sent()[2..] == ["8|9|2|7"]
-    expect row_of("moore") == "20 2/42 proof 2 may have bad sheets"
+    expect row_of("moore") == "20 2/42 proof 2 may have bad sheets, approve by 13:04"
 
     _ = staff("discarded 1")
     _ = staff("correct moore --page 1 p9 --copies 30 --draft")
-    expect row_of("moore") == "30 2/62 proof 2 ready"
+    expect row_of("moore") == "30 2/62 proof 2 ready, approve by 12:44"
 
     expect staff("correct moore --page 1 p1").contains("proof 3 expected")
     print_after("cancel moore")
@@ -1512,7 +1512,7 @@ test "a run stops when its booklet becomes a draft, whose proof outlasts a jam a
 
     kill()
     _ = start_daemon(slow_estimates)
-    expect row_of("moore") == "20 6/42 proof 1 ready"
+    expect row_of("moore") == "20 6/42 proof 1 ready, approve by 13:08"
     expect staff("show moore").contains("ivory  1     20\n") and good_copies() == "5"
 
     _ = staff("approve moore 1")
@@ -1591,5 +1591,66 @@ test "an old spool's booklets are approved, and its first draft has proof 1" {
     print_after("approve young 1")
     expect row_of("young") == "1 1/1 complete" and row_of("moore") == "3 3/3 complete"
     expect Exec.calls.count(call => call[0] == "press") == 4
+  })
+}
+
+fn submit_young(time: Str, copies: Int) -> Text {
+  submit("young", time, copies, "p9 p10 p11 p12").replace("Ivory", "white")
+}
+
+test "a proof jumps the queue if the booklet ahead keeps its margin" {
+  with_machine(() => {
+    start_on_white()
+    (service, sheet, papers, moore, young) = each(
+      ("10:00", "2 of moore", "ivory, then white", "09:05", "09:38"),
+      ("09:45", "1 of young", "ivory", "09:35", "09:30"),
+    )
+    for command in ["pause", submit_young(service, 30), submit_draft("moore", "14:00")] {
+      _ = staff(command)
+    }
+
+    status = staff("resume")
+    expect status.contains("printing sheet {sheet}\n") and status.contains("to load: {papers}\n")
+    expect status.contains("proof 1 expected 2027-03-01 {moore}")
+    expect status.contains("on time, expected 2027-03-01 {young}")
+  })
+}
+
+test "a draft's time to approve by leaves room for the next draft's run" {
+  with_machine(() => {
+    start_on_white()
+    print_after(submit_draft("moore", "14:00"))
+    for command in [submit_draft("adams", "14:20"), "load ivory", "load white"] {
+      print_after(command)
+    }
+
+    expect row_of("adams") == "20 2/42 proof 2 ready, approve by 13:24"
+    expect row_of("moore") == "20 2/42 proof 1 ready, approve by 12:38"
+    expect refusal("approve moore 2").contains("which is proof 1")
+    _ = staff("approve adams 2")
+    expect row_of("moore") == "20 2/42 proof 1 ready, approve by 13:04"
+  })
+}
+
+test "the status warns of what a draft's run puts at risk, and an overdue draft still waits" {
+  with_machine(() => {
+    start_on_white()
+    print_moores_proof()
+    for command in [
+      "pause",
+      "correct moore --service '2027-03-01 10:10'",
+      submit_young("10:15", 40),
+    ] {
+      _ = staff(command)
+    }
+
+    expect row_of("moore") == "20 2/42 proof 1 ready, approve by 09:14"
+    expect row_of("young") == "40 0/40 AT RISK, expected 09:43"
+    _ = staff("correct moore --service '2027-03-01 09:50'")
+    expect row_of("moore") == "20 2/42 AT RISK, proof 1 ready, approve by 08:54"
+
+    _ = staff("approve moore 1")
+    expect row_of("moore") == "20 0/40 on time, expected 09:43"
+    expect row_of("young") == "40 0/40 LATE, expected 10:23"
   })
 }

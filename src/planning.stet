@@ -13,14 +13,22 @@ pub data Timing { sheet: SheetTime, paper_change: Allowance, folding: Allowance,
 
 pub type Next = idle | print(name: Name, position: Size) | load(name: Name, paper: Paper)
 
-// `ready` is none if it's too far off for a Moment, as a full spool on a very slow printer can be.
-pub data Estimate { name: Name, ready: Moment?, is_late: Bool }
+// A time is none if it's too far off for a Moment, as a full spool on a very slow printer can be.
+pub data Estimate {
+  name: Name,
+  // For a draft, these two are about its proof.
+  ready: Moment?,
+  is_late: Bool,
+  is_at_risk: Bool,
+  // Only a draft has one.
+  approve_by: Moment?,
+}
 
 // `estimates` has every booklet, in order of service time.
 pub data Outlook { estimates: List<Estimate>, papers: List<Paper> }
 
 // `names` has the booklet for each of the queue's jobs.
-pub type Plan { state: read Spool, names: List<Name>, queue: Queue }
+pub type Plan { state: read Spool, names: List<Name>, queue: Queue, timing: Timing }
 
 pub fn Plan.new(state: Spool, timing: Timing, now: Moment) -> Plan {
   claim identical(result.state, state) and result.names == state.by_service_time()
@@ -42,12 +50,13 @@ pub fn Plan.new(state: Spool, timing: Timing, now: Moment) -> Plan {
     margin: timing.margin.ms(),
   }
 
-  Plan { state, names, queue }
+  Plan { state, names, queue, timing }
 }
 
 // The job allows time for every sheet that's to be printed, on that sheet's paper.
 spec fn is_job_for(job: Job, wanted: Booklet, timing: Timing) -> Bool {
   job.due == (wanted.service - timing.folding).ms()
+    and job.is_proof == (wanted.proof_number is not none)
     and job.cover.paper == wanted.design.cover_paper
     and job.inside.paper == wanted.design.inside_paper
     and job.cover.time == wanted.to_print()[0] * timing.sheet.ms()
@@ -57,7 +66,10 @@ spec fn is_job_for(job: Job, wanted: Booklet, timing: Timing) -> Bool {
 fn job_for(wanted: Booklet, timing: Timing) -> Job {
   claim is_job_for(result, wanted, timing)
 
-  missing = wanted.to_print()
+  Job { ..job_to_print(wanted.to_print(), wanted, timing), is_proof: wanted.is_draft() }
+}
+
+fn job_to_print(missing: [Size], wanted: Booklet, timing: Timing) -> Job {
   (covers, insides) = (missing[0], missing[1..].sum())
   Job {
     due: (wanted.service - timing.folding).ms(),
@@ -95,11 +107,51 @@ fn next_inside_sheet(wanted: Booklet) -> Size {
 
 pub fn Plan.outlook(self) -> Outlook {
   forecast = @queue.forecast()
-  estimates = List.filled_by(@names.size, job => Estimate {
-    name: @names[job],
-    ready: Moment.checked_from_ms(forecast.ready[job]),
-    is_late: forecast.ready[job] > @queue.jobs[job].due,
+  has_drafts = @queue.jobs.any(job => job.is_proof)
+  ready_with_runs = if has_drafts {
+    @queue_with_runs().forecast().ready
+  } else {
+    copy forecast.ready
+  }
+
+  approve_by = @approval_times()
+  estimates = List.filled_by(@names.size, job => {
+    due = @queue.jobs[job].due
+    Estimate {
+      name: @names[job],
+      ready: Moment.checked_from_ms(forecast.ready[job]),
+      is_late: forecast.ready[job] > due,
+      is_at_risk: ready_with_runs[job] > due
+        or (approve_by[job] is some(time) and time < @queue.now),
+      approve_by: if approve_by[job] is some(time) { Moment.checked_from_ms(time) } else { none },
+    }
   })
 
   Outlook { estimates, papers: forecast.papers }
+}
+
+// The queue as it would be if each draft were an approved booklet with one more copy.
+fn Plan.queue_with_runs(self) -> Queue {
+  jobs = @names.map(name => {
+    wanted = @state.booklets[name]
+    job_to_print(wanted.missing(), wanted, @timing)
+  })
+
+  Queue { ..@queue, jobs }
+}
+
+// Returns when each draft has to be approved, for its run to end before the next draft's has to
+// begin, and with its own margin to spare.
+fn Plan.approval_times(self) -> List<Int?> {
+  var times: List<Int?> = List.filled(@names.size, none), next = Int.max_value()
+  for job, name in reverse @names {
+    wanted = @state.booklets[name]
+    if not wanted.is_draft() { continue }
+    run_sheets = wanted.missing().sum() - wanted.to_print().sum()
+    end = min(@queue.jobs[job].due - @queue.margin, next)
+    next = end - 2 * @queue.change_time - run_sheets * @timing.sheet.ms()
+    times[job] = next
+  }
+
+  times
 }

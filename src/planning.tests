@@ -13,6 +13,7 @@ data Order {
   cover: Stock,
   inside: Stock,
   is_blank: Bool,
+  is_draft: Bool = false,
 }
 
 type Orders = List<Order> where it.size <= 5
@@ -22,6 +23,10 @@ type Margin = Int where 0 <= it <= 15
 data Pace { sheet: Few, paper_change: Few, folding: Few, margin: Margin }
 
 fn at_minute(minute: Int) -> Moment { Moment.epoch() + 1m * minute }
+
+fn Order.sheets_to_print(self) -> Int {
+  @sheets * if @is_draft { 1 } else { @copies }
+}
 
 fn Order.design(self) -> Design {
   pages = List.filled_by(4 * @sheets, page => layout.digest(if @is_blank { "" } else { "{page}" }))
@@ -33,18 +38,24 @@ fn spool_of(orders: [Order], loaded: Stock?) -> Spool {
   var state = Spool.new()
   if loaded is some(stock) { state.load(stock.name) }
   for at, order in orders {
-    state.submit("{at}", at_minute(order.service), order.copies, order.design())
+    state.submit("{at}", at_minute(order.service), order.copies, order.design(), order.is_draft)
   }
 
   state
 }
 
-// Returns when each booklet is ready if they're printed whole, in order of service time.
-fn ready_in_order(orders: [Order], first_loaded: Stock?, pace: Pace) -> Map<Text, Moment> {
+// Returns when each booklet is ready if they're printed whole, in order of service time, but for
+// any that's `ahead` of them all.
+fn ready_in_order(
+  orders: [Order],
+  first_loaded: Stock?,
+  pace: Pace,
+  ahead: Int? = none,
+) -> Map<Text, Moment> {
   var ready = Map<Text, Moment>(), minute = 0, loaded = first_loaded
-  for service in 0..=60 {
+  for service in -1..=60 {
     for at, order in orders {
-      if order.service != service { continue }
+      if (if ahead == at { -1 } else { order.service }) != service { continue }
       var papers: List<Stock> = [order.cover]
       if order.sheets > 1 {
         papers.insert(if loaded == order.inside { 0 } else { 1 }, order.inside)
@@ -55,7 +66,7 @@ fn ready_in_order(orders: [Order], first_loaded: Stock?, pace: Pace) -> Map<Text
         loaded = paper
       }
 
-      minute += order.copies * order.sheets * pace.sheet
+      minute += order.sheets_to_print() * pace.sheet
       ready["{at}"] = at_minute(minute)
     }
   }
@@ -63,14 +74,21 @@ fn ready_in_order(orders: [Order], first_loaded: Stock?, pace: Pace) -> Map<Text
   ready
 }
 
-fn check_day(orders: [Order], loaded: Stock?, pace: Pace) {
-  timing = Timing {
-    sheet: 1m * pace.sheet,
-    paper_change: 1m * pace.paper_change,
-    folding: 1m * pace.folding,
-    margin: 1m * pace.margin,
+fn Pace.timing(self) -> Timing {
+  Timing {
+    sheet: 1m * @sheet,
+    paper_change: 1m * @paper_change,
+    folding: 1m * @folding,
+    margin: 1m * @margin,
   }
+}
 
+fn Outlook.of(self, name: Str) -> Estimate {
+  @estimates.first_where(estimate => estimate.name == name) else panic("it has no estimate")
+}
+
+fn check_day(orders: [Order], loaded: Stock?, pace: Pace) {
+  timing = pace.timing()
   var state = spool_of(orders, loaded), now = at_minute(0)
   outlook = Plan.new(state, timing, now).outlook()
   var ready = Map<Text, Moment>(), papers = List<Paper>(), sheet_count = 0
@@ -83,27 +101,29 @@ fn check_day(orders: [Order], loaded: Stock?, pace: Pace) {
         papers.push(paper)
       }
       :print(name, position) => {
-        var missing = state.booklets[name].missing()
+        var missing = state.booklets[name].to_print()
         _ = state.feed(name, position)
         now += timing.sheet
         state.settle(:confirmed, now)
         missing[position] -= 1
-        expect state.booklets[name].missing() == missing
+        expect state.booklets[name].to_print() == missing
         ready[name] = now
         sheet_count += 1
       }
     }
   }
 
-  expect sheet_count == orders.sum(order => order.copies * order.sheets)
+  expect sheet_count == orders.sum(order => order.sheets_to_print())
   expect papers == outlook.papers
 
   in_order = ready_in_order(orders, loaded, pace)
   expect outlook.estimates.map(estimate => "{estimate.name}") == in_order.keys()
   for at, order in orders {
     (name, due) = ("{at}", at_minute(order.service - pace.folding))
-    expect state.is_complete(name) and ready[name] <= max(due - timing.margin, in_order[name])
-    expect outlook.estimates.has(Estimate { name, ready: ready[name], is_late: ready[name] > due })
+    expect state.booklets[name].is_printed() and state.is_complete(name) != order.is_draft
+    expect ready[name] <= max(due - timing.margin, in_order[name])
+    estimate = outlook.of(name)
+    expect estimate.ready == ready[name] and estimate.is_late == (ready[name] > due)
   }
 }
 
@@ -140,4 +160,60 @@ test "a booklet that's ready just when it's due isn't late" {
   state = spool_of([order], :white)
   expect not Plan.new(state, timing, at_minute(0)).outlook().estimates[0].is_late
   expect Plan.new(state, timing, at_minute(0) + 1ms).outlook().estimates[0].is_late
+}
+
+test "a proof goes ahead of a booklet just if that keeps its margin" (
+  rival: Order,
+  draft: Order,
+  loaded: Stock?,
+  pace: Pace,
+) {
+  orders = [Order { ..rival, is_draft: false }, Order { ..draft, is_draft: true }]
+  (in_order, moved) =
+    (ready_in_order(orders, loaded, pace), ready_in_order(orders, loaded, pace, 1))
+  fits = moved["0"] <= max(at_minute(rival.service - pace.folding - pace.margin), in_order["0"])
+
+  state = spool_of(orders, loaded)
+  outlook = Plan.new(state, pace.timing(), at_minute(0)).outlook()
+  expect (outlook.of("1").ready == moved["1"]) == fits
+}
+
+// The last minute from which this draft's run, and then each later draft's, all keep their margins.
+fn last_minute_to_approve(orders: [Order], draft: Size, pace: Pace) -> Int {
+  by_service = List.filled_by(orders.size, at => at).sorted_by(at => orders[at].service)
+  var minutes = 0, last = Int.max_value()
+  for at in by_service[by_service.find(draft) else panic("it's one of them")..] {
+    order = orders[at]
+    if not order.is_draft { continue }
+    minutes += 2 * pace.paper_change + order.copies * order.sheets * pace.sheet
+    last = min(last, order.service - pace.folding - pace.margin - minutes)
+  }
+
+  last
+}
+
+test "a booklet is at risk if its approval is overdue, or the drafts' runs would make it late" (
+  orders: Orders,
+  loaded: Stock?,
+  pace: Pace,
+) {
+  state = spool_of(orders, loaded)
+  var approved = spool_of([], loaded)
+  for at, order in orders {
+    copies = order.copies + if order.is_draft { 1 } else { 0 }
+    approved.submit("{at}", at_minute(order.service), copies, order.design())
+  }
+
+  outlook = Plan.new(state, pace.timing(), at_minute(0)).outlook()
+  if_approved = Plan.new(approved, pace.timing(), at_minute(0)).outlook()
+  for at, order in orders {
+    (estimate, would_be_late) = (outlook.of("{at}"), if_approved.of("{at}").is_late)
+    if order.is_draft {
+      minute = last_minute_to_approve(orders, at, pace)
+      expect estimate.approve_by == at_minute(minute)
+      expect estimate.is_at_risk == (would_be_late or minute < 0)
+    } else {
+      expect estimate.approve_by is none and estimate.is_at_risk == would_be_late
+    }
+  }
 }

@@ -64,12 +64,22 @@ fn progress(state: Spool, estimate: Estimate, local: zone.Zone) -> Text {
   if state.is_complete(estimate.name) { return "complete" }
   listed = state.booklets[estimate.name]
   if listed.proof_number is some(number) {
-    return "proof {number} {proof_progress(state, estimate, local)}"
+    warning = if estimate.is_at_risk { "AT RISK, " } else { "" }
+    time = estimate.approve_by.map(moment => local.format(time_pattern, moment))
+      else "thousands of years ago"
+    return "{warning}proof {number} {proof_progress(state, estimate, local)}, approve by {time}"
   }
 
   if listed.is_printed() { return "printed, but bad sheets may be among them" }
 
-  verdict = if estimate.is_late { "LATE" } else { "on time" }
+  verdict = if estimate.is_late {
+    "LATE"
+  } else if estimate.is_at_risk {
+    "AT RISK"
+  } else {
+    "on time"
+  }
+
   "{verdict}, {expected(estimate, local)}"
 }
 

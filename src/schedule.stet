@@ -2,15 +2,15 @@
 // papers and times, which are all in milliseconds.
 import ./labels { Paper }
 
-part schedule_rule
+part schedule_detour, schedule_rule
 
 // The printing that's left to do on one part of a booklet.
 pub data Run { paper: Paper, time: Size }
 
 pub type Part = cover | inside
 
-// A booklet is on time if its last sheet is printed by `due`.
-pub data Job { due: Int, cover: Run, inside: Run }
+// A booklet is on time if its last sheet is printed by `due`. A draft's job is just its proof.
+pub data Job { due: Int, cover: Run, inside: Run, is_proof: Bool = false }
 
 pub fn Job.has_work(self) -> Bool { @cover.time > 0 or @inside.time > 0 }
 
@@ -33,16 +33,40 @@ fn Job.paper_to_load(self) -> Paper {
   if @cover.time > 0 { @cover.paper } else { @inside.paper }
 }
 
-// The jobs are in order of service time. Saving a change delays none to within `margin` of when
-// it's due.
+// Returns how long the job takes with its changes of paper, and leaves its last paper in `loaded`.
+fn Job.print_whole(self, edit loaded: Paper?, change_time: Size) -> Int {
+  (one, other) = if loaded == @inside.paper { (@inside, @cover) } else { (@cover, @inside) }
+  var time = 0
+  for run in [one, other] {
+    if run.time == 0 { continue }
+    if loaded != run.paper {
+      time += change_time
+      loaded = run.paper
+    }
+
+    time += run.time
+  }
+
+  time
+}
+
+// The jobs are in order of service time. Work that's moved ahead delays none to within `margin` of
+// when it's due.
 pub data Queue { jobs: List<Job>, now: Int, loaded: Paper?, change_time: Size, margin: Size }
 
 // `job` is a position in the queue.
 pub type Step = print(job: Size, part: Part) | load(job: Size, paper: Paper)
 
+// A family is waiting for a proof, so it goes first if it can.
+pub fn Queue.next_step(self) -> Step? {
+  claim (result is none) == every job in @jobs { not job.has_work() }
+
+  if @detour() is some(detour) { detour.steps[0].0 } else { @usual_step() }
+}
+
 // Works in order of service time. But before it asks for other paper, it prints the parts of later
 // booklets that use the loaded paper, where the booklets ahead of them can spare the time.
-pub fn Queue.next_step(self) -> Step? {
+fn Queue.usual_step(self) -> Step? {
   claim (result is none) == every job in @jobs { not job.has_work() }
   claim if result is some(step) { is_allowed(self, step) }
 
@@ -74,27 +98,12 @@ fn Queue.times_in_order(self) -> List<Int> {
   claim result.size == @jobs.size
   claim every at in 0..@jobs.size { result[at] == @estimate(at) }
 
-  var times = List<Int>(), time = @now, loaded = copy @loaded
+  var times = List<Int>(), time = @now, loaded: Paper? = copy @loaded
   for done, job in @jobs {
     invariant time == @now + time_for(@jobs, done, @loaded, @change_time)
     invariant loaded == paper_after(@jobs, done, @loaded)
 
-    (one, other) = if loaded == job.inside.paper {
-      (job.inside, job.cover)
-    } else {
-      (job.cover, job.inside)
-    }
-
-    for run in [one, other] {
-      if run.time == 0 { continue }
-      if loaded != run.paper {
-        time += @change_time
-        loaded = run.paper
-      }
-
-      time += run.time
-    }
-
+    time += job.print_whole(edit loaded, @change_time)
     times.push(time)
   }
 
@@ -134,12 +143,16 @@ fn Queue.after_printing(self, job: Size, part: Part, time: Size) -> Queue {
   after
 }
 
+fn Queue.printing_time(self, step: Step) -> Size {
+  if step is :print(job, part) { @jobs[job].run(part).time } else { 0 }
+}
+
 // Returns the queue as it would be after its next step, of which at most `max_printing` is spent on
 // printing. The daemon decides afresh after each sheet, so the rule has to hold for any part of a
 // step, as well as for the whole.
 fn Queue.after_step(self, step: Step, max_printing: Size) -> Queue {
-  proved require is_allowed(self, step)
-  claim result.jobs.size == @jobs.size and result.margin == @margin and keeps_promises(self, result)
+  claim result.jobs.size == @jobs.size and result.margin == @margin
+  claim if is_allowed(self, step) { keeps_promises(self, result) }
   claim every at in 0..@jobs.size {
     result.jobs[at].due == @jobs[at].due
       and (result.jobs[at] == @jobs[at] or (step is :print(job, _) and job == at))
@@ -149,7 +162,10 @@ fn Queue.after_step(self, step: Step, max_printing: Size) -> Queue {
     :print(job, part) => @after_printing(job, part, min(@jobs[job].run(part).time, max_printing))
     :load(job, paper) => {
       after = Queue { ..copy self, loaded: paper, now: @now + @change_time }
-      proof loading_keeps_promises(self, after, job)
+      prove if is_allowed(self, step) { keeps_promises(self, after) } by {
+        loading_keeps_promises(self, after, job)
+      }
+
       after
     }
   }
@@ -158,6 +174,13 @@ fn Queue.after_step(self, step: Step, max_printing: Size) -> Queue {
 // `ready` says when each job's last sheet will be printed, and `papers` what staff will be asked to
 // load, in order.
 pub data Forecast { ready: List<Int>, papers: List<Paper> }
+
+fn Forecast.note(edit self, step: Step, end: Int) {
+  match step {
+    :print(job, _) => @ready[job] = end
+    :load(_, paper) => @papers.push(paper)
+  }
+}
 
 // Plays the steps through to the end, supposing that staff change the paper as soon as they're
 // asked.
@@ -169,30 +192,26 @@ pub fn Queue.forecast(self) -> Forecast {
     }
   }
 
-  var future = copy self, ready = List.filled(@jobs.size, @now), papers = List<Paper>()
-  while future.next_step() is some(step) {
+  var future = copy self, forecast = Forecast { ready: List.filled(@jobs.size, @now), papers: [] }
+  loop {
     invariant future.jobs.size == @jobs.size
-      and ready.size == @jobs.size
+      and forecast.ready.size == @jobs.size
       and future.margin == @margin
     invariant every at in 0..@jobs.size { future.jobs[at].due == @jobs[at].due }
     invariant every at in 0..@jobs.size {
       if @jobs[at].has_work() {
-        (if future.jobs[at].has_work() { future.estimate(at) } else { ready[at] })
+        (if future.jobs[at].has_work() { future.estimate(at) } else { forecast.ready[at] })
           <= max(@jobs[at].due - @margin, @estimate(at))
       }
     }
 
-    match step {
-      :print(job, part) => {
-        future = future.after_step(step, future.jobs[job].run(part).time)
-        ready[job] = future.now
-      }
-      :load(_, paper) => {
-        future = future.after_step(step, 0)
-        papers.push(paper)
-      }
+    if future.detour() is some(detour) {
+      for (step, end) in detour.steps { forecast.note(step, end) }
+      future = detour.after
+    } else {
+      step = future.usual_step() else return forecast
+      future = future.after_step(step, future.printing_time(step))
+      forecast.note(step, future.now)
     }
   }
-
-  Forecast { ready, papers }
 }

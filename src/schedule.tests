@@ -74,6 +74,7 @@ data SmallJob {
   covers: FewSheets,
   inside: FewPapers,
   insides: FewSheets,
+  is_proof: Bool,
 }
 
 type SmallJobs = List<SmallJob> where it.size <= 8
@@ -127,6 +128,7 @@ test "deciding afresh after each sheet meets the forecast, and harms no booklet"
     due: job.due,
     cover: Run { paper: "{job.cover.name}", time: job.covers },
     inside: Run { paper: "{job.inside.name}", time: job.insides },
+    is_proof: job.is_proof,
   })
 
   var grouped = copy start, left = Queue { jobs, now: 0, loaded: start.loaded, change_time, margin }
@@ -158,4 +160,57 @@ test "work isn't brought forward if that would cost a booklet behind it a change
     == :load(0, "ivory")
   expect queue("white", ahead + [Job { due: 5460, cover: blue, inside: nothing }]).next_step()
     == :print(1, :inside)
+}
+
+fn usual_proof(due: Int) -> Job { Job { ..usual(due), is_proof: true } }
+
+// A job with 10 of printing, all on one paper.
+fn card(paper: Paper, due: Int, is_proof: Bool = false) -> Job {
+  Job { due, cover: Run { paper, time: 10 }, inside: Run { paper, time: 0 }, is_proof }
+}
+
+test "a proof only goes first if the booklet ahead keeps its margin after the change back" {
+  (due, ready) = each((290, [240, 130]), (289, [10, 140]))
+  jobs: List<Job> = [card("white", due), usual_proof(999)]
+  expect Queue { ..queue("white", jobs), margin: 50 }.forecast().ready == ready
+}
+
+test "a proof doesn't go first if its changes of paper would harm a booklet behind it" {
+  (due, step) = each((330, Step.load(1, "ivory")), (329, Step.print(0, :cover)))
+  jobs: List<Job> = [card("white", 300), card("ivory", 300, is_proof: true), card("ivory", due)]
+  expect queue("white", jobs).next_step() == step
+}
+
+test "a late booklet doesn't hold up a proof that doesn't delay it" {
+  jobs: List<Job> = [card("white", 220), card("ivory", 220, is_proof: true), card("white", 220)]
+  expect queue("white", jobs).forecast().ready == [220, 110, 230]
+}
+
+test "the first proof that fits goes first, even if it's not on the loaded paper" {
+  (due, step) = each((220, Step.load(1, "ivory")), (219, Step.print(2, :cover)))
+  proofs: List<Job> = [card("ivory", 999, is_proof: true), card("white", 999, is_proof: true)]
+  expect queue("white", [card("white", due)] + proofs).next_step() == step
+}
+
+test "a proof isn't kept waiting to save a change of paper" {
+  expect queue("white", [usual_proof(999), usual(999)]).forecast()
+    == Forecast { ready: [130, 260], papers: ["ivory", "white"] }
+}
+
+test "a proof isn't begun if another would then cut in, and make a late booklet later" {
+  // The cream proof fits. But once cream was loaded the blue one would too, at the last job's cost.
+  late = Job { ..card("white", 700), inside: Run { paper: "blue", time: 500 } }
+  proofs: List<Job> = [card("blue", 700, is_proof: true), card("cream", 700, is_proof: true)]
+  crowded = queue("white", [card("white", 700)] + proofs + [late])
+  expect crowded.first_proof_that_fits() == 2
+  expect crowded.forecast().ready == [10, 120, 230, 940]
+}
+
+test "nor is it begun if another would cut in on the same paper" {
+  first = Job { ..card("ivory", 700, is_proof: true), inside: Run { paper: "blue", time: 10 } }
+  second = Job { ..first, inside: Run { paper: "cream", time: 10 } }
+  late = Job { ..card("blue", 700), inside: Run { paper: "white", time: 500 } }
+  crowded = queue("white", [card("white", 700), first, second, late, card("white", 700)])
+  expect crowded.first_proof_that_fits() == 2
+  expect crowded.forecast().ready == [10, 230, 450, 1160, 1170]
 }
