@@ -21,7 +21,7 @@
 - A draft keeps its proof number if a correction changes none of its sheets, as with its copies, its service time, or the inside paper of a booklet of 4 pages.
 - A sheet is confirmed when the printer command prints the line `printed` last, and exits with 0. An exit code alone isn't enough, since `lp` exits with 0 as soon as a job is queued.
 - "Otherwise", in rule 3, means printing whole booklets in order of service time, with just its proof for a draft. A delay in rule 9 is measured from that too, and another draft's proof counts as a booklet.
-- Which proof goes ahead is decided again after each sheet and each change of paper. So a proof that fits isn't begun early if it would then be broken off, and that would break rule 9 or have staff load a paper for nothing. The daemon then chooses as if no proof fitted.
+- Which proof goes ahead is decided again after each sheet and each change of paper. So a proof that fits isn't begun early if it would then be broken off, and that would break rule 9 or have staff load a paper for nothing. Until it can be begun, the daemon works in order of service time, and brings nothing forward.
 - A booklet that can't be on time keeps its place, even once its service has begun, until staff move it or cancel it. If its paper is out of stock, they can choose another.
 - Staff check whether an unconfirmed sheet came out by counting its pile against `show`.
 - A page count that isn't a multiple of 4 is refused and not padded, since only staff know where blank pages belong.

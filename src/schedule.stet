@@ -57,16 +57,29 @@ pub data Queue { jobs: List<Job>, now: Int, loaded: Paper?, change_time: Size, m
 // `job` is a position in the queue.
 pub type Step = print(job: Size, part: Part) | load(job: Size, paper: Paper)
 
-// A family is waiting for a proof, so it goes first if it can.
+// Some steps, each with the time when it ends, and the queue that they leave.
+data Stretch { steps: List<(Step, Int)>, after: Queue }
+
 pub fn Queue.next_step(self) -> Step? {
   claim (result is none) == every job in @jobs { not job.has_work() }
 
-  if @detour() is some(detour) { detour.steps[0].0 } else { @usual_step() }
+  (try @next_stretch()).steps[0].0
+}
+
+// A family is waiting for a proof, so it goes first if it can. If one fits but can't be begun yet,
+// no other work is brought forward to keep it waiting longer.
+fn Queue.next_stretch(self) -> Stretch? {
+  fitting = @first_proof_that_fits()
+  if fitting is some(job) and @detour(job) is some(stretch) { return stretch }
+
+  step = try @usual_step(may_group: fitting is none)
+  after = @after_step(step, @printing_time(step))
+  Stretch { steps: [(step, after.now)], after }
 }
 
 // Works in order of service time. But before it asks for other paper, it prints the parts of later
 // booklets that use the loaded paper, where the booklets ahead of them can spare the time.
-fn Queue.usual_step(self) -> Step? {
+fn Queue.usual_step(self, may_group: Bool) -> Step? {
   claim (result is none) == every job in @jobs { not job.has_work() }
   claim if result is some(step) { is_allowed(self, step) }
 
@@ -76,6 +89,7 @@ fn Queue.usual_step(self) -> Step? {
     return :print(first, part)
   }
 
+  if not may_group { return :load(first, @jobs[first].paper_to_load()) }
   estimates = @times_in_order()
   var spare = Int.max_value()
   for job in first + 1..@jobs.size {
@@ -175,13 +189,6 @@ fn Queue.after_step(self, step: Step, max_printing: Size) -> Queue {
 // load, in order.
 pub data Forecast { ready: List<Int>, papers: List<Paper> }
 
-fn Forecast.note(edit self, step: Step, end: Int) {
-  match step {
-    :print(job, _) => @ready[job] = end
-    :load(_, paper) => @papers.push(paper)
-  }
-}
-
 // Plays the steps through to the end, supposing that staff change the paper as soon as they're
 // asked.
 pub fn Queue.forecast(self) -> Forecast {
@@ -192,26 +199,28 @@ pub fn Queue.forecast(self) -> Forecast {
     }
   }
 
-  var future = copy self, forecast = Forecast { ready: List.filled(@jobs.size, @now), papers: [] }
-  loop {
+  var future = copy self, ready = List.filled(@jobs.size, @now), papers = List<Paper>()
+  while future.next_stretch() is some(stretch) {
     invariant future.jobs.size == @jobs.size
-      and forecast.ready.size == @jobs.size
+      and ready.size == @jobs.size
       and future.margin == @margin
     invariant every at in 0..@jobs.size { future.jobs[at].due == @jobs[at].due }
     invariant every at in 0..@jobs.size {
       if @jobs[at].has_work() {
-        (if future.jobs[at].has_work() { future.estimate(at) } else { forecast.ready[at] })
+        (if future.jobs[at].has_work() { future.estimate(at) } else { ready[at] })
           <= max(@jobs[at].due - @margin, @estimate(at))
       }
     }
 
-    if future.detour() is some(detour) {
-      for (step, end) in detour.steps { forecast.note(step, end) }
-      future = detour.after
-    } else {
-      step = future.usual_step() else return forecast
-      future = future.after_step(step, future.printing_time(step))
-      forecast.note(step, future.now)
+    for (step, end) in stretch.steps {
+      match step {
+        :print(job, _) => ready[job] = end
+        :load(_, paper) => papers.push(paper)
+      }
     }
+
+    future = stretch.after
   }
+
+  Forecast { ready, papers }
 }

@@ -1,3 +1,5 @@
+import random
+
 // A job with 10 of printing on an ivory cover, and 20 on white inside sheets.
 fn usual(due: Int) -> Job {
   Job { due, cover: Run { paper: "ivory", time: 10 }, inside: Run { paper: "white", time: 20 } }
@@ -100,12 +102,7 @@ fn SlowPrinter.print(edit self, job: Size) {
   @ready[job] = @now
 }
 
-test "deciding afresh after each sheet meets the forecast, and harms no booklet" (
-  small: SmallJobs,
-  loaded: FewPapers?,
-  change_time: FewSheets,
-  margin: SmallMargin,
-) {
+fn check_queue(small: [SmallJob], loaded: FewPapers?, change_time: Size, margin: Size) {
   start = SlowPrinter {
     sheets: small.map(
       job => List.filled(job.covers, "{job.cover.name}")
@@ -145,6 +142,33 @@ test "deciding afresh after each sheet meets the forecast, and harms no booklet"
   expect grouped.sheets.all(sheets => sheets.is_empty()) and grouped.ready == forecast.ready
   for at, job in small {
     expect grouped.ready[at] <= max(job.due - margin, in_order.ready[at])
+  }
+}
+
+test "deciding afresh after each sheet meets the forecast, and harms no booklet" (
+  small: SmallJobs,
+  loaded: FewPapers?,
+  change_time: FewSheets,
+  margin: SmallMargin,
+) {
+  check_queue(small, loaded, change_time, margin)
+}
+
+// Even among queues like these, proofs only get in each other's way in about one of 3,000.
+test "it does so too in many queues that are crowded with proofs" {
+  set_time_limit(120s)
+  var rng = random.new(1)
+  for _ in 0..50_000 {
+    small = List.filled_by(8, _ => SmallJob {
+      due: rng.below(60),
+      cover: FewPapers.all[rng.below(3)],
+      covers: 1 + rng.below(4),
+      inside: FewPapers.all[rng.below(3)],
+      insides: 4 * rng.below(2),
+      is_proof: rng.below(2) == 0,
+    })
+
+    check_queue(small.sorted_by(job => job.due), :a, 3, 0)
   }
 }
 
@@ -213,4 +237,16 @@ test "nor is it begun if another would cut in on the same paper" {
   crowded = queue("white", [card("white", 700), first, second, late, card("white", 700)])
   expect crowded.first_proof_that_fits() == 2
   expect crowded.forecast().ready == [10, 230, 450, 1160, 1170]
+}
+
+test "staff aren't asked for paper that nothing would then be printed on" {
+  jobs: List<Job> = [
+    usual(900),
+    card("blue", 900, is_proof: true),
+    Job { ..card("cream", 900, is_proof: true), inside: Run { paper: "ivory", time: 10 } },
+    card("white", 900),
+    Job { ..card("blue", 900), inside: Run { paper: "blue", time: 500 } },
+  ]
+  expect queue("white", jobs).first_proof_that_fits() == 2
+  expect queue("white", jobs).forecast().papers == ["blue", "cream", "ivory", "white", "blue"]
 }

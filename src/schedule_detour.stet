@@ -2,23 +2,19 @@
 // time.
 part of schedule
 
-// Some steps on proofs, each with the time when it ends, and the queue that they leave.
-data Detour { steps: List<(Step, Int)>, after: Queue }
-
 // Works on the first proof that fits, until the queue could go on in order with no harm done.
 //
 // The daemon chooses afresh after each step, and a change of paper for one proof can make an
 // earlier one fit, or the same one no longer fit. Then the change might never be made up for, so
 // this looks ahead, and returns none if the first step shouldn't be taken.
-fn Queue.detour(self) -> Detour? {
-  var job = try @first_proof_that_fits()
-  var future = copy self, limits = @limits(), steps = List<(Step, Int)>()
+fn Queue.detour(self, first: Size) -> Stretch? {
+  var future = copy self, job = first, limits = @limits(), steps = List<(Step, Int)>()
   loop {
     step = future.step_for(job)
     if step is :load(_, _) and steps.last() is some((:load(_, _), _)) { return none }
     future = future.after_step(step, future.printing_time(step))
     steps.push((step, future.now))
-    if future.is_within(limits) { return Detour { steps, after: future } }
+    if future.is_within(limits) { return Stretch { steps, after: future } }
 
     // It will look ahead from here too, and has to find that it can go on.
     for at, limit in future.limits() { limits[at] = min(limits[at], limit) }
