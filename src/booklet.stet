@@ -105,6 +105,11 @@ pub fn Booklet.revise(edit self, design: Design) -> Map<Sheet, Size> {
 // The family keeps the proof, so one whole copy comes off the counts.
 pub fn Booklet.approve(edit self) {
   require @is_draft() and @is_printed()
+  claim @design == old @design and @copies == old @copies and @service == old @service
+  claim @proof_number is none
+  claim every sheet: Sheet {
+    @counted(sheet) == (old self).counted(sheet) - @design.uses(sheet)
+  }
 
   for sheet, edit count in @piles { count -= @design.count_places(sheet) }
   @proof_number = none

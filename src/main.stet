@@ -21,10 +21,11 @@ claim before spool.Spool.settle(_, outcome, _) {
   outcome is not :confirmed or last printer.Printer.take_outcome returned some(:confirmed)
 }
 
-// There's one way to the printer, and only staff's requests load paper or clear a jam.
+// There's one way to the printer, and only staff's requests load paper, clear a jam or approve.
 claim never uses exec.Exec.spawn except [printer.Printer.start]
 claim never uses printer.Printer.start except [daemon.Daemon.feed]
 claim never uses spool.Spool.load except [requests.apply]
+claim never uses spool.Spool.approve except [requests.apply]
 claim never uses spool.Spool.resume except [requests.apply]
 claim never uses spool.Spool.mark_discarded except [requests.apply]
 

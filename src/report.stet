@@ -84,6 +84,9 @@ fn progress(state: Spool, estimate: Estimate, local: zone.Zone) -> Text {
 }
 
 fn proof_progress(state: Spool, estimate: Estimate, local: zone.Zone) -> Text {
+  require state.booklets[estimate.name].is_draft()
+  claim (result == "ready") == state.has_ready_proof(estimate.name)
+
   if not state.booklets[estimate.name].is_printed() { return expected(estimate, local) }
   if state.may_have_bad_sheets(estimate.name) { "may have bad sheets" } else { "ready" }
 }

@@ -19,6 +19,22 @@ pub fn apply(edit state: Spool, request: Request, now: Moment) {
 
   claim if succeeds and request is :correct(sent) { is_corrected(old state, state, sent) }
 
+  // Only the number of its ready proof releases a draft's run.
+  claim every name: labels.Name {
+    if (old state).proof_of(name) is some(number)
+        and state.booklets.has(name)
+        and state.proof_of(name) is none {
+      request is :approve(sent)
+        and sent.name == name
+        and sent.number == number
+        and (old state).has_ready_proof(name)
+    }
+  }
+
+  claim if succeeds and request is :approve(sent) {
+    Spool.approve(name: sent.name, number: sent.number) returned _
+  }
+
   // A failed export is never approved.
   claim if succeeds and request is :submit(sent) { has_no_empty_page(sent.pages, []) }
   claim if succeeds and request is :correct(sent) {

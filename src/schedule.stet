@@ -35,6 +35,9 @@ fn Job.paper_to_load(self) -> Paper {
 
 // Returns how long the job takes with its changes of paper, and leaves its last paper in `loaded`.
 fn Job.print_whole(self, edit loaded: Paper?, change_time: Size) -> Int {
+  claim result == time_for([self], 1, old loaded, change_time)
+  claim loaded == paper_after([self], 1, old loaded)
+
   (one, other) = if loaded == @inside.paper { (@inside, @cover) } else { (@cover, @inside) }
   var time = 0
   for run in [one, other] {
@@ -62,6 +65,7 @@ data Stretch { steps: List<(Step, Int)>, after: Queue }
 
 pub fn Queue.next_step(self) -> Step? {
   claim (result is none) == every job in @jobs { not job.has_work() }
+  claim if result is some(step) { is_allowed(self, step) or @is_proof_that_fits(job_of(step)) }
 
   (try @next_stretch()).steps[0].0
 }
@@ -69,6 +73,14 @@ pub fn Queue.next_step(self) -> Step? {
 // A family is waiting for a proof, so it goes first if it can. If one fits but can't be begun yet,
 // no other work is brought forward to keep it waiting longer.
 fn Queue.next_stretch(self) -> Stretch? {
+  claim (result is none) == every job in @jobs { not job.has_work() }
+  claim if result is some(stretch) {
+    is_stretch_of(self, stretch.steps, stretch.after)
+      and keeps_promises(self, stretch.after)
+      and stretch.steps.first() is some((step, _))
+      and (is_allowed(self, step) or @is_proof_that_fits(job_of(step)))
+  }
+
   fitting = @first_proof_that_fits()
   if fitting is some(job) and @detour(job) is some(stretch) { return stretch }
 
@@ -166,6 +178,7 @@ fn Queue.printing_time(self, step: Step) -> Size {
 // step, as well as for the whole.
 fn Queue.after_step(self, step: Step, max_printing: Size) -> Queue {
   claim result.jobs.size == @jobs.size and result.margin == @margin
+  claim result.now >= @now
   claim if is_allowed(self, step) { keeps_promises(self, result) }
   claim every at in 0..@jobs.size {
     result.jobs[at].due == @jobs[at].due
@@ -207,12 +220,16 @@ pub fn Queue.forecast(self) -> Forecast {
     invariant every at in 0..@jobs.size { future.jobs[at].due == @jobs[at].due }
     invariant every at in 0..@jobs.size {
       if @jobs[at].has_work() {
-        (if future.jobs[at].has_work() { future.estimate(at) } else { ready[at] })
-          <= max(@jobs[at].due - @margin, @estimate(at))
+        limit = max(@jobs[at].due - @margin, @estimate(at))
+        ready[at] <= limit and (not future.jobs[at].has_work() or future.estimate(at) <= limit)
       }
     }
 
     for (step, end) in stretch.steps {
+      invariant ready.size == @jobs.size and every at in 0..@jobs.size {
+        if @jobs[at].has_work() { ready[at] <= max(@jobs[at].due - @margin, @estimate(at)) }
+      }
+
       match step {
         :print(job, _) => ready[job] = end
         :load(_, paper) => papers.push(paper)

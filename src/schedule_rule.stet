@@ -1,5 +1,5 @@
-// The rule that saving a paper change eats into no booklet's margin, and its proof. None of it
-// runs.
+// The rule that neither saving a paper change nor moving a proof ahead eats into a booklet's
+// margin, and why it holds. None of it runs.
 part of schedule
 
 // The paper that's in the printer after the first `count` jobs are printed whole and in order. A
@@ -51,6 +51,7 @@ spec fn is_after_print(before: Queue, after: Queue, job: Int, part: Part, time: 
     and 0 <= job < before.jobs.size
     and (every at in 0..before.jobs.size { at == job or after.jobs[at] == before.jobs[at] })
     and after.jobs[job].due == before.jobs[job].due
+    and after.jobs[job].is_proof == before.jobs[job].is_proof
     and after.jobs[job].cover.paper == before.jobs[job].cover.paper
     and after.jobs[job].inside.paper == before.jobs[job].inside.paper
     and after.jobs[job].cover.time
@@ -83,7 +84,58 @@ spec fn is_first(queue: Queue, job: Int) -> Bool {
     and every at in 0..job { not queue.jobs[at].has_work() }
 }
 
-// The steps that `next_step` may choose.
+// The stretch only works on jobs that had work left, and all of its steps have ended when it does.
+spec fn is_stretch_of(before: Queue, steps: [(Step, Int)], after: Queue) -> Bool {
+  after.jobs.size == before.jobs.size
+    and after.margin == before.margin
+    and (every at in 0..before.jobs.size {
+      after.jobs[at].due == before.jobs[at].due
+        and (before.jobs[at].has_work() or not after.jobs[at].has_work())
+    })
+    and every (step, end) in steps {
+      end <= after.now and job_of(step) < before.jobs.size and before.jobs[job_of(step)].has_work()
+    }
+}
+
+spec fn job_of(step: Step) -> Size {
+  match step {
+    :print(job, _) | :load(job, _) => job
+  }
+}
+
+// The jobs, with no work left of one of them.
+spec fn without(jobs: [Job], done: Int) -> [Job] {
+  claim result.size == jobs.size
+  claim every at in 0..jobs.size {
+    if at == done { not result[at].has_work() } else { result[at] == jobs[at] }
+  }
+
+  job = jobs.get(done) else return jobs
+  nothing = Run { paper: job.cover.paper, time: 0 }
+  jobs[..done] + [Job { ..job, cover: nothing, inside: nothing }] + jobs[done + 1..]
+}
+
+// When a job would be ready if all of `early` were printed now, and then the others in order.
+spec fn Queue.estimate_behind(self, early: Size, job: Int) -> Int {
+  first = @jobs.get(early) else return @estimate(job)
+  @now
+    + time_for([first], 1, @loaded, @change_time)
+    + time_for(without(@jobs, early), job + 1, paper_after([first], 1, @loaded), @change_time)
+}
+
+// It's a proof, and printing the rest of it now leaves every job that it delays its margin.
+spec fn Queue.is_proof_that_fits(self, early: Size) -> Bool {
+  early < @jobs.size
+    and @jobs[early].is_proof
+    and @jobs[early].has_work()
+    and every at in 0..@jobs.size {
+      if at != early and @jobs[at].has_work() {
+        @estimate_behind(early, at) <= max(@jobs[at].due - @margin, @estimate(at))
+      }
+    }
+}
+
+// The steps that `usual_step` may choose.
 spec fn is_allowed(queue: Queue, step: Step) -> Bool {
   match step {
     :load(job, paper) => is_first(queue, job)

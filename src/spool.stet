@@ -70,9 +70,13 @@ pub type Spool {
   }
 
   // Only staff change what's wanted.
-  claim every method except [submit, correct, cancel, collect] {
+  claim every method except [submit, correct, approve, cancel, collect] {
     every name: Name { has_same_order(old self, self, name) }
   }
+
+  // A new proof always takes the next number, so none is used twice.
+  claim every method except [submit, correct] { @last_proof == old @last_proof }
+  claim every method { @last_proof >= old @last_proof }
 
   // A good sheet stays counted until staff say otherwise.
   claim every method except [correct, approve, cancel, collect, spoil] {
@@ -115,7 +119,7 @@ spec fn Spool.counted(self, name: Name, sheet: Sheet) -> Int {
   if @booklets.get(name) is some(wanted) { wanted.counted(sheet) } else { 0 }
 }
 
-spec fn Spool.is_approved(self, name: Name, sheet: Sheet) -> Bool {
+spec fn Spool.is_wanted(self, name: Name, sheet: Sheet) -> Bool {
   @booklets.get(name) is some(wanted) and wanted.design.has(sheet)
 }
 
@@ -135,13 +139,32 @@ spec fn Spool.needed(self, name: Name, sheet: Sheet) -> Int {
   }
 }
 
-// Whether this booklet is wanted, and if so when, how many and with what text, hasn't changed.
+// Whether this booklet is wanted, and if so when, how many, with what text and as which proof,
+// hasn't changed.
 spec fn has_same_order(before: Spool, after: Spool, name: Name) -> Bool {
   was = before.booklets.get(name) else return not after.booklets.has(name)
   after.booklets.get(name) is some(wanted)
     and wanted.service == was.service
     and wanted.copies == was.copies
     and wanted.design == was.design
+    and wanted.proof_number == was.proof_number
+}
+
+pub spec fn Spool.proof_of(self, name: Name) -> Int? { (try @booklets.get(name)).proof_number }
+
+// One whole copy of the draft's present sheets is counted, and no bad sheet could be among them.
+pub spec fn Spool.has_ready_proof(self, name: Name) -> Bool {
+  @booklets.get(name) is some(wanted)
+    and wanted.proof_number is not none
+    and (every position in 0..wanted.design.sheet_count() {
+      not wanted.is_short_of(wanted.design.sheet(position), 1)
+    })
+    and @feeding?.name != name
+    and every discard in @discards { discard.placed.name != name }
+}
+
+spec fn has_new_proof(before: Spool, after: Spool, name: Name) -> Bool {
+  after.last_proof == before.last_proof + 1 and after.proof_of(name) == after.last_proof
 }
 
 // Pages 1 and 2 and the last two are on the cover, the next two from each end on the sheet inside
@@ -238,6 +261,7 @@ pub fn Spool.submit(
       and added.service == service
       and added.copies == copies
       and added.design == design
+      and if as_draft { has_new_proof(old self, self, name) } else { added.proof_number is none }
   }
 
   claim every other: Name {
@@ -273,6 +297,18 @@ pub fn Spool.correct(
   }
 
   claim every other: Name { other == name or has_same_order(old self, self, other) }
+
+  // A proof's number stands for one list of sheets, and a correction approves nothing.
+  claim if succeeds {
+    was_draft = (old self).proof_of(name) is not none
+    if (as_draft and not was_draft) or (was_draft and @sheets(name) != (old self).sheets(name)) {
+      has_new_proof(old self, self, name)
+    } else {
+      @proof_of(name) == (old self).proof_of(name) and @last_proof == old @last_proof
+    }
+  }
+
+  claim if fails { identical(self, old self) }
   claim if succeeds { is_sorted_out(old self, self) }
   claim if succeeds {
     @is_feed_displaced
@@ -306,6 +342,25 @@ pub fn Spool.correct(
 }
 
 pub fn Spool.approve(edit self, name: Name, number: Int) {
+  claim succeeds == ((old self).has_ready_proof(name) and (old self).proof_of(name) == number)
+  claim if succeeds {
+    (was, approved) = ((old @booklets)[name], @booklets[name])
+    approved.proof_number is none
+      and approved.service == was.service
+      and approved.copies == was.copies
+      and approved.design == was.design
+  }
+
+  claim every other: Name {
+    (succeeds and other == name) or has_same_order(old self, self, other)
+  }
+
+  // The copy that the family keeps is no longer counted.
+  claim every other: Name, sheet: Sheet {
+    kept = if succeeds and other == name { @places(name, sheet) } else { 0 }
+    @counted(other, sheet) == (old self).counted(other, sheet) - kept
+  }
+
   may_be_bad = @may_have_bad_sheets(name)
   edit wanted = @booklets.get(name) else fail Refusal.no_such_booklet(name)
   current = wanted.proof_number else fail Refusal.not_a_draft(name)
@@ -442,14 +497,14 @@ pub fn Spool.feed(edit self, name: Name, position: Size) -> PlacedSheet {
 
 // Notes what came of the sheet that was with the printer.
 pub fn Spool.settle(edit self, outcome: Outcome, now: Moment) {
-  // One count goes up by one, and only for an approved sheet that was confirmed. If it has lost a
+  // One count goes up by one, and only for a wanted sheet that was confirmed. If it has lost a
   // place since it was fed, the booklet has to be short of it too.
   claim every name: Name, sheet: Sheet {
     was_fed = (old @feeding) is some(placed) and placed.name == name and placed.sheet == sheet
     is_good = was_fed
       and outcome is :confirmed
       and not old @is_feed_in_doubt
-      and @is_approved(name, sheet)
+      and @is_wanted(name, sheet)
       and (not old @is_feed_displaced or (old self).counted(name, sheet) < @needed(name, sheet))
     @counted(name, sheet) == (old self).counted(name, sheet) + if is_good { 1 } else { 0 }
   }
