@@ -1654,3 +1654,19 @@ test "the status warns of what a draft's run puts at risk, and an overdue draft 
     expect row_of("young") == "40 0/40 LATE, expected 10:23"
   })
 }
+
+test "whatever fails, a booklet is either still a draft with its proof, or approved without it" {
+  set_time_limit(120s)
+  with_machine(() => {
+    start_on_white()
+    print_moores_proof()
+    _ = staff("pause")
+    was_approved = simulate(() => run_command("approve moore 1").exit_code == 0)
+
+    power_loss()
+    _ = start_daemon(slow_estimates)
+    row = row_of("moore")
+    expect row.starts_with("20 0/40 on time")
+      or (not was_approved and row == "20 2/42 proof 1 ready, approve by 13:04")
+  })
+}

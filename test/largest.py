@@ -57,3 +57,15 @@ with daemon(printer="./press"):
 # At the slowest pace that's allowed, the last of them is 28,000 years off.
 with daemon("--sheet-time", "1h", "--change-time", "240h"):
     assert "b498" in timed("status").split("LATE, not expected for thousands of years")[-2]
+
+# If they're all drafts, the first should have been approved about that long ago.
+drafts = {f"b{n}": {**booklet(n), "proof_number": n + 1} for n in range(500)}
+cover = {"paper": "card 0", "pages": [drafts["b0"]["design"]["pages"][at] for at in (199, 0, 1, 198)]}
+blank = {"paper": "plain 0", "pages": [cover["pages"][0]] * 4}
+drafts["b0"]["design"]["pages"][2:198] = blank["pages"] * 49
+drafts["b0"]["piles"] = [[cover, 1], [blank, 49]]
+write("spool/state.json", json.dumps({"booklets": drafts, "last_proof": 500}))
+with daemon("--sheet-time", "1h", "--change-time", "240h"):
+    assert "50/500050  AT RISK, proof 1 ready, approve by thousands of years ago" in timed("status")
+    assert "0/500000" in timed("approve", "b0", "1")
+    assert "proof 501 expected" in timed("correct", "b0", *pages, "--draft")
