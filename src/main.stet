@@ -150,7 +150,7 @@ fn read_correction(name: Name, files: [cli.File], correct: Correct) -> Correctio
       and result.copies == correct.copies
       and result.cover_paper == correct.cover
       and result.inside_paper == correct.inside
-      and result.draft == correct.draft
+      and (result.draft == true) == correct.draft
   }
 
   // They're read together, since they share one limit.
@@ -164,7 +164,7 @@ fn read_correction(name: Name, files: [cli.File], correct: Correct) -> Correctio
     inside_paper: correct.inside,
     pages,
     single_pages: List.filled_by(single_pages.size, at => (correct.page[at].0, single_pages[at])),
-    draft: correct.draft,
+    draft: if correct.draft { true } else { none },
   }
 }
 
@@ -177,13 +177,13 @@ fn run(socket: Path, action: Action) -> u8 {
         and sent.copies == submit.copies
         and sent.cover_paper == submit.cover
         and sent.inside_paper == submit.inside
-        and sent.draft == submit.draft
+        and (sent.draft == true) == submit.draft
       :correct(name, _, correct) => request is :correct(sent)
         and sent.name == name
         and sent.copies == correct.copies
         and sent.cover_paper == correct.cover
         and sent.inside_paper == correct.inside
-        and sent.draft == correct.draft
+        and (sent.draft == true) == correct.draft
       :spoiled(name, spoiled) => request is :spoiled(sent)
         and sent.name == name
         and sent.page == spoiled.page
@@ -236,7 +236,7 @@ fn run(socket: Path, action: Action) -> u8 {
       cover_paper: submit.cover,
       inside_paper: submit.inside,
       pages: read_pages(files),
-      draft: submit.draft,
+      draft: if submit.draft { true } else { none },
     })
     :load(paper) => :load(paper)
   }

@@ -1670,3 +1670,11 @@ test "whatever fails, a booklet is either still a draft with its proof, or appro
       or (not was_approved and row == "20 2/42 proof 1 ready, approve by 13:04")
   })
 }
+
+test "a spool that has never had a draft saves nothing about proofs" {
+  with_machine(() => {
+    _ = start_daemon()
+    print_moore()
+    expect read_file("spool/state.json") is some(saved) and not saved.contains("proof")
+  })
+}

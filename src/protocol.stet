@@ -34,7 +34,7 @@ pub data Submission {
   cover_paper: TypedPaper,
   inside_paper: TypedPaper,
   pages: List<PageFile>,
-  draft: Bool = false,
+  draft: Bool? = none,
 }
 
 // Whatever is left out stays as it was.
@@ -49,7 +49,7 @@ pub data Correction {
   // Each of these then replaces the page with that number.
   single_pages: List<(Int, PageFile)> = [],
   // True makes the booklet a draft. False leaves it as it was, so it approves nothing.
-  draft: Bool = false,
+  draft: Bool? = none,
 }
 
 // `number` is that of the proof that the family read.

@@ -156,7 +156,8 @@ pub fn refusal(reason: Refusal) -> Text {
     :other_proof(name, current) =>
       "that isn't the current proof of {name}, which is proof {current}"
     :proof_not_printed(number) => "proof {number} isn't ready, as some of it is still to be printed"
-    :proof_may_be_bad(number) => "proof {number} isn't ready while any of the booklet's sheets is printing, or listed to be thrown away"
+    :proof_may_be_bad(number) => "proof {number} isn't ready while any of the booklet's sheets is "
+      + "printing, or listed to be thrown away"
     :too_many_booklets => "the spool already has {spool.max_booklets} booklets"
     :service_passed => "that service time has passed"
     :page_count(count) => "a folded booklet needs a multiple of 4 pages, from 4 to "

@@ -11,7 +11,7 @@ pub fn apply(edit state: Spool, request: Request, now: Moment) {
     state.booklets.get(sent.name) is some(added)
       and added.service == sent.service
       and added.copies == sent.copies
-      and (added.proof_number is not none) == sent.draft
+      and (added.proof_number is not none) == (sent.draft == true)
       and added.design.cover_paper == labels.standard_paper(sent.cover_paper)
       and added.design.inside_paper == labels.standard_paper(sent.inside_paper)
       and added.design.pages == sent.pages.map(file => layout.digest(file))
@@ -98,7 +98,13 @@ pub fn apply(edit state: Spool, request: Request, now: Moment) {
       }
 
       check_exported(submission.pages, [])
-      state.submit(submission.name, submission.service, submission.copies, design, submission.draft)
+      state.submit(
+        submission.name,
+        submission.service,
+        submission.copies,
+        design,
+        submission.draft == true,
+      )
     }
   }
 }
@@ -114,7 +120,7 @@ spec fn is_corrected(before: Spool, after: Spool, sent: Correction) -> Bool {
   changed = after.booklets.get(sent.name) else return false
   changed.service == (sent.service else was.service)
     and changed.copies == (sent.copies else was.copies)
-    and (changed.proof_number is not none) == (sent.draft or was.proof_number is not none)
+    and (changed.proof_number is not none) == (sent.draft == true or was.proof_number is not none)
     and changed.design.cover_paper
       == labels.standard_paper(sent.cover_paper else was.design.cover_paper)
     and changed.design.inside_paper
@@ -173,7 +179,7 @@ fn correct(edit state: Spool, correction: Correction, now: Moment) {
 
   service = correction.service else was.service
   copies = correction.copies else was.copies
-  state.correct(correction.name, service, copies, design, correction.draft, now)
+  state.correct(correction.name, service, copies, design, correction.draft == true, now)
 }
 
 // A mistyped date in the past would put a booklet ahead of all the others.

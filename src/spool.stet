@@ -62,7 +62,8 @@ pub type Spool {
   // Each stays here until staff say that they've thrown it away. No number is used twice.
   pub readonly discards: List<Discard> = [],
   last_discard: Int = 0,
-  last_proof: Int = 0,
+  // This is none until there's been a draft, so that it's left out of the saved state.
+  last_proof: Int? = none,
 }
   // Only the printer's answer adds to a count.
   claim every method except [settle] {
@@ -76,7 +77,7 @@ pub type Spool {
 
   // A new proof always takes the next number, so none is used twice.
   claim every method except [submit, correct] { @last_proof == old @last_proof }
-  claim every method { @last_proof >= old @last_proof }
+  claim every method { (@last_proof else 0) >= ((old @last_proof) else 0) }
 
   // A good sheet stays counted until staff say otherwise.
   claim every method except [correct, approve, cancel, collect, spoil] {
@@ -164,7 +165,9 @@ pub spec fn Spool.has_ready_proof(self, name: Name) -> Bool {
 }
 
 spec fn has_new_proof(before: Spool, after: Spool, name: Name) -> Bool {
-  after.last_proof == before.last_proof + 1 and after.proof_of(name) == after.last_proof
+  after.last_proof is some(number)
+    and number == (before.last_proof else 0) + 1
+    and after.proof_of(name) == number
 }
 
 // Pages 1 and 2 and the last two are on the cover, the next two from each end on the sheet inside
@@ -272,7 +275,7 @@ pub fn Spool.submit(
   if @booklets.size >= max_booklets { fail Refusal.too_many_booklets }
   var wanted = Booklet.new(service, copies, design)
   if as_draft {
-    @last_proof += 1
+    @last_proof = (@last_proof else 0) + 1
     wanted.proof_number = @last_proof
   }
 
@@ -323,7 +326,7 @@ pub fn Spool.correct(
   earlier = copy wanted.design
   needs_new_proof = if wanted.is_draft() { design.sheets() != earlier.sheets() } else { as_draft }
   if needs_new_proof {
-    @last_proof += 1
+    @last_proof = (@last_proof else 0) + 1
     wanted.proof_number = @last_proof
   }
 
