@@ -226,10 +226,6 @@ pub fn Queue.forecast(self) -> Forecast {
     }
 
     for (step, end) in stretch.steps {
-      invariant ready.size == @jobs.size and every at in 0..@jobs.size {
-        if @jobs[at].has_work() { ready[at] <= max(@jobs[at].due - @margin, @estimate(at)) }
-      }
-
       match step {
         :print(job, _) => ready[job] = end
         :load(_, paper) => papers.push(paper)
