@@ -138,27 +138,34 @@ pub spec fn Booklet.is_short_of(self, sheet: Sheet, copies: Int) -> Bool {
   @counted(sheet) < copies * @design.uses(sheet)
 }
 
+// No sheet is asked for once there are enough good ones for that many copies, and a sheet that's
+// like no other is missing just those that haven't been counted.
+spec fn Booklet.is_shortfall(self, missing: [Size], copies: Int) -> Bool {
+  missing.size == @design.sheet_count() and every position, count in missing {
+    sheet = @design.sheet(position)
+    (count == 0 or @is_short_of(sheet, copies))
+      and (@design.uses(sheet) != 1 or count == max(copies - @counted(sheet), 0))
+  }
+}
+
 // All that's missing at each position, including a draft's run.
-pub fn Booklet.missing(self) -> List<Size> { @missing_for(@copies_with_proof()) }
+pub fn Booklet.missing(self) -> List<Size> {
+  claim @is_shortfall(result, @allowed_copies())
+
+  @missing_for(@copies_with_proof())
+}
 
 // As much of that as may be printed now.
-pub fn Booklet.to_print(self) -> List<Size> { @missing_for(@copies_to_print()) }
+pub fn Booklet.to_print(self) -> List<Size> {
+  claim @is_shortfall(result, @printable_copies())
+
+  @missing_for(@copies_to_print())
+}
 
 // Returns how many more of the sheet at each position it takes to make that many copies. Sheets
 // that are alike, such as blank ones, share a pile, which goes to each in its turn.
 fn Booklet.missing_for(self, copies: Size) -> List<Size> {
-  claim result.size == @design.sheet_count()
-
-  // No sheet is asked for once there are enough good copies of it.
-  claim every position, count in result {
-    if count > 0 { @is_short_of(@design.sheet(position), copies) }
-  }
-
-  // A sheet that's like no other is missing just the copies that haven't been counted.
-  claim every position, count in result {
-    sheet = @design.sheet(position)
-    if @design.uses(sheet) == 1 { count == max(copies - @counted(sheet), 0) }
-  }
+  claim @is_shortfall(result, copies)
 
   sheets = @design.sheets()
   List.filled_by(sheets.size, position => {
