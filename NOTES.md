@@ -1,7 +1,7 @@
 # Notes
 
 ## Open questions about the spec
-- **Should a proof wait if it would only cost a booklet the benefit of grouping?** Here a delay is measured from printing in order of service time, as it is for saving a paper change. Say that a draft's service is in 45 minutes, and a booklet of 30 white sheets has its own in 46, with a minute for a sheet. The proof goes first, and that booklet is expected at 38, as it is in order. That's within its margin, where printing it before the proof's ivory cover would have given 31.
+- **Should a canceled booklet's sheets hold up one that's renamed to its name?** Here they do, as they hold up one that's submitted under it, since staff only know the sheets on the list by that name. So after `cancel moore` and `rename more moore`, moore isn't complete, and its proof isn't ready, until the canceled sheets are `discarded` or it's renamed again.
 
 ## Rules that must always hold
 1. A booklet is never called complete unless every sheet of every copy has the text that we last approved, on the right paper. That's without counting any proof that the family kept, and a draft is never complete.
@@ -13,6 +13,8 @@
 7. Whatever the daemon has said yes to is still there after a crash or a power cut. A spool that an earlier release saved still opens with its counts and its list, even with an empty page or a paper named "crÈme".
 8. A sheet is only fed for a draft if its proof is short of that sheet. A draft only becomes approved when we give the number of a ready proof of just its present pages and papers, even across a crash. No proof number is used twice.
 9. Moving a proof ahead never delays another booklet's estimate to within the margin of its deadline, or beyond.
+10. No two booklets ever have the same name, and a rename never replaces or loses a booklet.
+11. A rename changes no booklet's place in the order, or its estimate.
 
 ## Other rules
 - Unless a booklet is a draft, what staff last submitted or corrected is its approved text.
@@ -20,7 +22,7 @@
 - `show` fills a draft's identical sheets in turn, as for any booklet. So a ready proof with two alike shows 2 good of the first and 0 of the second.
 - A draft keeps its proof number if a correction changes none of its sheets, as with its copies, its service time, or the inside paper of a booklet of 4 pages.
 - A sheet is confirmed when the printer command prints the line `printed` last, and exits with 0. An exit code alone isn't enough, since `lp` exits with 0 as soon as a job is queued.
-- "Otherwise", in rule 3, means printing whole booklets in order of service time, with just its proof for a draft. A delay in rule 9 is measured from that too, and another draft's proof counts as a booklet.
+- "Otherwise", in rule 3, means printing whole booklets in order of service time, with just its proof for a draft. A delay in rule 9 is measured from that too, and another draft's proof counts as a booklet. So a proof needn't wait just because a booklet would lose the benefit of grouping.
 - Which proof goes ahead is decided again after each sheet and each change of paper. So a proof that fits isn't begun early if it would then be broken off, and that would break rule 9 or have staff load a paper for nothing. Until it can be begun, the daemon works in order of service time, and brings nothing forward.
 - A booklet that can't be on time keeps its place, even once its service has begun, until staff move it or cancel it. If its paper is out of stock, they can choose another.
 - Staff check whether an unconfirmed sheet came out by counting its pile against `show`.
@@ -31,6 +33,8 @@
 - A sheet to throw away is described by the place that it had when it was last approved, or when it was fed if it was never counted.
 - Sheets with the same pages and paper share one count. When a correction leaves a sheet in fewer places, it keeps as many copies as its remaining places need at the new copy count. The rest are listed as one entry, under the outermost place that lost it.
 - A copy that's confirmed after its place was corrected is listed too, unless another place is short of it. So is one whose own place has been filled from the pile of an identical sheet that was corrected.
+- A renamed booklet takes along its sheet that's printing, its entries on the list to throw away, and any message that one of its pages is damaged. What a canceled booklet left keeps the name that it had, even if another booklet takes that name and is then renamed.
+- A sheet that's printing when its booklet is canceled passes to a booklet that's submitted under that name meanwhile, but never to one that's renamed to it.
 - Lowering the copy count throws nothing away. The extra sheets are spares, and are listed with the rest if they're corrected.
 - A service time in the past is refused. One with no offset is in the client's time zone, and is the earlier choice where the clocks change. The status is in the daemon's zone.
 - A span such as `2027-03-01 14:00-15:00` is refused, since its end looks like an offset. So an offset behind UTC needs a `T` in place of the space, unless it's the client's own.
