@@ -12,7 +12,7 @@ import ./daemon
 import ./labels { Name, TypedPaper }
 import ./planning { Allowance, SheetTime, Timing }
 import ./printer
-import ./protocol { Approval, Correction, PageFile, Request, Spoilage, Submission }
+import ./protocol { Approval, Correction, PageFile, Renaming, Request, Spoilage, Submission }
 import ./requests
 import ./spool
 
@@ -48,6 +48,8 @@ type Action =
   | correct(name: Name, pages: List<cli.File>, Correct)
   // say that the family has approved that proof, and print the run
   | approve(name: Name, number: Int)
+  // change a booklet's name, and reprint nothing
+  | rename(name: Name, new_name: Name)
   | show(name: Name)         // show the status, and each sheet of one booklet
   | cancel(name: Name)       // drop a booklet, and list its sheets to throw away
   | collect(name: Name)      // take a complete booklet off the list
@@ -190,6 +192,8 @@ fn run(socket: Path, action: Action) -> u8 {
         and sent.count == spoiled.count
       :approve(name, number) =>
         request is :approve(sent) and sent.name == name and sent.number == number
+      :rename(name, new_name) =>
+        request is :rename(sent) and sent.name == name and sent.new_name == new_name
       :discarded(numbers) => request is :discarded(sent) and sent == numbers
       :load(paper) => request == :load(paper)
       :cancel(name) => request == :cancel(name)
@@ -223,6 +227,7 @@ fn run(socket: Path, action: Action) -> u8 {
     :show(name) => :show(name)
     :correct(name, files, correct) => :correct(read_correction(name, files, correct))
     :approve(name, number) => :approve(Approval { name, number })
+    :rename(name, new_name) => :rename(Renaming { name, new_name })
     :cancel(name) => :cancel(name)
     :collect(name) => :collect(name)
     :pause => :pause

@@ -18,6 +18,7 @@ pub type Request =
   | submit(Submission)
   | correct(Correction)
   | approve(Approval)
+  | rename(Renaming)
   | cancel(Name)
   | collect(Name)
   | pause
@@ -55,6 +56,8 @@ pub data Correction {
 // `number` is that of the proof that the family read.
 pub data Approval { name: Name, number: Int }
 
+pub data Renaming { name: Name, new_name: Name }
+
 // `page` is any page on the sheet.
 pub data Spoilage { name: Name, page: Int, count: Copies }
 
@@ -68,6 +71,7 @@ pub fn Request.each_page_file<E>(self, visit: fn([u8]) fails E) {
     :status
       | :show(_)
       | :approve(_)
+      | :rename(_)
       | :cancel(_)
       | :collect(_)
       | :load(_)
@@ -88,6 +92,7 @@ pub fn Request.subject(self) -> Name? {
       | :load(_)
       | :submit(_)
       | :approve(_)
+      | :rename(_)
       | :cancel(_)
       | :collect(_)
       | :pause

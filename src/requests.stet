@@ -82,6 +82,7 @@ pub fn apply(edit state: Spool, request: Request, now: Moment) {
     :show(name) => if not state.booklets.has(name) { fail Refusal.no_such_booklet(name) }
     :correct(correction) => correct(edit state, correction, now)
     :approve(approval) => state.approve(approval.name, approval.number)
+    :rename(renaming) => state.rename(renaming.name, renaming.new_name)
     :cancel(name) => state.cancel(name, now)
     :collect(name) => state.collect(name)
     :pause => state.pause()

@@ -373,6 +373,26 @@ pub fn Spool.approve(edit self, name: Name, number: Int) {
   wanted.approve()
 }
 
+pub fn Spool.rename(edit self, name: Name, new_name: Name) {
+  if not @booklets.has(name) { fail Refusal.no_such_booklet(name) }
+  if @booklets.has(new_name) { fail Refusal.name_taken(new_name) }
+
+  // The map is built again in the same order, since that settles ties of service time.
+  var renamed = Map<Name, Booklet>()
+  for other, wanted in @booklets {
+    renamed[if other == name { new_name } else { other }] = wanted
+  }
+
+  @booklets = renamed
+
+  if edit @feeding is some(fed) { fed.follow_rename(name, new_name) }
+  for edit discard in @discards { discard.placed.follow_rename(name, new_name) }
+}
+
+fn PlacedSheet.follow_rename(edit self, name: Name, new_name: Name) {
+  if @name == name { @name = new_name }
+}
+
 // Forgets a booklet, and lists all of its sheets to be thrown away.
 pub fn Spool.cancel(edit self, name: Name, now: Moment) {
   claim succeeds == (old @booklets).has(name)

@@ -44,6 +44,8 @@ with daemon(printer="./press"):
     assert "from before a correction" in timed("correct", "largest", *pages[1:], pages[0])
     timed("status")
     timed("show", "b498")
+    renamed = timed("rename", "b250", "x" * 200)
+    assert renamed.count("/500000") == 500 and "x" * 200 in renamed and "b250" not in renamed
     timed("cancel", "largest")
 
     with connect() as connection:
