@@ -1815,3 +1815,57 @@ test "whatever fails, a booklet has either its old name or its new one, and all 
     expect status.contains("\nlee ") or (not was_renamed and status.contains("\nmoore "))
   })
 }
+
+// Leaves two entries on the list: one from a correction, and one from the cancellation.
+fn correct_and_cancel_moore() {
+  print_moore()
+  _ = staff("pause")
+  _ = staff("correct moore --page 1 p9")
+  _ = staff("cancel moore")
+}
+
+test "a canceled booklet's sheets keep their name, when the next to have it is renamed" {
+  with_machine(() => {
+    _ = start_daemon()
+    correct_and_cancel_moore()
+    listed = to_throw_away()
+    expect listed.size == 2
+    expect read_file("spool/state.json") is some(saved) and not saved.contains("stray")
+
+    first_name = each("moore", "more")
+    _ = staff(submit(first_name, "11:00", 1, "p9 p10 p11 p12"))
+    print_after("resume")
+    if first_name == "more" { _ = staff("rename more moore") }
+    expect refusal("collect moore").contains("isn't complete")
+
+    power_loss()
+    _ = start_daemon()
+    _ = staff("rename moore lee")
+    expect to_throw_away() == listed and row_of("lee") == "1 1/1 complete"
+  })
+}
+
+test "a canceled booklet's sheet that's printing never counts for one that's renamed to its name" {
+  with_machine(() => {
+    _ = start_daemon()
+    start_moore()
+    _ = staff(submit("more", "11:00", 2))
+    for command in ["pause", "cancel moore", "rename more moore"] { _ = staff(command) }
+    last_name = each("moore", "lee")
+    if last_name == "lee" { _ = staff("rename moore lee") }
+    wait(1m)
+    expect row_of(last_name).contains("0/4") and staff("status").contains("which was canceled")
+    expect to_throw_away() == ["1: 1 copy of sheet 2 of moore (pages 3, 4, 5, 6 of 8, on white)"]
+  })
+}
+
+test "an old spool's entries follow a rename, unless they're from a cancellation" {
+  with_machine(() => {
+    write_old_spool()
+    (reason, name) = each(("outdated", "lee"), ("canceled", "moore"))
+    saved = read_file("spool/state.json") else panic("it was just written")
+    write_file("spool/state.json", saved.replace("outdated", reason))
+    _ = start_daemon()
+    expect staff("rename moore lee").contains("1: 1 copy of sheet 1 of {name}")
+  })
+}

@@ -24,8 +24,16 @@ pub type Refusal =
   | not_yet_discarded(Int)
 
 // A sheet, and where it stood in its booklet when it was fed, or when it was last approved.
-pub data PlacedSheet { name: Name, sheet: Sheet, position: Size, page_count: Size }
-  where position < page_count / 4
+pub data PlacedSheet {
+  name: Name,
+  sheet: Sheet,
+  position: Size,
+  page_count: Size,
+  // Its booklet was canceled, and another has since taken the name.
+  is_stray: Bool = false,
+} where position < page_count / 4
+
+pub PlacedSheet is Json { omits_defaults = true }
 
 // What came of feeding a sheet. Each text says what went wrong. After :unconfirmed there may be a
 // whole sheet, a spoiled one or none, and after :not_sent there's certainly none.
@@ -280,6 +288,7 @@ pub fn Spool.submit(
   }
 
   @booklets[name] = wanted
+  for edit discard in @discards { discard.placed.note_name_taken(name) }
 }
 
 pub fn Spool.correct(
@@ -386,11 +395,20 @@ pub fn Spool.rename(edit self, name: Name, new_name: Name) {
   @booklets = renamed
 
   if edit @feeding is some(fed) { fed.follow_rename(name, new_name) }
-  for edit discard in @discards { discard.placed.follow_rename(name, new_name) }
+  for edit discard in @discards {
+    // A canceled pile stays behind even in an earlier release's spool, where no stray is marked.
+    if discard.reason is not :canceled { discard.placed.follow_rename(name, new_name) }
+  }
 }
 
 fn PlacedSheet.follow_rename(edit self, name: Name, new_name: Name) {
-  if @name == name { @name = new_name }
+  @note_name_taken(new_name)
+  if @name == name and not @is_stray { @name = new_name }
+}
+
+// `name` was free, so whatever has it was left by a canceled booklet.
+fn PlacedSheet.note_name_taken(edit self, name: Name) {
+  if @name == name { @is_stray = true }
 }
 
 // Forgets a booklet, and lists all of its sheets to be thrown away.
@@ -560,6 +578,7 @@ pub fn Spool.settle(edit self, outcome: Outcome, now: Moment) {
       @list_discard(fed, 1, :unconfirmed, now)
       @hold = :fault("the paper was changed during a sheet")
     }
+    :confirmed if fed.is_stray => @list_discard(fed, 1, :canceled, now)
     // The booklet may have been corrected or canceled while this sheet was printing.
     :confirmed => if not count_in(edit @booklets, fed, @is_feed_displaced) {
       @list_discard(fed, 1, if @booklets.has(fed.name) { :outdated } else { :canceled }, now)
