@@ -14,7 +14,7 @@ import ./printer { Printer }
 import ./protocol { Reply, Request }
 import ./report
 import ./requests
-import ./spool { Outcome, PlacedSheet, Spool }
+import ./spool { BadPage, Outcome, PlacedSheet, Spool }
 import ./storage { Storage }
 
 type Daemon {
@@ -151,21 +151,23 @@ fn Daemon.feed(edit self, name: labels.Name, position: Size) {
 
   // allow(slow-guard): it checks the plan's choice once for each sheet, which takes seconds to print.
   placed = @state.feed(name, position)
-  if @page_problem(placed) is some(problem) { return @settle(:not_sent(problem)) }
+  if @find_bad_page(placed) is some(page) { return @settle(:bad_page(page)) }
 
   // This is saved first, so that after a crash the next run knows that a sheet may have come out.
   @disk.save(@state)
   @press.start(placed, placed.sheet.pages.map(page => @disk.page_file(page)))
 }
 
-fn Daemon.page_problem(self, placed: PlacedSheet) -> Text? {
+fn Daemon.find_bad_page(self, placed: PlacedSheet) -> BadPage? {
+  name = placed.name
   for at, number in layout.page_numbers(placed.page_count, placed.position) {
-    page = "the spool's copy of page {number} of {placed.name}"
     is_intact = @disk.is_page_intact(placed.sheet.pages[at]) catch e {
-      return "{page} can't be read: {e}"
+      return BadPage { name, number, problem: "can't be read: {e}" }
     }
 
-    if not is_intact { return "{page} is damaged, so send it again with `correct`" }
+    if not is_intact {
+      return BadPage { name, number, problem: "is damaged, so send it again with `correct`" }
+    }
   }
 
   none

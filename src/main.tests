@@ -1869,3 +1869,21 @@ test "an old spool's entries follow a rename, unless they're from a cancellation
     expect staff("rename moore lee").contains("1: 1 copy of sheet 1 of {name}")
   })
 }
+
+test "staff are told to correct a damaged page under its booklet's new name" {
+  with_machine(() => {
+    _ = start_daemon()
+    _ = staff(submit("more", "11:00", 2))
+    _ = staff(submit("young", "12:00", 2))
+    write_file(page_file(3), "page 9")
+    for command in ["load white", "rename more moore", "rename young more"] { _ = staff(command) }
+    power_loss()
+    _ = start_daemon()
+    expect staff("load white").lines()[0]
+      == "Printer: stopped until you resume, because the spool's copy of page 3 of moore is "
+        + "damaged, so send it again with `correct`"
+
+    _ = staff("correct moore --page 3 p3")
+    expect staff("resume").contains("printing sheet 2 of moore")
+  })
+}

@@ -28,6 +28,8 @@ pub fn activity(state: Spool, plan: Plan) -> Text {
   match state.hold {
     some(:paused) => return "paused"
     some(:fault(problem)) => return "stopped until you resume, because {problem}"
+    some(:bad_page(page)) => return "stopped until you resume, because the spool's copy of page "
+      + "{page.number} of {page.name} {page.problem}"
     none => {}
   }
 

@@ -35,12 +35,15 @@ pub data PlacedSheet {
 
 pub PlacedSheet is Json { omits_defaults = true }
 
+// A page whose copy in the spool can't be printed. `problem` goes on from the booklet's name.
+pub data BadPage { name: Name, number: Int, problem: Text }
+
 // What came of feeding a sheet. Each text says what went wrong. After :unconfirmed there may be a
-// whole sheet, a spoiled one or none, and after :not_sent there's certainly none.
-pub type Outcome = confirmed | unconfirmed(Text) | not_sent(Text)
+// whole sheet, a spoiled one or none, and after :not_sent or :bad_page there's certainly none.
+pub type Outcome = confirmed | unconfirmed(Text) | not_sent(Text) | bad_page(BadPage)
 
 // Why nothing more is printed until staff resume.
-pub type Hold = paused | fault(Text)
+pub type Hold = paused | fault(Text) | bad_page(BadPage)
 
 pub type DiscardReason = unconfirmed | outdated | canceled
 
@@ -399,6 +402,8 @@ pub fn Spool.rename(edit self, name: Name, new_name: Name) {
     // A canceled pile stays behind even in an earlier release's spool, where no stray is marked.
     if discard.reason is not :canceled { discard.placed.follow_rename(name, new_name) }
   }
+
+  if edit @hold is some(:bad_page(page)) and page.name == name { page.name = new_name }
 }
 
 fn PlacedSheet.follow_rename(edit self, name: Name, new_name: Name) {
@@ -553,7 +558,7 @@ pub fn Spool.settle(edit self, outcome: Outcome, now: Moment) {
   // A sheet that may have come out is either counted or listed to be thrown away, and not both.
   claim if (old @feeding) is some(placed) {
     added = @discards[(old @discards).size..]
-    if outcome is :not_sent(_)
+    if outcome is :not_sent(_) | :bad_page(_)
         or @counted(placed.name, placed.sheet) > (old self).counted(placed.name, placed.sheet) {
       added.is_empty()
     } else {
@@ -568,6 +573,8 @@ pub fn Spool.settle(edit self, outcome: Outcome, now: Moment) {
   claim @feeding is none
   claim if outcome is :confirmed and not old @is_feed_in_doubt {
     @hold == old @hold
+  } else if outcome is :bad_page(page) {
+    @hold == some(:bad_page(page))
   } else {
     @hold is some(:fault(_))
   }
@@ -588,6 +595,7 @@ pub fn Spool.settle(edit self, outcome: Outcome, now: Moment) {
       @hold = :fault(problem)
     }
     :not_sent(problem) => @hold = :fault(problem)
+    :bad_page(page) => @hold = :bad_page(page)
   }
 }
 
