@@ -1,7 +1,7 @@
 // Plays random days at the funeral home against a model of the real sheets in the tray.
 import json
 import ./planning { Plan, Timing }
-import ./protocol { Approval, Spoilage, Submission }
+import ./protocol { Approval, Renaming, Spoilage, Submission }
 import ./report
 import ./spool { Discard, Outcome, PlacedSheet }
 
@@ -25,6 +25,7 @@ type Event =
   | order(Family, Order)  // This is a correction if the booklet is there already.
   | reword(Family, PageIndex)
   | approve(Family)
+  | rename(Family, Family)
   | cancel(Family)
   | collect(Family)
   | crumple(Family, PageIndex, copies: Few)
@@ -76,19 +77,22 @@ data Home {
   // The sheets that lowering the copies may have left spares of, and that haven't lost a place
   // since.
   may_be_spare: List<RealSheet> = [],
+  may_have_canceled_sheets: Bool = false,
 }
 
 const service = Moment.epoch() + 100h
 
 fn Home.ask(edit self, request: Request) { apply(edit @state, request, Moment.epoch()) }
 
-fn Home.next(self) -> planning.Next {
+fn Home.plan(self) -> Plan {
   Plan.new(
     @state,
     Timing { sheet: 10s, paper_change: 3m, folding: 30m, margin: 10m },
     Moment.epoch(),
-  ).next()
+  )
 }
+
+fn Home.next(self) -> planning.Next { @plan().next() }
 
 fn Home.needed(self, sheet: RealSheet) -> Int {
   order = @orders.get(sheet.name) else return 0
@@ -147,6 +151,7 @@ fn Home.carry_out(edit self, discard: Discard) {
 
 fn Home.tidy_up(edit self) {
   for discard in copy @state.discards { @carry_out(discard) }
+  if @state.feeding is none { @may_have_canceled_sheets = false }
   @ask(:resume)
 }
 
@@ -241,14 +246,51 @@ fn Home.crumple(edit self, name: Str, index: Size, copies: Few) {
   @ask(:spoiled(Spoilage { name, page: index + 1, count }))
 }
 
+fn Home.rename(edit self, name: Str, new_name: Str) {
+  request = Request.rename(Renaming { name, new_name })
+  if not @orders.has(name) or @orders.has(new_name) {
+    expect @ask(request) fails
+    return
+  }
+
+  // This tray only tells sheets apart by name, so a canceled booklet's are cleared away first.
+  // main.tests has the cases where they aren't.
+  if @may_have_canceled_sheets {
+    @finish_sheet(:confirmed, true)
+    @tidy_up()
+  }
+
+  var outlook = @plan().outlook()
+  for edit estimate in outlook.estimates {
+    if estimate.name == name { estimate.name = new_name }
+  }
+
+  @ask(request)
+  expect @plan().outlook() == outlook
+
+  if @orders.swap_remove(name) is some(order) { @orders[new_name] = order }
+  if @drafts.swap_remove(name) is some(number) { @drafts[new_name] = number }
+  relabel(edit @tray, name, new_name)
+  relabel(edit @mangled, name, new_name)
+  relabel(edit @may_be_spare, name, new_name)
+}
+
+fn relabel(edit sheets: List<RealSheet>, name: Str, new_name: Str) {
+  for edit sheet in sheets {
+    if sheet.name == name { sheet.name = new_name }
+  }
+}
+
 fn Home.play(edit self, event: Event) {
   match event {
     :order(family, order) => @place_order(family.name, order)
     :reword(family, index) => @reword(family.name, index)
     :approve(family) => @approve(family.name)
+    :rename(family, other) => @rename(family.name, other.name)
     :cancel(family) => if @orders.swap_remove(family.name) is not none {
       _ = @drafts.swap_remove(family.name)
       @ask(:cancel(family.name))
+      @may_have_canceled_sheets = true
     }
     :collect(family) => @collect(family.name)
     :crumple(family, index, copies) => @crumple(family.name, index, copies)
@@ -327,6 +369,27 @@ test "whatever happens, a complete booklet has all of its sheets in the tray, an
   events: List<Event>,
 ) {
   check_day(first, events)
+}
+
+test "whenever a booklet is renamed, its sheets are still accounted for" (
+  first: Order,
+  before: List<Event>,
+  after: List<Event>,
+) {
+  check_day(first, before + [Event.rename(:moore, :young)] + after)
+}
+
+test "a rename changes no place or estimate, among booklets with the same service time" (
+  orders: [Order; 3],
+  events: List<Event>,
+) {
+  var home = Home {}
+  for at, name in ["moore", "adams", "young"] { home.place_order(name, orders[at]) }
+  for event in events { home.play(event) }
+  for (name, new_name) in [("moore", "zane"), ("adams", "moore"), ("young", "abel")] {
+    home.rename(name, new_name)
+    home.check_accounts()
+  }
 }
 
 // Puts it all on one paper, with one wording for each sheet, so that most of its sheets are alike.
