@@ -53,6 +53,26 @@ pub fn Plan.new(state: Spool, timing: Timing, now: Moment) -> Plan {
   Plan { state, names, queue, timing }
 }
 
+// The schedule is given the same queue after a rename, so every place and estimate is the same.
+pub proof fn rename_keeps_the_plan(
+  before: Spool,
+  after: Spool,
+  name: Name,
+  new_name: Name,
+  timing: Timing,
+  now: Moment,
+) {
+  require spool.is_renamed(before, after, name, new_name)
+  claim if Plan.new(before, timing, now) returns was {
+    if Plan.new(after, timing, now) returns plan {
+      plan.queue == was.queue
+        and plan.names == was.names.map(other => if other == name { new_name } else { other })
+    }
+  }
+
+  spool.rename_keeps_the_order(before, after, name, new_name)
+}
+
 // The job allows time for every sheet that's to be printed, on that sheet's paper.
 spec fn is_job_for(job: Job, wanted: Booklet, timing: Timing) -> Bool {
   job.due == (wanted.service - timing.folding).ms()

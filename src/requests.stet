@@ -35,6 +35,12 @@ pub fn apply(edit state: Spool, request: Request, now: Moment) {
     Spool.approve(name: sent.name, number: sent.number) returned _
   }
 
+  claim if request is :rename(sent) {
+    succeeds
+        == ((old state).booklets.has(sent.name) and not (old state).booklets.has(sent.new_name))
+      and (fails or spool.is_renamed(old state, state, sent.name, sent.new_name))
+  }
+
   // A failed export is never approved.
   claim if succeeds and request is :submit(sent) { has_no_empty_page(sent.pages, []) }
   claim if succeeds and request is :correct(sent) {
@@ -48,8 +54,14 @@ pub fn apply(edit state: Spool, request: Request, now: Moment) {
   }
 
   claim if request is not :resume and old state.hold is not none { state.hold is not none }
-  claim every discard in old state.discards {
-    state.discards.has(discard) or (request is :discarded(numbers) and numbers.has(discard.number))
+  claim every at, discard in old state.discards {
+    match request {
+      :discarded(numbers) => state.discards.has(discard) or numbers.has(discard.number)
+      :rename(_) => state.discards[at].is_same_entry(discard)
+      :submit(_) => state.discards[at].is_same_entry(discard)
+        and state.discards[at].placed.name == discard.placed.name
+      else => state.discards.has(discard)
+    }
   }
 
   claim if succeeds and request is :discarded(numbers) {
@@ -71,6 +83,7 @@ pub fn apply(edit state: Spool, request: Request, now: Moment) {
   claim if request is not :submit(_)
       | :correct(_)
       | :approve(_)
+      | :rename(_)
       | :cancel(_)
       | :collect(_)
       | :spoiled(_) {

@@ -76,13 +76,13 @@ pub type Spool {
   // This is none until there's been a draft, so that it's left out of the saved state.
   last_proof: Int? = none,
 }
-  // Only the printer's answer adds to a count.
-  claim every method except [settle] {
+  // Only the printer's answer adds to a count. These claims go by name, so `rename` has its own.
+  claim every method except [settle, rename] {
     every name: Name, sheet: Sheet { @counted(name, sheet) <= (old self).counted(name, sheet) }
   }
 
   // Only staff change what's wanted.
-  claim every method except [submit, correct, approve, cancel, collect] {
+  claim every method except [submit, correct, approve, rename, cancel, collect] {
     every name: Name { has_same_order(old self, self, name) }
   }
 
@@ -91,12 +91,14 @@ pub type Spool {
   claim every method { (@last_proof else 0) >= ((old @last_proof) else 0) }
 
   // A good sheet stays counted until staff say otherwise.
-  claim every method except [correct, approve, cancel, collect, spoil] {
+  claim every method except [correct, approve, rename, cancel, collect, spoil] {
     every name: Name, sheet: Sheet { @counted(name, sheet) >= (old self).counted(name, sheet) }
   }
 
   // Only staff take something off the list to throw away, or end a hold.
-  claim every method except [mark_discarded] { @discards.starts_with(old @discards) }
+  claim every method except [mark_discarded, submit, rename] {
+    @discards.starts_with(old @discards)
+  }
   claim every method except [resume] { (old @hold) is none or @hold is not none }
 
   // Only staff say which paper is loaded, and the question stays open until they do.
@@ -105,7 +107,7 @@ pub type Spool {
   }
 
   // The sheet that's with the printer isn't forgotten, and nor is a doubt about its paper or place.
-  claim every method except [feed, settle] { @feeding == old @feeding }
+  claim every method except [feed, settle, rename] { @feeding == old @feeding }
   claim every method except [feed, load] { @is_feed_in_doubt == old @is_feed_in_doubt }
   claim every method except [feed, correct] { @is_feed_displaced == old @is_feed_displaced }
 
@@ -121,9 +123,16 @@ pub type Spool {
   }
 
   // Nothing else is added to it, so staff are never told to throw away a sheet for no reason.
-  claim every method except [mark_discarded, settle, correct, cancel, list_piles, list_discard] {
-    @discards == old @discards
-  }
+  claim every method except [
+    mark_discarded,
+    settle,
+    submit,
+    correct,
+    rename,
+    cancel,
+    list_piles,
+    list_discard,
+  ] { @discards == old @discards }
 
 pub Spool is Json { is_saved = true }
 
@@ -235,6 +244,34 @@ spec fn is_sorted_out(before: Spool, after: Spool) -> Bool {
     }
 }
 
+// These two leave out whose sheets they are.
+spec fn PlacedSheet.is_same_sheet(self, was: PlacedSheet) -> Bool {
+  @sheet == was.sheet and @position == was.position and @page_count == was.page_count
+}
+
+pub spec fn Discard.is_same_entry(self, was: Discard) -> Bool {
+  self == Discard { ..was, placed: @placed } and @placed.is_same_sheet(was.placed)
+}
+
+// The booklet's own sheets take its new name, and no other sheet becomes one of them.
+spec fn PlacedSheet.has_followed(self, was: PlacedSheet, name: Name, new_name: Name) -> Bool {
+  @is_same_sheet(was)
+    and @name == (if was.name == name and not was.is_stray { new_name } else { was.name })
+    and @is_stray == (was.is_stray or was.name == new_name)
+}
+
+// They have the same paper loaded, and the same booklets in the same order, and just that one name
+// differs.
+pub spec fn is_renamed(before: Spool, after: Spool, name: Name, new_name: Name) -> Bool {
+  after.paper == before.paper
+    and after.booklets.size == before.booklets.size
+    and every at in 0..before.booklets.size {
+      was_named = before.booklets.key_at(at)
+      after.booklets.key_at(at) == (if was_named == name { new_name } else { was_named })
+        and identical(after.booklets.value_at(at), before.booklets.value_at(at))
+    }
+}
+
 pub fn Spool.new() -> Spool { Spool {} }
 
 pub fn Spool.with_standard_papers(self) -> Spool {
@@ -280,6 +317,14 @@ pub fn Spool.submit(
 
   claim every other: Name {
     (succeeds and other == name) or has_same_order(old self, self, other)
+  }
+
+  // The list reads as it did.
+  claim @discards.size == (old @discards).size and every at, was in old @discards {
+    placed = @discards[at].placed
+    @discards[at].is_same_entry(was)
+      and placed.name == was.placed.name
+      and placed.is_stray == (was.placed.is_stray or (succeeds and placed.name == name))
   }
 
   if @booklets.has(name) { fail Refusal.name_taken(name) }
@@ -386,6 +431,50 @@ pub fn Spool.approve(edit self, name: Name, number: Int) {
 }
 
 pub fn Spool.rename(edit self, name: Name, new_name: Name) {
+  claim succeeds == ((old @booklets).has(name) and not (old @booklets).has(new_name))
+  claim if succeeds {
+    is_renamed(old self, self, name, new_name)
+  } else {
+    identical(self, old self)
+  }
+
+  // No booklet is replaced or lost, and the old name is free.
+  claim if succeeds {
+    not @booklets.has(name) and every other, was in old @booklets {
+      @booklets.get(if other == name { new_name } else { other }) is some(kept)
+        and identical(kept, was)
+    }
+  }
+
+  // Nor does any name come to stand for a booklet that it shouldn't.
+  claim if succeeds {
+    every other: Name {
+      other == name
+        or identical(
+          @booklets.get(other),
+          (old @booklets).get(if other == new_name { name } else { other }),
+        )
+    }
+  }
+
+  claim if succeeds {
+    match old @feeding {
+      some(was) => @feeding is some(fed) and fed.has_followed(was, name, new_name)
+      none => @feeding is none
+    }
+  }
+
+  claim if succeeds {
+    @discards.size == (old @discards).size and every at, was in old @discards {
+      @discards[at].is_same_entry(was)
+        and if was.reason is :canceled {
+          @discards[at] == was
+        } else {
+          @discards[at].placed.has_followed(was.placed, name, new_name)
+        }
+    }
+  }
+
   if not @booklets.has(name) { fail Refusal.no_such_booklet(name) }
   if @booklets.has(new_name) { fail Refusal.name_taken(new_name) }
 
@@ -500,13 +589,60 @@ fn first_lost_place(sheet: Sheet, design: Design, remaining: [Sheet]) -> Size {
 }
 
 // Of two booklets with the same service time, the one that was submitted first comes first.
+spec fn Spool.goes_before(self, first: Name, second: Name) -> Bool {
+  at = @booklets.position(first) else return false
+  other_at = @booklets.position(second) else return false
+  (service, other_service) = (@booklets.value_at(at).service, @booklets.value_at(other_at).service)
+  service < other_service or (service == other_service and at < other_at)
+}
+
 pub fn Spool.by_service_time(self) -> List<Name> {
   claim is_permutation(result, @booklets.keys())
   claim every at in 1..result.size {
     @booklets[result[at - 1]].service <= @booklets[result[at]].service
   }
 
-  @booklets.keys().sorted_by(name => @booklets[name].service)
+  claim every later in 0..result.size {
+    every at in 0..later { @goes_before(result[at], result[later]) }
+  }
+
+  names = @booklets.keys().sorted_by(name => @booklets[name].service)
+  prove every later in 0..names.size {
+    every at in 0..later { @goes_before(names[at], names[later]) }
+  } by {
+    tied_items_kept_order(
+      names,
+      @booklets.keys(),
+      at,
+      later,
+      (a, b) => @booklets[a].service < @booklets[b].service,
+    )
+  }
+
+  names
+}
+
+pub proof fn rename_keeps_the_order(before: Spool, after: Spool, name: Name, new_name: Name) {
+  require is_renamed(before, after, name, new_name)
+  claim after.by_service_time()
+    == before.by_service_time().map(other => if other == name { new_name } else { other })
+
+  spec was = before.by_service_time()
+  spec expected = was.map(other => if other == name { new_name } else { other })
+  prove every at in 0..was.size {
+    before.booklets.has(was[at])
+      and after.booklets.position(expected[at]) == before.booklets.position(was[at])
+  }
+
+  prove after.booklets.keys()
+    == before.booklets.keys().map(other => if other == name { new_name } else { other })
+  permutation_map(was, before.booklets.keys(), other => if other == name {
+    new_name
+  } else {
+    other
+  })
+
+  same_members_sorted(after.by_service_time(), expected, (a, b) => after.goes_before(a, b))
 }
 
 pub fn Spool.can_feed(self) -> Bool {
@@ -546,7 +682,10 @@ pub fn Spool.settle(edit self, outcome: Outcome, now: Moment) {
   // One count goes up by one, and only for a wanted sheet that was confirmed. If it has lost a
   // place since it was fed, the booklet has to be short of it too.
   claim every name: Name, sheet: Sheet {
-    was_fed = (old @feeding) is some(placed) and placed.name == name and placed.sheet == sheet
+    was_fed = (old @feeding) is some(placed)
+      and placed.name == name
+      and placed.sheet == sheet
+      and not placed.is_stray
     is_good = was_fed
       and outcome is :confirmed
       and not old @is_feed_in_doubt
