@@ -609,14 +609,6 @@ pub fn Spool.by_service_time(self) -> List<Name> {
   names = @booklets.keys().sorted_by(name => @booklets[name].service)
   prove every later in 0..names.size {
     every at in 0..later { @goes_before(names[at], names[later]) }
-  } by {
-    tied_items_kept_order(
-      names,
-      @booklets.keys(),
-      at,
-      later,
-      (a, b) => @booklets[a].service < @booklets[b].service,
-    )
   }
 
   names
