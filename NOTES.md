@@ -34,6 +34,7 @@
 - Sheets with the same pages and paper share one count. When a correction leaves a sheet in fewer places, it keeps as many copies as its remaining places need at the new copy count. The rest are listed as one entry, under the outermost place that lost it.
 - A copy that's confirmed after its place was corrected is listed too, unless another place is short of it. So is one whose own place has been filled from the pile of an identical sheet that was corrected.
 - A renamed booklet takes along its sheet that's printing, its entries on the list to throw away, and any message that one of its pages is damaged. What a canceled booklet left keeps the name that it had, even if another booklet takes that name and is then renamed.
+- In a spool from before `rename`, a message about a damaged page keeps the old name until `resume`. And if a canceled booklet's name had already been taken again, its entries from a jam or a correction pass for the new booklet's.
 - A sheet that's printing when its booklet is canceled passes to a booklet that's submitted under that name meanwhile, but never to one that's renamed to it.
 - Lowering the copy count throws nothing away. The extra sheets are spares, and are listed with the rest if they're corrected.
 - A service time in the past is refused. One with no offset is in the client's time zone, and is the earlier choice where the clocks change. The status is in the daemon's zone.
