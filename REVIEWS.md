@@ -1,5 +1,37 @@
 # Reviews
 
+## 2027-01-07, of e3970ac
+This second review looked where the one below didn't. I found one bug, and no panic or lost data. The program hasn't changed, so that review's bugs and questions still stand.
+
+### What I tried
+All of this was on the built program, with a script as the printer.
+- 1,111 random days of 250 steps, against my own model of the tray: jams, corrections, drafts, renames and identical sheets, with kills during a sheet. Two thirds began on an earlier release, and were upgraded at each kill. Nothing was miscounted, reprinted needlessly or wrongly called complete or ready.
+- Spools that two still older releases saved, with `crÈme`. Another program's state.json, a state with a misspelled key, a spool that's moved while in use, and a file where the socket goes.
+- Spools, sockets, printers and pages reached through links and `..`, pages from pipes, and a file name that isn't UTF-8.
+- Options given twice, odd numbers, 18 forms of `TZ` checked against `date`, the latest service time that's allowed, and about 2,900 paper names in mixed alphabets.
+- `nohup`, a daemon that's suspended past `--timeout`, and printers that stop themselves, read their input or alter their pages.
+- 500 booklets of 200 pages, no two pages alike and half of them drafts. The last `submit` and a status each took under a second.
+- README.md's example, which does what it says.
+
+### Bug
+**`spoiled` silently drops all but the last `--page`, and the booklet is then complete with sheets short.** Print moore, with 8 pages and 20 copies on white, until it's complete. One whole copy is ruined, so say `spoiled moore --page 1 --page 3`, repeating `--page` as `correct` allows.
+- Right: a cover and an inside sheet are reprinted, or the command exits with 2 and changes nothing. Staff said that both were thrown away, and rule 1 in NOTES.md needs every sheet of every copy.
+- Seen: it exits with 0, and only the inside sheet is reprinted. moore is `40/40` and `complete` with 19 covers. The only hint is the 20 good covers in the reply's table.
+- `--page 1 --count 5 --page 3 --count 2` loses all 5 covers in the same way, and `collect` works.
+
+### For the owner to decide
+Each of these follows a ticket or NOTES.md, but could hurt.
+
+**1. Should staff be told when a correction moves a good pile?** They aren't, so the list can seem to mean the good one. Print moore, with pages p1 to p12 and 20 copies on white. Then take one inside sheet out and put a new one in the middle, with `correct moore p1 p2 p5 p6 n1 n2 n3 n4 p7 p8 p11 p12`.
+- The one reply shows 20 good of sheet 2, with pages 3, 4, 9, 10, and says to throw away `20 copies of sheet 2 of moore (pages 3, 4, 9, 10 of 12, on white)`. The table goes by the new places, and the list by the old.
+- Both piles were printed before the entry's time. Staff who look those pages up in the corrected text would throw away the good pile and keep the one that was taken out, and `discarded` makes moore `complete`.
+
+**2. Should a proof stop a run when nobody may be there to change the paper?** With white loaded, submit young (8 pages, 150 copies, on white, service in 15 hours). As it prints, submit a draft with an ivory cover, for next week. young stopped at `5/300` for the draft's ivory, and stayed stopped once the draft was canceled, since only `load` answers. So a draft that's sent last thing at night can hold up the morning's run. The status says that it's waiting, but calls young `on time`.
+
+**3. Should a draft be `AT RISK` if its proof is expected after its time to approve by?** Serve with `--sheet-time 60s --change-time 180s --folding-time 0s`, `pause` and `load white`. Times are minutes from now. Submit young (4 pages, 60 copies, on white, service at 65) and the draft moore (8 pages, 20 copies, ivory cover, white inside, service at 110). moore shows `proof 1 expected` 65, `approve by` 54, with no warning, though nobody can approve it by then.
+
+**4. Should `show` give the number of spares?** Print 20 copies, and `correct --copies 10`. It then shows 10 good, and nothing says that the other 10 are still counted. `--copies 20` is `complete` at once, and at 10 copies `spoiled --count 3` reprints nothing. Both are wrong if staff have cleared the extras away without saying `spoiled`.
+
 ## 2027-01-07, of 94d1348
 I found two small bugs, and no panic, lost data or wrong count. The first two questions for the owner matter more than the bugs do.
 
