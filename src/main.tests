@@ -1887,3 +1887,28 @@ test "staff are told to correct a damaged page under its booklet's new name" {
     expect staff("resume").contains("printing sheet 2 of moore")
   })
 }
+
+// The command for 20 copies of a booklet that's all on white.
+fn submit_white(name: Str, pages: Str) -> Text {
+  submit(name, "14:00", 20, pages).replace("Ivory", "white")
+}
+
+test "a ruined copy is given one sheet at a time, so that none of its sheets is missed" {
+  with_machine(() => {
+    start_on_white()
+    print_after(submit_white("moore", eight_pages))
+    for options in [
+      "--page 1 --page 3",
+      "--page 1 --count 5 --page 3 --count 2",
+      "--page 1 --count 5 --count 2",
+    ] {
+      ran = run_command("spoiled moore {options}")
+      expect ran.exit_code == 2 and ran.stderr.contains("give one sheet at a time")
+    }
+
+    expect row_of("moore") == "20 40/40 complete" and sheets_sent().size == 40
+    for page in [1, 3] { print_after("spoiled moore --page {page}") }
+    expect sheets_sent()[40..] == ["8|1|2|7", "6|3|4|5"]
+    expect staff("correct moore --page 1 p9 --page 3 p10").contains("0/40")
+  })
+}
