@@ -1912,3 +1912,37 @@ test "a ruined copy is given one sheet at a time, so that none of its sheets is 
     expect staff("correct moore --page 1 p9 --page 3 p10").contains("0/40")
   })
 }
+
+type OneToEight = Int where 1 <= it <= 8
+
+// An option of `spoiled`, typed as `--page 3` or `--page=3`.
+data SpoiledOption { is_page: Bool, value: OneToEight, is_joined: Bool }
+
+type SpoiledOptions = List<SpoiledOption> where it.size <= 4
+
+fn SpoiledOption.typed(self) -> Text {
+  "--{if @is_page { "page" } else { "count" }}{if @is_joined { "=" } else { " " }}{@value}"
+}
+
+test "`spoiled` either takes off every sheet that's named, or exits with 2 and takes off none" (
+  options: SpoiledOptions,
+) {
+  with_machine(() => {
+    start_on_white()
+    print_after(submit("moore", "14:00", 8).replace("Ivory", "white"))
+    _ = staff("pause")
+    pages = options.filter(option => option.is_page).map(option => option.value)
+    counts = options.filter(option => not option.is_page).map(option => option.value)
+    ran = run_command("spoiled moore {options.map(option => option.typed()).join(" ")}")
+
+    var good = [8, 8]
+    if ran.exit_code == 0 {
+      for page in pages {
+        good[if 3 <= page <= 6 { 1 } else { 0 }] -= max(counts.sum(), 1)
+      }
+    }
+
+    expect good_copies() == "{good[0]} {good[1]}"
+    expect ran.exit_code == if pages.size == 1 and counts.size <= 1 { 0 } else { 2 }
+  })
+}
