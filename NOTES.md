@@ -15,6 +15,7 @@
 9. Moving a proof ahead never delays another booklet's estimate to within the margin of its deadline, or beyond.
 10. No two booklets ever have the same name, and a rename never replaces or loses a booklet.
 11. A rename changes no booklet's place in the order, or its estimate.
+12. When `spoiled` exits with 0, every sheet that we named has come off the counts.
 
 ## Other rules
 - Unless a booklet is a draft, what staff last submitted or corrected is its approved text.

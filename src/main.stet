@@ -254,8 +254,22 @@ fn run(socket: Path, action: Action) -> u8 {
   0
 }
 
+// `cli.read` keeps just the last value of an option that's repeated. It could collect them in a
+// list, but the help would then invite staff to repeat it.
+fn is_repeated(option: Str) -> Bool {
+  arguments = Env.args()
+  before_operands = arguments.split_where(argument => argument == "--")[0]
+  before_operands.count(argument => argument.cut('=').0 == option) > 1
+}
+
 fn main() -> u8 {
   options = cli.read<Options>("booklets") catch e { return cli.report(e) }
+  if options.command is :spoiled(_, _) and (is_repeated("--page") or is_repeated("--count")) {
+    return cli.report(
+      cli.invalid("booklets", "give one sheet at a time, with one --page and at most one --count")
+    )
+  }
+
   socket = options.socket?.path()
     else settings.path("BOOKLETS_SOCKET")
     else return cli.report(cli.invalid("booklets", "--socket or BOOKLETS_SOCKET is needed"))

@@ -1946,3 +1946,10 @@ test "`spoiled` either takes off every sheet that's named, or exits with 2 and t
     expect ran.exit_code == if pages.size == 1 and counts.size <= 1 { 0 } else { 2 }
   })
 }
+
+test "a booklet's name isn't taken for a second --page" {
+  with_machine(() => {
+    _ = start_daemon()
+    expect refusal("spoiled --page 1 -- --page").contains("no booklet named --page")
+  })
+}
