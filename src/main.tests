@@ -1953,3 +1953,44 @@ test "a booklet's name isn't taken for a second --page" {
     expect refusal("spoiled --page 1 -- --page").contains("no booklet named --page")
   })
 }
+
+// moore's proof is ready and white is loaded. moore and adams need ivory today, and young needs
+// white for tomorrow. Returns the status.
+fn start_behind_a_draft(moores_service: Str, young_copies: Int) -> Text {
+  start_on_white()
+  print_after("{submit("moore", moores_service, 30, "p1 p2 p3 p4")} --draft")
+  print_after("load ivory")
+  for command in ["pause", "load white", submit("adams", "11:10", 40, "p5 p6 p7 p8")] {
+    _ = staff(command)
+  }
+
+  staff(submit_young("09:00", young_copies).replace("03-01", "03-02"))
+}
+
+test "tomorrow's booklet doesn't take the time that a draft's run will need" {
+  with_machine(() => {
+    expect start_behind_a_draft("11:12", 70).contains("Papers to load: ivory, then white\n")
+    expect row_of("adams") == "40 0/40 on time, expected 09:43"
+    expect row_of("young").ends_with("on time, expected 10:56")
+    expect row_of("moore") == "30 1/31 proof 1 ready, approve by 10:26"
+    expect staff("resume").contains("waiting for you to load ivory, for adams")
+
+    _ = staff("cancel moore")
+    expect row_of("young").ends_with("expected 10:10") and row_of("adams").ends_with("10:53")
+  })
+}
+
+test "work is still brought forward if it leaves every margin, with the drafts' runs or without" {
+  with_machine(() => {
+    (moores_service, young_copies, adams, young) = each(
+      ("11:12", 45, "10:28", "09:45"),
+      ("11:12", 55, "09:43", "10:41"),
+      ("10:40", 55, "09:43", "10:41"),
+      // This draft is overdue, so its run can spare no time at all.
+      ("09:20", 1, "09:43", "09:47"),
+    )
+    _ = start_behind_a_draft(moores_service, young_copies)
+    expect row_of("adams").ends_with("expected {adams}")
+    expect row_of("young").ends_with("expected {young}")
+  })
+}
