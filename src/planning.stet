@@ -73,7 +73,8 @@ pub proof fn rename_keeps_the_plan(
   spool.rename_keeps_the_order(before, after, name, new_name)
 }
 
-// The job allows time for every sheet that's to be printed, on that sheet's paper.
+// The job allows time for every sheet that's to be printed, on that sheet's paper, and holds time
+// for the rest of those that are missing.
 spec fn is_job_for(job: Job, wanted: Booklet, timing: Timing) -> Bool {
   job.due == (wanted.service - timing.folding).ms()
     and job.is_proof == (wanted.proof_number is not none)
@@ -81,21 +82,25 @@ spec fn is_job_for(job: Job, wanted: Booklet, timing: Timing) -> Bool {
     and job.inside.paper == wanted.design.inside_paper
     and job.cover.time == wanted.to_print()[0] * timing.sheet.ms()
     and job.cover.time + job.inside.time == wanted.to_print().sum() * timing.sheet.ms()
+    and job.cover.time + job.cover.held == wanted.missing()[0] * timing.sheet.ms()
+    and job.inside.time + job.inside.held == wanted.missing()[1..].sum() * timing.sheet.ms()
 }
 
 fn job_for(wanted: Booklet, timing: Timing) -> Job {
   claim is_job_for(result, wanted, timing)
 
-  Job { ..job_to_print(wanted.to_print(), wanted, timing), is_proof: wanted.is_draft() }
-}
-
-fn job_to_print(missing: [Size], wanted: Booklet, timing: Timing) -> Job {
-  (covers, insides) = (missing[0], missing[1..].sum())
+  to_print = wanted.to_print()
+  missing = if wanted.is_draft() { wanted.missing() } else { copy to_print }
   Job {
     due: (wanted.service - timing.folding).ms(),
-    cover: Run { paper: wanted.design.cover_paper, time: covers * timing.sheet.ms() },
-    inside: Run { paper: wanted.design.inside_paper, time: insides * timing.sheet.ms() },
+    cover: run_for(wanted.design.cover_paper, to_print[0], missing[0], timing),
+    inside: run_for(wanted.design.inside_paper, to_print[1..].sum(), missing[1..].sum(), timing),
+    is_proof: wanted.is_draft(),
   }
+}
+
+fn run_for(paper: Paper, to_print: Size, missing: Size, timing: Timing) -> Run {
+  Run { paper, time: to_print * timing.sheet.ms(), held: (missing - to_print) * timing.sheet.ms() }
 }
 
 pub fn Plan.next(self) -> Next {
@@ -129,7 +134,7 @@ pub fn Plan.outlook(self) -> Outlook {
   forecast = @queue.forecast()
   has_drafts = @queue.jobs.any(job => job.is_proof)
   ready_with_runs = if has_drafts {
-    @queue_with_runs().forecast().ready
+    @queue.with_runs().forecast().ready
   } else {
     copy forecast.ready
   }
@@ -148,16 +153,6 @@ pub fn Plan.outlook(self) -> Outlook {
   })
 
   Outlook { estimates, papers: forecast.papers }
-}
-
-// The queue as it would be if each draft were an approved booklet with one more copy.
-fn Plan.queue_with_runs(self) -> Queue {
-  jobs = @names.map(name => {
-    wanted = @state.booklets[name]
-    job_to_print(wanted.missing(), wanted, @timing)
-  })
-
-  Queue { ..@queue, jobs }
 }
 
 // Returns when each draft has to be approved, for its run to end before the next draft's has to

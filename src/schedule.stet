@@ -4,8 +4,11 @@ import ./labels { Paper }
 
 part schedule_detour, schedule_rule
 
-// The printing that's left to do on one part of a booklet.
-pub data Run { paper: Paper, time: Size }
+// The printing that's left to do on one part of a booklet. `held` is what approving a draft would
+// add to it.
+pub data Run { paper: Paper, time: Size, held: Size = 0 }
+
+fn Run.released(self) -> Run { Run { paper: @paper, time: @time + @held } }
 
 pub type Part = cover | inside
 
@@ -57,6 +60,19 @@ fn Job.print_whole(self, edit loaded: Paper?, change_time: Size) -> Int {
 // when it's due.
 pub data Queue { jobs: List<Job>, now: Int, loaded: Paper?, change_time: Size, margin: Size }
 
+// The queue as it would be if each draft were an approved booklet with one more copy.
+pub fn Queue.with_runs(self) -> Queue {
+  claim is_with_runs(self, result)
+
+  jobs = @jobs.map(job => Job {
+    due: job.due,
+    cover: job.cover.released(),
+    inside: job.inside.released(),
+  })
+
+  Queue { ..self, jobs }
+}
+
 // `job` is a position in the queue.
 pub type Step = print(job: Size, part: Part) | load(job: Size, paper: Paper)
 
@@ -66,6 +82,9 @@ data Stretch { steps: List<(Step, Int)>, after: Queue }
 pub fn Queue.next_step(self) -> Step? {
   claim (result is none) == every job in @jobs { not job.has_work() }
   claim if result is some(step) { is_allowed(self, step) or @is_proof_that_fits(job_of(step)) }
+  claim if result is some(step) {
+    leaves_room_for_runs(self, step) or @is_proof_that_fits(job_of(step))
+  }
 
   (try @next_stretch()).steps[0].0
 }
@@ -79,6 +98,7 @@ fn Queue.next_stretch(self) -> Stretch? {
       and keeps_promises(self, stretch.after)
       and stretch.steps.first() is some((step, _))
       and (is_allowed(self, step) or @is_proof_that_fits(job_of(step)))
+      and (leaves_room_for_runs(self, step) or @is_proof_that_fits(job_of(step)))
   }
 
   fitting = @first_proof_that_fits()
@@ -93,7 +113,7 @@ fn Queue.next_stretch(self) -> Stretch? {
 // booklets that use the loaded paper, where the booklets ahead of them can spare the time.
 fn Queue.usual_step(self, may_group: Bool) -> Step? {
   claim (result is none) == every job in @jobs { not job.has_work() }
-  claim if result is some(step) { is_allowed(self, step) }
+  claim if result is some(step) { is_allowed(self, step) and leaves_room_for_runs(self, step) }
 
   first = try @jobs.find_where(job => job.has_work())
   if @jobs[first].part_on(@loaded) is some(part) {
@@ -142,7 +162,7 @@ fn Queue.times_in_order(self) -> List<Int> {
 fn Queue.can_print_early(self, early: Size, part: Part, estimates: [Int]) -> Bool {
   proved require early < @jobs.size and estimates.size == @jobs.size
   proved require every at in 0..@jobs.size { estimates[at] == @estimate(at) }
-  claim if result { is_harmless(self, early, part) }
+  claim if result { is_harmless(self, early, part, @jobs[early].run(part).time) }
 
   whole = @after_printing(early, part, @jobs[early].run(part).time)
   times = whole.times_in_order()

@@ -77,6 +77,8 @@ data SmallJob {
   inside: FewPapers,
   insides: FewSheets,
   is_proof: Bool,
+  held_covers: FewSheets = 0,
+  held_insides: FewSheets = 0,
 }
 
 type SmallJobs = List<SmallJob> where it.size <= 8
@@ -102,8 +104,21 @@ fn SlowPrinter.print(edit self, job: Size) {
   @ready[job] = @now
 }
 
-fn check_queue(small: [SmallJob], loaded: FewPapers?, change_time: Size, margin: Size) {
-  start = SlowPrinter {
+// Returns when each job is ready if they're printed whole, one after another.
+fn SlowPrinter.ready_in_order(self) -> List<Int> {
+  var printer = copy self
+  for job in 0..@sheets.size {
+    while copy printer.sheets[job].first() is some(first) {
+      if not printer.sheets[job].any(paper => printer.loaded == paper) { printer.load(first) }
+      printer.print(job)
+    }
+  }
+
+  printer.ready
+}
+
+fn slow_printer(small: [SmallJob], loaded: FewPapers?, change_time: Size) -> SlowPrinter {
+  SlowPrinter {
     sheets: small.map(
       job => List.filled(job.covers, "{job.cover.name}")
         + List.filled(job.insides, "{job.inside.name}")
@@ -112,23 +127,22 @@ fn check_queue(small: [SmallJob], loaded: FewPapers?, change_time: Size, margin:
     change_time,
     ready: List.filled(small.size, 0),
   }
+}
 
-  var in_order = copy start
-  for job in 0..small.size {
-    while copy in_order.sheets[job].first() is some(first) {
-      if not in_order.sheets[job].any(paper => in_order.loaded == paper) { in_order.load(first) }
-      in_order.print(job)
-    }
+fn SmallJob.job(self) -> Job {
+  Job {
+    due: @due,
+    cover: Run { paper: "{@cover.name}", time: @covers, held: @held_covers },
+    inside: Run { paper: "{@inside.name}", time: @insides, held: @held_insides },
+    is_proof: @is_proof,
   }
+}
 
-  jobs = small.map(job => Job {
-    due: job.due,
-    cover: Run { paper: "{job.cover.name}", time: job.covers },
-    inside: Run { paper: "{job.inside.name}", time: job.insides },
-    is_proof: job.is_proof,
-  })
-
-  var grouped = copy start, left = Queue { jobs, now: 0, loaded: start.loaded, change_time, margin }
+fn check_queue(small: [SmallJob], loaded: FewPapers?, change_time: Size, margin: Size) {
+  var grouped = slow_printer(small, loaded, change_time)
+  in_order = grouped.ready_in_order()
+  jobs = small.map(job => job.job())
+  var left = Queue { jobs, now: 0, loaded: grouped.loaded, change_time, margin }
   forecast = left.forecast()
   while left.next_step() is some(step) {
     match step {
@@ -141,7 +155,7 @@ fn check_queue(small: [SmallJob], loaded: FewPapers?, change_time: Size, margin:
 
   expect grouped.sheets.all(sheets => sheets.is_empty()) and grouped.ready == forecast.ready
   for at, job in small {
-    expect grouped.ready[at] <= max(job.due - margin, in_order.ready[at])
+    expect grouped.ready[at] <= max(job.due - margin, in_order[at])
   }
 }
 
@@ -169,6 +183,74 @@ test "it does so too in many queues that are crowded with proofs" {
     })
 
     check_queue(small.sorted_by(job => job.due), :a, 3, 0)
+  }
+}
+
+// Whether every job keeps its margin, if `count` sheets of one are printed first, on paper a.
+fn can_spare(small: [SmallJob], early: Size, count: Size, margin: Size) -> Bool {
+  var printer = slow_printer(small, :a, 3)
+  in_order = printer.ready_in_order()
+  for _ in 0..count { printer.print(early) }
+  every at, ready in printer.ready_in_order() { ready <= max(small[at].due - margin, in_order[at]) }
+}
+
+// Returns the first part on paper a that's either in its turn, or can be spared the time both as
+// things stand and with every draft approved.
+fn part_to_print(small: [SmallJob], margin: Size) -> Step? {
+  approved = small.map(job => SmallJob {
+    ..job,
+    covers: job.covers + job.held_covers,
+    insides: job.insides + job.held_insides,
+  })
+
+  for at, job in small {
+    is_inside = job.inside is :a and job.insides > 0
+    count = if is_inside { job.insides } else if job.cover is :a { job.covers } else { 0 }
+    is_in_turn = small[..at].all(ahead => ahead.covers + ahead.insides == 0)
+    fits = can_spare(small, at, count, margin) and can_spare(approved, at, count, margin)
+    if count > 0 and (is_in_turn or fits) {
+      return :print(at, if is_inside { :inside } else { :cover })
+    }
+  }
+
+  none
+}
+
+test "work is brought forward just if every margin is kept, with the drafts' runs and without" {
+  var rng = random.new(1)
+  for _ in 0..5000 {
+    drawn = List.filled_by(5, _ => {
+      is_proof = rng.below(3) == 0
+      SmallJob {
+        due: rng.below(60),
+        cover: FewPapers.all[rng.below(3)],
+        covers: rng.below(if is_proof { 2 } else { 5 }),
+        inside: FewPapers.all[rng.below(3)],
+        insides: rng.below(if is_proof { 2 } else { 5 }),
+        is_proof,
+        held_covers: if is_proof { rng.below(4) } else { 0 },
+        held_insides: if is_proof { rng.below(4) } else { 0 },
+      }
+    })
+
+    (small, margin) = (drawn.sorted_by(job => job.due), rng.below(10))
+    waiting = Queue {
+      jobs: small.map(job => job.job()),
+      now: 0,
+      loaded: "a",
+      change_time: 3,
+      margin,
+    }
+
+    if waiting.first_proof_that_fits() is none {
+      if part_to_print(small, margin) is some(step) {
+        expect waiting.next_step() == step
+      } else {
+        expect waiting.next_step() is not some(:print(_, _))
+      }
+
+      check_queue(small, :a, 3, margin)
+    }
   }
 }
 

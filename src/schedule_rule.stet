@@ -54,6 +54,8 @@ spec fn is_after_print(before: Queue, after: Queue, job: Int, part: Part, time: 
     and after.jobs[job].is_proof == before.jobs[job].is_proof
     and after.jobs[job].cover.paper == before.jobs[job].cover.paper
     and after.jobs[job].inside.paper == before.jobs[job].inside.paper
+    and after.jobs[job].cover.held == before.jobs[job].cover.held
+    and after.jobs[job].inside.held == before.jobs[job].inside.held
     and after.jobs[job].cover.time
       == before.jobs[job].cover.time - (if part is :cover { time } else { 0 })
     and after.jobs[job].inside.time
@@ -69,11 +71,42 @@ spec fn keeps_promises(before: Queue, after: Queue) -> Bool {
   }
 }
 
-// Printing any amount of this part keeps the promises.
-spec fn is_harmless(queue: Queue, job: Size, part: Part) -> Bool {
+// Printing this part for any time up to `most` keeps the promises.
+spec fn is_harmless(queue: Queue, job: Size, part: Part, most: Int) -> Bool {
   every after: Queue {
-    if after.now >= queue.now and is_after_print(queue, after, job, part, after.now - queue.now) {
+    time = after.now - queue.now
+    if 0 <= time <= most and is_after_print(queue, after, job, part, time) {
       keeps_promises(queue, after)
+    }
+  }
+}
+
+// `approved` is `queue`, with all that's held to be printed too.
+spec fn is_with_runs(queue: Queue, approved: Queue) -> Bool {
+  approved.now == queue.now
+    and approved.loaded == queue.loaded
+    and approved.change_time == queue.change_time
+    and approved.margin == queue.margin
+    and approved.jobs.size == queue.jobs.size
+    and every at in 0..queue.jobs.size {
+      (was, job) = (queue.jobs[at], approved.jobs[at])
+      job.due == was.due
+        and not job.is_proof
+        and is_released(was.cover, job.cover)
+        and is_released(was.inside, job.inside)
+    }
+}
+
+spec fn is_released(was: Run, run: Run) -> Bool {
+  run.paper == was.paper and run.time == was.time + was.held and run.held == 0
+}
+
+// Work that's printed out of its turn would be harmless even if every draft were approved now.
+spec fn leaves_room_for_runs(queue: Queue, step: Step) -> Bool {
+  :print(job, part) = step else return true
+  is_first(queue, job) or every approved: Queue {
+    if job < queue.jobs.size and is_with_runs(queue, approved) {
+      is_harmless(approved, job, part, queue.jobs[job].run(part).time)
     }
   }
 }
@@ -144,7 +177,7 @@ spec fn is_allowed(queue: Queue, step: Step) -> Bool {
     :print(job, part) => job < queue.jobs.size
       and queue.jobs[job].run(part).time > 0
       and queue.loaded == queue.jobs[job].run(part).paper
-      and is_harmless(queue, job, part)
+      and is_harmless(queue, job, part, queue.jobs[job].run(part).time)
   }
 }
 
@@ -224,7 +257,7 @@ proof fn first_job_keeps_promises(before: Queue, after: Queue, job: Size, part: 
 
 proof fn first_job_is_harmless(queue: Queue, job: Size, part: Part) {
   require is_first(queue, job) and queue.loaded == queue.jobs[job].run(part).paper
-  claim is_harmless(queue, job, part)
+  claim is_harmless(queue, job, part, queue.jobs[job].run(part).time)
 
   prove every after: Queue {
     if after.now >= queue.now and is_after_print(queue, after, job, part, after.now - queue.now) {
@@ -267,7 +300,7 @@ proof fn part_is_as_harmless_as_whole(queue: Queue, whole: Queue, job: Size, par
   require job < queue.jobs.size
     and is_after_print(queue, whole, job, part, queue.jobs[job].run(part).time)
   require keeps_promises(queue, whole)
-  claim is_harmless(queue, job, part)
+  claim is_harmless(queue, job, part, queue.jobs[job].run(part).time)
 
   prove every after: Queue {
     if after.now >= queue.now and is_after_print(queue, after, job, part, after.now - queue.now) {
