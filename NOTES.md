@@ -6,7 +6,7 @@
 ## Rules that must always hold
 1. A booklet is never called complete unless every sheet of every copy has the text that we last approved, on the right paper. That's without counting any proof that the family kept, and a draft is never complete.
 2. A sheet that the printer didn't confirm is never counted.
-3. Saving a paper change never makes a booklet late that would otherwise have been on time, and never makes a late one later. It never delays a booklet's estimate to within the margin of its deadline, or beyond.
+3. Saving a paper change never makes a booklet late that would otherwise have been on time, and never makes a late one later. It never delays a booklet's estimate to within the margin of its deadline, or beyond, either as things stand or were every draft approved now.
 4. After a jam or a correction, we're told of every printed sheet that has to be thrown away, and no good sheet is printed again. Once we've thrown away what's listed, a correction leaves no surplus copy of a sheet that it replaced, and no copy that's still needed is ever listed.
 5. Nothing is sent to the printer unless we've said that its paper is loaded, or after a jam until we've cleared it.
 6. When the sheets are folded, every page is there once, in order.
@@ -23,7 +23,7 @@
 - `show` fills a draft's identical sheets in turn, as for any booklet. So a ready proof with two alike shows 2 good of the first and 0 of the second.
 - A draft keeps its proof number if a correction changes none of its sheets, as with its copies, its service time, or the inside paper of a booklet of 4 pages.
 - A sheet is confirmed when the printer command prints the line `printed` last, and exits with 0. An exit code alone isn't enough, since `lp` exits with 0 as soon as a job is queued.
-- "Otherwise", in rule 3, means printing whole booklets in order of service time, with just its proof for a draft. A delay in rule 9 is measured from that too, and another draft's proof counts as a booklet. So a proof needn't wait just because a booklet would lose the benefit of grouping.
+- "Otherwise", in rule 3, means printing whole booklets in order of service time, with just its proof for a draft, or its copies and one more where it's counted as approved. A delay in rule 9 is measured in the same way, but only as things stand, and another draft's proof counts as a booklet. So a proof needn't wait just because a booklet would lose the benefit of grouping.
 - Which proof goes ahead is decided again after each sheet and each change of paper. So a proof that fits isn't begun early if it would then be broken off, and that would break rule 9 or have staff load a paper for nothing. Until it can be begun, the daemon works in order of service time, and brings nothing forward.
 - A booklet that can't be on time keeps its place, even once its service has begun, until staff move it or cancel it. If its paper is out of stock, they can choose another.
 - Staff check whether an unconfirmed sheet came out by counting its pile against `show`.
@@ -41,7 +41,7 @@
 - A service time in the past is refused. One with no offset is in the client's time zone, and is the earlier choice where the clocks change. The status is in the daemon's zone.
 - A span such as `2027-03-01 14:00-15:00` is refused, since its end looks like an offset. So an offset behind UTC needs a `T` in place of the space, unless it's the client's own.
 - Of two booklets with the same service time, the one that was submitted first goes first. A booklet begins with the paper that's loaded, or else with its cover, and all copies of one sheet are printed together.
-- A later booklet's cover or inside is only brought forward if all of it fits, with `--margin` to spare for each booklet that it delays.
+- A later booklet's cover or inside is only brought forward if all of it fits, with `--margin` to spare for each booklet that it delays. For a draft, what's brought forward is just its proof's sheets, even where it's counted as approved.
 - Estimates suppose that printing goes on now, even while it's paused, jammed or waiting for paper. They allow the whole of `--sheet-time` for a sheet that's printing, and of `--change-time` for paper that's been asked for. So a booklet with less than that to spare can show as LATE for a while, and still finish on time.
 - An estimate or a time to approve by that's more than about 18,000 years off is shown without a date.
 - Once the daemon has asked for paper, and after each restart, nothing prints until staff say `load`, even on the paper that it last knew of.

@@ -110,7 +110,8 @@ fn Queue.next_stretch(self) -> Stretch? {
 }
 
 // Works in order of service time. But before it asks for other paper, it prints the parts of later
-// booklets that use the loaded paper, where the booklets ahead of them can spare the time.
+// booklets that use the loaded paper, where the booklets ahead of them can spare the time, both as
+// things stand and were every draft approved now.
 fn Queue.usual_step(self, may_group: Bool) -> Step? {
   claim (result is none) == every job in @jobs { not job.has_work() }
   claim if result is some(step) { is_allowed(self, step) and leaves_room_for_runs(self, step) }
@@ -122,21 +123,29 @@ fn Queue.usual_step(self, may_group: Bool) -> Step? {
   }
 
   if not may_group { return :load(first, @jobs[first].paper_to_load()) }
-  estimates = @times_in_order()
+  approved = @with_runs()
+  (estimates, estimates_with_runs) = (@times_in_order(), approved.times_in_order())
   var spare = Int.max_value()
-  for job in first + 1..@jobs.size {
-    // The least that any job ahead can spare rules most parts out, without the slower check.
-    if @jobs[job - 1].has_work() {
-      spare = min(spare, @jobs[job - 1].due - @margin - estimates[job - 1])
-    }
+  for job in 1..@jobs.size {
+    // The least that any job ahead can spare rules most parts out, without the slower checks.
+    spare = min(spare, @spare_time(job - 1, estimates))
+    spare = min(spare, approved.spare_time(job - 1, estimates_with_runs))
 
+    // The whole part has to fit, since printing some of it would save no change.
     part = @jobs[job].part_on(@loaded) else continue
-    if @jobs[job].run(part).time <= spare and @can_print_early(job, part, estimates) {
+    time = @jobs[job].run(part).time
+    if time <= spare
+        and @can_print_early(job, part, time, estimates)
+        and approved.can_print_early(job, part, time, estimates_with_runs) {
       return :print(job, part)
     }
   }
 
   :load(first, @jobs[first].paper_to_load())
+}
+
+fn Queue.spare_time(self, job: Size, estimates: [Int]) -> Int {
+  if @jobs[job].has_work() { @jobs[job].due - @margin - estimates[job] } else { Int.max_value() }
 }
 
 // Returns when each job would be ready if they were printed whole, one after another.
@@ -156,21 +165,21 @@ fn Queue.times_in_order(self) -> List<Int> {
   times
 }
 
-// The whole part has to fit, since printing some of it would save no change. The other jobs are
-// judged as if they were then printed in order, so no promise depends on a later shortcut. A job
-// that's already late, or within its margin, can spare no time at all.
-fn Queue.can_print_early(self, early: Size, part: Part, estimates: [Int]) -> Bool {
+// Whether this part can be printed for `time` now. The jobs are judged as if they were then printed
+// in order, so no promise depends on a later shortcut. A job that's already late, or within its
+// margin, can spare no time at all.
+fn Queue.can_print_early(self, early: Size, part: Part, time: Size, estimates: [Int]) -> Bool {
   proved require early < @jobs.size and estimates.size == @jobs.size
   proved require every at in 0..@jobs.size { estimates[at] == @estimate(at) }
-  claim if result { is_harmless(self, early, part, @jobs[early].run(part).time) }
+  claim if result { is_harmless(self, early, part, time) }
 
-  whole = @after_printing(early, part, @jobs[early].run(part).time)
+  whole = @after_printing(early, part, time)
   times = whole.times_in_order()
   for at, job in @jobs {
     if job.has_work() and times[at] > max(job.due - @margin, estimates[at]) { return false }
   }
 
-  proof part_is_as_harmless_as_whole(self, whole, early, part)
+  proof part_is_as_harmless_as_whole(self, whole, early, part, time)
   true
 }
 

@@ -268,6 +268,27 @@ test "work isn't brought forward if that would cost a booklet behind it a change
     == :print(1, :inside)
 }
 
+test "nor is it if that would cost a later draft's run a change of paper" {
+  // As above, but the last job is a draft whose proof is printed.
+  nothing = Run { paper: "white", time: 0 }
+  long = Job {
+    due: 9999,
+    cover: Run { paper: "blue", time: 10 },
+    inside: Run { paper: "white", time: 5000 },
+  }
+
+  ahead: List<Job> = [Job { ..usual(999), inside: nothing }, usual(9999), long]
+  (due, step) = each((5459, Step.load(0, "ivory")), (5460, Step.print(1, :inside)))
+  draft = Job {
+    due,
+    cover: Run { paper: "blue", time: 0, held: 10 },
+    inside: nothing,
+    is_proof: true,
+  }
+
+  expect queue("white", ahead + [draft]).next_step() == step
+}
+
 fn usual_proof(due: Int) -> Job { Job { ..usual(due), is_proof: true } }
 
 // A job with 10 of printing, all on one paper.
@@ -279,6 +300,12 @@ test "a proof only goes first if the booklet ahead keeps its margin after the ch
   (due, ready) = each((290, [240, 130]), (289, [10, 140]))
   jobs: List<Job> = [card("white", due), usual_proof(999)]
   expect Queue { ..queue("white", jobs), margin: 50 }.forecast().ready == ready
+}
+
+test "a proof still goes first if it only delays a draft's run" {
+  nothing = Run { paper: "white", time: 0 }
+  overdue = Job { due: 0, cover: Run { ..nothing, held: 10 }, inside: nothing, is_proof: true }
+  expect queue("white", [overdue, card("white", 999), usual_proof(999)]).forecast().ready[2] == 130
 }
 
 test "a proof doesn't go first if its changes of paper would harm a booklet behind it" {

@@ -268,7 +268,7 @@ proof fn first_job_is_harmless(queue: Queue, job: Size, part: Part) {
   }
 }
 
-// `whole` is the queue after all of the part is printed. Printing less delays the jobs ahead by
+// `whole` is the queue after the part is printed for `most`. Printing less delays the jobs ahead by
 // less, and makes no difference to the others.
 proof fn part_keeps_promises(
   before: Queue,
@@ -277,36 +277,41 @@ proof fn part_keeps_promises(
   job: Size,
   part: Part,
   time: Size,
+  most: Size,
 ) {
-  require is_after_print(before, after, job, part, time)
-  require is_after_print(before, whole, job, part, before.jobs[job].run(part).time)
+  require is_after_print(before, after, job, part, time) and time <= most
+  require is_after_print(before, whole, job, part, most)
   require keeps_promises(before, whole)
   claim keeps_promises(before, after)
 
-  spec all = before.jobs[job].run(part).time
-  if time < all {
+  if time < most {
     prove every at in job..before.jobs.size { after.estimate(at) == before.estimate(at) } by {
       printing_shortens(before, after, job, part, time, at + 1)
     }
 
     prove every at in 0..job { after.estimate(at) <= whole.estimate(at) } by {
       printing_shortens(before, after, job, part, time, at + 1)
-      printing_shortens(before, whole, job, part, all, at + 1)
+      printing_shortens(before, whole, job, part, most, at + 1)
     }
   }
 }
 
-proof fn part_is_as_harmless_as_whole(queue: Queue, whole: Queue, job: Size, part: Part) {
-  require job < queue.jobs.size
-    and is_after_print(queue, whole, job, part, queue.jobs[job].run(part).time)
-  require keeps_promises(queue, whole)
-  claim is_harmless(queue, job, part, queue.jobs[job].run(part).time)
+proof fn part_is_as_harmless_as_whole(
+  queue: Queue,
+  whole: Queue,
+  job: Size,
+  part: Part,
+  most: Size,
+) {
+  require is_after_print(queue, whole, job, part, most) and keeps_promises(queue, whole)
+  claim is_harmless(queue, job, part, most)
 
   prove every after: Queue {
-    if after.now >= queue.now and is_after_print(queue, after, job, part, after.now - queue.now) {
+    time = after.now - queue.now
+    if 0 <= time <= most and is_after_print(queue, after, job, part, time) {
       keeps_promises(queue, after)
     }
   } by {
-    part_keeps_promises(queue, after, whole, job, part, after.now - queue.now)
+    part_keeps_promises(queue, after, whole, job, part, after.now - queue.now, most)
   }
 }
