@@ -1994,3 +1994,53 @@ test "work is still brought forward if it leaves every margin, with the drafts' 
     expect row_of("young").ends_with("expected {young}")
   })
 }
+
+const second_sheet_gone = "p1 p2 p5 p6 n1 n2 n3 n4 p7 p8 p11 p12"
+
+fn start_long_moore_on_white() {
+  for number in 1..=4 { write_file("n{number}", "new page {number}") }
+  start_on_white()
+  _ = staff(submit_white("moore", twelve_pages))
+}
+
+// Returns the status's list of what to throw away, with TIME for each of its times.
+fn entries() -> List<Text> {
+  lines = staff("status").lines().filter(line => line.starts_with("  "))
+  lines.map(line => {
+    (start, some(rest)) = line.trim().cut_text("2027-03-01 ") else panic("it has no time")
+    "{start}TIME{rest["09:00:00".size..]}"
+  })
+}
+
+const old_second_sheet = "1: 20 copies of {second_sheet} printed by TIME, from before a correction"
+
+test "the list says which pile it means, if a good one has taken that sheet's place" {
+  with_machine(() => {
+    start_long_moore_on_white()
+    print_after("status")
+    (pages, reprints) = each((second_sheet_gone, 20), ("p1 p2 p5 p6 p7 p8 p11 p12", 0))
+    print_after("correct moore {pages}")
+    entry = "{old_second_sheet}. That's the old sheet 2, not the old sheet 3 that took its place"
+    expect entries() == [entry] and names_sent().size == 60 + reprints
+
+    _ = staff("rename moore lee")
+    power_loss()
+    _ = start_daemon()
+    expect entries() == [entry.replace("moore", "lee")]
+    _ = staff("cancel lee")
+    expect entries()[0] == entry.replace("moore", "lee")
+    expect entries()[1..].all(other => other.ends_with("which was canceled"))
+  })
+}
+
+test "it says no more if the sheet in that place is new, or has no good copies yet" {
+  with_machine(() => {
+    start_long_moore_on_white()
+    (printed, change) = each((60, "--page 3 n1"), (5, second_sheet_gone))
+    while names_sent().size < printed { wait(10ms) }
+    print_after("pause")
+    _ = staff("correct moore {change}")
+    print_after("resume")
+    expect entries() == [old_second_sheet.replace("20 copies", "{min(printed, 20)} copies")]
+  })
+}
