@@ -1,5 +1,6 @@
 // Plays random days at the funeral home against a model of the real sheets in the tray.
 import json
+import zone
 import ./planning { Plan, Timing }
 import ./protocol { Approval, Renaming, Spoilage, Submission }
 import ./report
@@ -208,6 +209,25 @@ fn Home.note_order(edit self, name: Str, order: Order, before: Home) {
       expect @kept(sheet) == before.kept(sheet)
     }
   }
+
+  for discard in @state.discards[before.state.discards.size..] {
+    @check_wording(discard, earlier.one_copy(name), order.one_copy(name))
+  }
+}
+
+// Staff go by an entry's words, so those have to tell it from any good pile that's now in its
+// place.
+fn Home.check_wording(self, discard: Discard, earlier: [RealSheet], present: [RealSheet]) {
+  place = discard.placed.position
+  var ending = "from before a correction"
+  if present.get(place) is some(moved) and @kept(moved) > 0 {
+    old_place = earlier.find(moved) else panic("it was printed, so it had a place")
+    ending += ". That's the old sheet {place + 1}, not the old sheet {old_place + 1} that took its place"
+  }
+
+  status = report.status(@state, @plan(), none, zone.Zone.new_utc())
+  expect status.lines()
+    .any(line => line.starts_with("  {discard.number}: ") and line.ends_with(ending))
 }
 
 fn Home.place_order(edit self, name: Str, order: Order) {
@@ -415,6 +435,29 @@ test "whenever sheets that are alike are corrected, all of the surplus is listed
     }
 
     check_day(first.made_alike(), events + [Event.work(1)])
+  }
+}
+
+// Makes an order of two copies, whose sheets have these wordings from the cover inward.
+fn order_of(sheets: [Wording]) -> Order {
+  var wordings = [Wording.a; 12]
+  for at, wording in sheets { wordings[2 * at] = wording }
+  Order { cover: :white, inside: :white, copies: 2, sheets: sheets.size, wordings }
+}
+
+test "however a correction moves the sheets, each entry is told from the good pile in its place" {
+  // These are all the booklets of up to three sheets, after an empty one.
+  var all: List<List<Wording>> = [[]]
+  for at in 0..7 { all += [all[at] + [Wording.a], all[at] + [Wording.b]] }
+  for first in all[1..] {
+    for corrected in all[1..] {
+      for sheets_fed in 1..=2 * first.size + 1 {
+        check_day(
+          order_of(first),
+          List.filled(sheets_fed, Event.work(1)) + [Event.order(:moore, order_of(corrected))],
+        )
+      }
+    }
   }
 }
 
