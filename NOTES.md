@@ -1,6 +1,7 @@
 # Notes
 
 ## Open questions about the spec
+- **Should a copy that was printing during a correction also say which sheet took its place?** Here it doesn't, since it's listed once it has come out, and not by the correction. So its entry can have the same sheet and page numbers as a good pile in `show`.
 - **Should a canceled booklet's sheets hold up one that's renamed to its name?** Here they do, as they hold up one that's submitted under it, since staff only know the sheets on the list by that name. So after `cancel moore` and `rename more moore`, moore isn't complete, and its proof isn't ready, until the canceled sheets are `discarded` or it's renamed again.
 
 ## Rules that must always hold
@@ -32,6 +33,7 @@
 - Two pages have the same text only if their files have the same bytes. So exporting every PDF again may reprint everything, where `--page` wouldn't.
 - A sheet that a correction only moves to another place in the booklet stays good. Undoing a correction doesn't bring back sheets that were listed to be thrown away, since they may already be in the bin.
 - A sheet to throw away is described by the place that it had when it was last approved, or when it was fed if it was never counted.
+- An entry names the sheet that took its place if that sheet has good copies as the correction is made, even if `show` gives them all to an identical one. If that sheet had several places, it names the outermost. Those words stay until the entry is discarded.
 - Sheets with the same pages and paper share one count. When a correction leaves a sheet in fewer places, it keeps as many copies as its remaining places need at the new copy count. The rest are listed as one entry, under the outermost place that lost it.
 - A copy that's confirmed after its place was corrected is listed too, unless another place is short of it. So is one whose own place has been filled from the pile of an identical sheet that was corrected.
 - A renamed booklet takes along its sheet that's printing, its entries on the list to throw away, and any message that one of its pages is damaged. What a canceled booklet left keeps the name that it had, even if another booklet takes that name and is then renamed.

@@ -127,10 +127,17 @@ fn discard_list(discards: [Discard], local: zone.Zone) -> Text {
         "the copy of {sheet} that was the last one sent by {listed_at}, if any of it came out"
     }
 
-    text += "  {discard.number}: {what}\n"
+    text += "  {discard.number}: {what}{which_pile(discard)}\n"
   }
 
   text
+}
+
+// The list goes by old places and `show` by present ones, so an entry could seem to mean good
+// sheets.
+fn which_pile(discard: Discard) -> Text {
+  moved = discard.replaced_from else return ""
+  ". That's the old sheet {discard.placed.position + 1}, not the old sheet {moved + 1} that took its place"
 }
 
 fn describe_sheet(placed: PlacedSheet) -> Text {

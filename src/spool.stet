@@ -55,6 +55,8 @@ pub data Discard {
   count: Size,
   reason: DiscardReason,
   listed_at: Moment,
+  // If a correction moved a good pile into this one's place, this is where that pile was before.
+  replaced_from: Size? = none,
 }
 
 pub type Spool {
@@ -576,8 +578,18 @@ fn Spool.list_piles(
 
     position = first_lost_place(sheet, design, remaining)
     placed = PlacedSheet { name, sheet, position, page_count: design.pages.size }
-    if count > 0 { @list_discard(placed, count, reason, now) }
+    if count > 0 {
+      @list_discard(placed, count, reason, now, @good_pile_moved_to(name, position, design))
+    }
   }
+}
+
+// If the sheet that's now at `position` has good copies, returns its outermost place in `earlier`.
+fn Spool.good_pile_moved_to(self, name: Name, position: Size, earlier: Design) -> Size? {
+  wanted = try @booklets.get(name)
+  if position >= wanted.design.sheet_count() { return none }
+  sheet = wanted.design.sheet(position)
+  if wanted.counted(sheet) > 0 { earlier.sheets().find(sheet) } else { none }
 }
 
 fn first_lost_place(sheet: Sheet, design: Design, remaining: [Sheet]) -> Size {
@@ -759,9 +771,17 @@ fn Spool.list_discard(
   count: Size,
   reason: DiscardReason,
   now: Moment,
+  replaced_from: Size? = none,
 ) {
   @last_discard += 1
-  @discards.push(Discard { number: @last_discard, placed, count, reason, listed_at: now })
+  @discards.push(Discard {
+    number: @last_discard,
+    placed,
+    count,
+    reason,
+    listed_at: now,
+    replaced_from,
+  })
 }
 
 pub fn Spool.mark_discarded(edit self, number: Int) {
