@@ -2044,3 +2044,29 @@ test "it says no more if the sheet in that place is new, or has no good copies y
     expect entries() == [old_second_sheet.replace("20 copies", "{min(printed, 20)} copies")]
   })
 }
+
+const rename_advice = "throw those away and say `discarded` first"
+
+test "a booklet can't be renamed to a name that sheets are listed under" {
+  with_machine(() => {
+    start_on_white()
+    print_after(submit_white("more", "p1 p2 p3 p4"))
+    print_after(submit_white("moore", "p5 p6 p7 p8"))
+    before = staff("cancel moore")
+    expect refusal("rename more moore").contains(rename_advice)
+    expect staff("status") == before and row_of("more") == "20 20/20 complete"
+
+    _ = staff("discarded 1")
+    _ = staff("rename more moore")
+    expect row_of("moore") == "20 20/20 complete"
+  })
+}
+
+test "a canceled booklet with nothing printed leaves its name free at once" {
+  with_machine(() => {
+    _ = start_daemon()
+    for name in ["more", "moore"] { _ = staff(submit(name, "11:00", 2)) }
+    _ = staff("cancel moore")
+    _ = staff("rename more moore")
+  })
+}
