@@ -273,6 +273,11 @@ fn Home.rename(edit self, name: Str, new_name: Str) {
     return
   }
 
+  // A canceled booklet's sheets would pass for this one's.
+  if @state.feeding?.name == new_name or (@tray + @mangled).any(sheet => sheet.name == new_name) {
+    expect @ask(request) fails
+  }
+
   // This tray only tells sheets apart by name, so a canceled booklet's are cleared away first.
   // main.tests has the cases where they aren't.
   if @may_have_canceled_sheets {
@@ -397,6 +402,21 @@ test "whenever a booklet is renamed, its sheets are still accounted for" (
   after: List<Event>,
 ) {
   check_day(first, before + [Event.rename(:moore, :young)] + after)
+}
+
+test "whenever a booklet is canceled, its sheets never pass for one that's renamed to its name" (
+  orders: [Order; 2],
+  before: List<Event>,
+  between: List<Event>,
+) {
+  check_day(
+    orders[0],
+    [Event.order(:young, orders[1]), :work(2)]
+      + before
+      + [Event.cancel(:moore)]
+      + between
+      + [Event.rename(:young, :moore)],
+  )
 }
 
 test "a rename changes no place or estimate, among booklets with the same service time" (

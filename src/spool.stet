@@ -477,6 +477,14 @@ pub fn Spool.rename(edit self, name: Name, new_name: Name) {
     }
   }
 
+  // Staff go by the name, so no other booklet's sheets may seem to be this one's.
+  claim if succeeds {
+    (@feeding?.name != new_name or (old @feeding)?.name == name)
+      and every at, was in old @discards {
+        @discards[at].placed.name != new_name or was.placed.name == name
+      }
+  }
+
   if not @booklets.has(name) { fail Refusal.no_such_booklet(name) }
   if @booklets.has(new_name) { fail Refusal.name_taken(new_name) }
 
