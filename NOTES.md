@@ -2,7 +2,6 @@
 
 ## Open questions about the spec
 - **Should a copy that was printing during a correction also say which sheet took its place?** Here it doesn't, since it's listed once it has come out, and not by the correction. So its entry can have the same sheet and page numbers as a good pile in `show`.
-- **Should a canceled booklet's sheets hold up one that's renamed to its name?** Here they do, as they hold up one that's submitted under it, since staff only know the sheets on the list by that name. So after `cancel moore` and `rename more moore`, moore isn't complete, and its proof isn't ready, until the canceled sheets are `discarded` or it's renamed again.
 
 ## Rules that must always hold
 1. A booklet is never called complete unless every sheet of every copy has the text that we last approved, on the right paper. That's without counting any proof that the family kept, and a draft is never complete.
@@ -38,7 +37,7 @@
 - A copy that's confirmed after its place was corrected is listed too, unless another place is short of it. So is one whose own place has been filled from the pile of an identical sheet that was corrected.
 - A renamed booklet takes along its sheet that's printing, its entries on the list to throw away, and any message that one of its pages is damaged. What a canceled booklet left keeps the name that it had, even if another booklet takes that name and is then renamed.
 - In a spool from before `rename`, a message about a damaged page keeps the old name until `resume`. And if a canceled booklet's name had already been taken again, its entries from a jam or a correction pass for the new booklet's.
-- A sheet that's printing when its booklet is canceled passes to a booklet that's submitted under that name meanwhile, but never to one that's renamed to it.
+- A rename is refused while any sheet is listed or printing under the new name, but `submit` isn't. A canceled booklet's entries hold up a booklet that's submitted under its name, and its sheet that's printing passes to that booklet.
 - Lowering the copy count throws nothing away. The extra sheets are spares, and are listed with the rest if they're corrected.
 - A service time in the past is refused. One with no offset is in the client's time zone, and is the earlier choice where the clocks change. The status is in the daemon's zone.
 - A span such as `2027-03-01 14:00-15:00` is refused, since its end looks like an offset. So an offset behind UTC needs a `T` in place of the space, unless it's the client's own.

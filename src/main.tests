@@ -1343,8 +1343,8 @@ const old_state = [
   `"count":1,"reason":"outdated","listed_at":"2027-03-01T08:29:55.920029Z"}],"last_discard":1}`,
 ].join("")
 
-fn write_old_spool() {
-  var saved = copy old_state
+fn write_old_spool(state: Str = old_state) {
+  var saved = "{state}"
   for (word, page) in [("ONE", "page 1"), ("EMPTY", "")] {
     write_file("spool/pages/{layout.digest(page)}", page)
     saved = saved.replace(word, "\"{layout.digest(page)}\"")
@@ -1832,30 +1832,32 @@ test "a canceled booklet's sheets keep their name, when the next to have it is r
     expect listed.size == 2
     expect read_file("spool/state.json") is some(saved) and not saved.contains("stray")
 
-    first_name = each("moore", "more")
-    _ = staff(submit(first_name, "11:00", 1, "p9 p10 p11 p12"))
+    _ = staff(submit("moore", "11:00", 1, "p9 p10 p11 p12"))
     print_after("resume")
-    if first_name == "more" { _ = staff("rename more moore") }
     expect refusal("collect moore").contains("isn't complete")
 
     power_loss()
     _ = start_daemon()
     _ = staff("rename moore lee")
     expect to_throw_away() == listed and row_of("lee") == "1 1/1 complete"
+    expect refusal("rename lee moore").contains(rename_advice)
   })
 }
 
-test "a canceled booklet's sheet that's printing never counts for one that's renamed to its name" {
+test "a canceled booklet's sheet holds up a rename to its name, as it prints and once it's listed" {
   with_machine(() => {
     _ = start_daemon()
     start_moore()
     _ = staff(submit("more", "11:00", 2))
-    for command in ["pause", "cancel moore", "rename more moore"] { _ = staff(command) }
-    last_name = each("moore", "lee")
-    if last_name == "lee" { _ = staff("rename moore lee") }
+    for command in ["pause", "cancel moore"] { _ = staff(command) }
+    expect refusal("rename more moore").contains(rename_advice) and to_throw_away().is_empty()
     wait(1m)
-    expect row_of(last_name).contains("0/4") and staff("status").contains("which was canceled")
+    expect refusal("rename more moore").contains(rename_advice)
+    expect staff("status").contains("which was canceled")
     expect to_throw_away() == ["1: 1 copy of sheet 2 of moore (pages 3, 4, 5, 6 of 8, on white)"]
+
+    for command in ["discarded 1", "rename more moore"] { _ = staff(command) }
+    expect row_of("moore").contains("0/4")
   })
 }
 
@@ -2068,5 +2070,35 @@ test "a canceled booklet with nothing printed leaves its name free at once" {
     for name in ["more", "moore"] { _ = staff(submit(name, "11:00", 2)) }
     _ = staff("cancel moore")
     _ = staff("rename more moore")
+  })
+}
+
+// This was saved when a booklet could be renamed to a name that a canceled one's sheets still had.
+const state_with_strays = [
+  `{"booklets":{"moore":{"service":"2027-03-01T14:00:00.000Z","copies":2,`,
+  `"design":{"cover_paper":"white","inside_paper":"white","pages":[ONE,ONE,ONE,ONE]},`,
+  `"piles":[[{"paper":"white","pages":[ONE,ONE,ONE,ONE]},1]],"proof_number":1}},`,
+  `"paper":"white","is_changing_paper":false,`,
+  `"feeding":{"name":"moore","sheet":{"paper":"white","pages":[ONE,ONE,ONE,ONE]},`,
+  `"position":0,"page_count":4,"is_stray":true},"is_feed_in_doubt":false,"is_feed_displaced":false,`,
+  `"discards":[{"number":1,"placed":{"name":"moore",`,
+  `"sheet":{"paper":"ivory","pages":[ONE,ONE,ONE,ONE]},"position":0,"page_count":4,"is_stray":true},`,
+  `"count":2,"reason":"outdated","listed_at":"2027-03-01T08:06:54.115298Z"}],`,
+  `"last_discard":1,"last_proof":1}`,
+].join("")
+
+test "an old spool that was saved after such a rename keeps its counts and its list" {
+  with_machine(() => {
+    write_old_spool(state_with_strays)
+    _ = start_daemon()
+    expect row_of("moore").starts_with("2 1/3 proof 1 may have bad sheets")
+    listed = entries()
+    expect listed.size == 2 and listed[1].starts_with("2: the copy of sheet 1 of moore")
+    expect listed[0]
+      == "1: 2 copies of sheet 1 of moore (pages 1, 2, 3, 4 of 4, on ivory) "
+        + "printed by TIME, from before a correction"
+
+    _ = staff("rename moore lee")
+    expect entries() == listed and row_of("lee").starts_with("2 1/3 proof 1 ready")
   })
 }

@@ -152,6 +152,8 @@ fn page_list(page_count: Size, position: Size) -> Text {
 pub fn refusal(reason: Refusal) -> Text {
   match reason {
     :name_taken(name) => "there's already a booklet named {name}"
+    :name_has_sheets(name) => "a canceled booklet's sheets are still listed or printing as {name}, "
+      + "so throw those away and say `discarded` first"
     :no_such_booklet(name) => "there's no booklet named {name}"
     :no_such_page(page, page_count) => "there's no page {page} in a booklet of {page_count}"
     :empty_page(page) =>

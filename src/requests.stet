@@ -36,8 +36,7 @@ pub fn apply(edit state: Spool, request: Request, now: Moment) {
   }
 
   claim if request is :rename(sent) {
-    succeeds
-        == ((old state).booklets.has(sent.name) and not (old state).booklets.has(sent.new_name))
+    succeeds == ((old state).booklets.has(sent.name) and (old state).is_unused(sent.new_name))
       and (fails or spool.is_renamed(old state, state, sent.name, sent.new_name))
   }
 

@@ -8,6 +8,7 @@ pub const max_booklets = 500
 
 pub type Refusal =
   | name_taken(Name)
+  | name_has_sheets(Name)
   | no_such_booklet(Name)
   | too_many_booklets
   | not_complete(Name)
@@ -186,6 +187,13 @@ pub spec fn Spool.has_ready_proof(self, name: Name) -> Bool {
     and every discard in @discards { discard.placed.name != name }
 }
 
+// No booklet has this name, and no sheet is printing or listed under it.
+pub spec fn Spool.is_unused(self, name: Name) -> Bool {
+  not @booklets.has(name)
+    and @feeding?.name != name
+    and every discard in @discards { discard.placed.name != name }
+}
+
 spec fn has_new_proof(before: Spool, after: Spool, name: Name) -> Bool {
   after.last_proof is some(number)
     and number == (before.last_proof else 0) + 1
@@ -259,7 +267,7 @@ pub spec fn Discard.is_same_entry(self, was: Discard) -> Bool {
 spec fn PlacedSheet.has_followed(self, was: PlacedSheet, name: Name, new_name: Name) -> Bool {
   @is_same_sheet(was)
     and @name == (if was.name == name and not was.is_stray { new_name } else { was.name })
-    and @is_stray == (was.is_stray or was.name == new_name)
+    and @is_stray == was.is_stray
 }
 
 // They have the same paper loaded, and the same booklets in the same order, and just that one name
@@ -338,7 +346,11 @@ pub fn Spool.submit(
   }
 
   @booklets[name] = wanted
-  for edit discard in @discards { discard.placed.note_name_taken(name) }
+
+  // The name was free, so whatever has it was left by a canceled booklet.
+  for edit discard in @discards {
+    if discard.placed.name == name { discard.placed.is_stray = true }
+  }
 }
 
 pub fn Spool.correct(
@@ -433,7 +445,7 @@ pub fn Spool.approve(edit self, name: Name, number: Int) {
 }
 
 pub fn Spool.rename(edit self, name: Name, new_name: Name) {
-  claim succeeds == ((old @booklets).has(name) and not (old @booklets).has(new_name))
+  claim succeeds == ((old @booklets).has(name) and (old self).is_unused(new_name))
   claim if succeeds {
     is_renamed(old self, self, name, new_name)
   } else {
@@ -487,6 +499,7 @@ pub fn Spool.rename(edit self, name: Name, new_name: Name) {
 
   if not @booklets.has(name) { fail Refusal.no_such_booklet(name) }
   if @booklets.has(new_name) { fail Refusal.name_taken(new_name) }
+  if @may_have_bad_sheets(new_name) { fail Refusal.name_has_sheets(new_name) }
 
   // The map is built again in the same order, since that settles ties of service time.
   var renamed = Map<Name, Booklet>()
@@ -506,13 +519,7 @@ pub fn Spool.rename(edit self, name: Name, new_name: Name) {
 }
 
 fn PlacedSheet.follow_rename(edit self, name: Name, new_name: Name) {
-  @note_name_taken(new_name)
   if @name == name and not @is_stray { @name = new_name }
-}
-
-// `name` was free, so whatever has it was left by a canceled booklet.
-fn PlacedSheet.note_name_taken(edit self, name: Name) {
-  if @name == name { @is_stray = true }
 }
 
 // Forgets a booklet, and lists all of its sheets to be thrown away.
@@ -694,10 +701,7 @@ pub fn Spool.settle(edit self, outcome: Outcome, now: Moment) {
   // One count goes up by one, and only for a wanted sheet that was confirmed. If it has lost a
   // place since it was fed, the booklet has to be short of it too.
   claim every name: Name, sheet: Sheet {
-    was_fed = (old @feeding) is some(placed)
-      and placed.name == name
-      and placed.sheet == sheet
-      and not placed.is_stray
+    was_fed = (old @feeding) is some(placed) and placed.name == name and placed.sheet == sheet
     is_good = was_fed
       and outcome is :confirmed
       and not old @is_feed_in_doubt
@@ -736,7 +740,6 @@ pub fn Spool.settle(edit self, outcome: Outcome, now: Moment) {
       @list_discard(fed, 1, :unconfirmed, now)
       @hold = :fault("the paper was changed during a sheet")
     }
-    :confirmed if fed.is_stray => @list_discard(fed, 1, :canceled, now)
     // The booklet may have been corrected or canceled while this sheet was printing.
     :confirmed => if not count_in(edit @booklets, fed, @is_feed_displaced) {
       @list_discard(fed, 1, if @booklets.has(fed.name) { :outdated } else { :canceled }, now)
