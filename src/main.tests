@@ -2102,3 +2102,19 @@ test "an old spool that was saved after such a rename keeps its counts and its l
     expect entries() == listed and row_of("lee").starts_with("2 1/3 proof 1 ready")
   })
 }
+
+test "a draft is at risk if its proof is expected after its time to approve by" {
+  with_machine(() => {
+    start_on_white()
+    (service, state) = each(
+      ("10:50", "AT RISK, proof 1 expected 10:05, approve by 09:54"),
+      ("11:05", "proof 1 expected 10:05, approve by 10:09"),
+    )
+    for command in ["pause", submit_young("10:05", 60), submit_draft("moore", service)] {
+      _ = staff(command)
+    }
+
+    expect row_of("moore") == "20 0/42 {state}"
+    expect row_of("young") == "60 0/60 on time, expected 10:00"
+  })
+}
