@@ -131,6 +131,13 @@ fn next_inside_sheet(wanted: Booklet) -> Size {
 }
 
 pub fn Plan.outlook(self) -> Outlook {
+  // Unless staff are warned, a proof is expected in time to be approved.
+  claim every estimate in result.estimates {
+    if estimate.ready is some(ready) and estimate.approve_by is some(time) {
+      ready <= time or estimate.is_at_risk
+    }
+  }
+
   forecast = @queue.forecast()
   has_drafts = @queue.jobs.any(job => job.is_proof)
   ready_with_runs = if has_drafts {

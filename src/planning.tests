@@ -192,7 +192,7 @@ fn last_minute_to_approve(orders: [Order], draft: Size, pace: Pace) -> Int {
   last
 }
 
-test "a booklet is at risk if its approval is overdue, or the drafts' runs would make it late" (
+test "a booklet is at risk if it can't be approved in time, or the runs would make it late" (
   orders: Orders,
   loaded: Stock?,
   pace: Pace,
@@ -211,9 +211,27 @@ test "a booklet is at risk if its approval is overdue, or the drafts' runs would
     if order.is_draft {
       minute = last_minute_to_approve(orders, at, pace)
       expect estimate.approve_by == at_minute(minute)
-      expect estimate.is_at_risk == (would_be_late or minute < 0)
+      proof_ready = estimate.ready else panic("it's within a day")
+      expect estimate.is_at_risk == (would_be_late or minute < 0 or proof_ready > at_minute(minute))
     } else {
       expect estimate.approve_by is none and estimate.is_at_risk == would_be_late
     }
   }
+}
+
+test "a proof that's ready just at its time to approve by isn't at risk" {
+  order = Order {
+    service: 18,
+    copies: 1,
+    sheets: 1,
+    cover: :white,
+    inside: :white,
+    is_blank: false,
+    is_draft: true,
+  }
+
+  timing = Timing { sheet: 1m, paper_change: 3m, folding: 0s, margin: 10m }
+  state = spool_of([order], :white)
+  expect not Plan.new(state, timing, at_minute(0)).outlook().estimates[0].is_at_risk
+  expect Plan.new(state, timing, at_minute(0) + 1ms).outlook().estimates[0].is_at_risk
 }
