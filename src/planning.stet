@@ -154,7 +154,7 @@ pub fn Plan.outlook(self) -> Outlook {
       ready: Moment.checked_from_ms(forecast.ready[job]),
       is_late: forecast.ready[job] > due,
       is_at_risk: ready_with_runs[job] > due
-        or (approve_by[job] is some(time) and time < @queue.now),
+        or (approve_by[job] is some(time) and time < forecast.ready[job]),
       approve_by: if approve_by[job] is some(time) { Moment.checked_from_ms(time) } else { none },
     }
   })

@@ -227,8 +227,8 @@ fn Queue.after_step(self, step: Step, max_printing: Size) -> Queue {
   }
 }
 
-// `ready` says when each job's last sheet will be printed, and `papers` what staff will be asked to
-// load, in order.
+// `ready` says when each job's last sheet will be printed, which is now if it has none left, and
+// `papers` what staff will be asked to load, in order.
 pub data Forecast { ready: List<Int>, papers: List<Paper> }
 
 // Plays the steps through to the end, supposing that staff change the paper as soon as they're
