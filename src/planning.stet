@@ -139,8 +139,7 @@ pub fn Plan.outlook(self) -> Outlook {
   }
 
   forecast = @queue.forecast()
-  has_drafts = @queue.jobs.any(job => job.is_proof)
-  ready_with_runs = if has_drafts {
+  ready_with_runs = if @queue.has_drafts() {
     @queue.with_runs().forecast().ready
   } else {
     copy forecast.ready

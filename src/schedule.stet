@@ -60,6 +60,14 @@ fn Job.print_whole(self, edit loaded: Paper?, change_time: Size) -> Int {
 // when it's due.
 pub data Queue { jobs: List<Job>, now: Int, loaded: Paper?, change_time: Size, margin: Size }
 
+pub fn Queue.has_drafts(self) -> Bool {
+  claim result or every approved: Queue {
+    if is_with_runs(self, approved) { approved == self }
+  }
+
+  @jobs.any(job => job.is_proof or job.cover.held > 0 or job.inside.held > 0)
+}
+
 // The queue as it would be if each draft were an approved booklet with one more copy.
 pub fn Queue.with_runs(self) -> Queue {
   claim is_with_runs(self, result)
@@ -123,22 +131,26 @@ fn Queue.usual_step(self, may_group: Bool) -> Step? {
   }
 
   if not may_group { return :load(first, @jobs[first].paper_to_load()) }
-  approved = @with_runs()
-  (estimates, estimates_with_runs) = (@times_in_order(), approved.times_in_order())
+  estimates = @times_in_order()
+  approved = if @has_drafts() { @with_runs() } else { none }
+  estimates_with_runs = approved.map(queue => queue.times_in_order()) else []
   var spare = Int.max_value()
   for job in 1..@jobs.size {
     // The least that any job ahead can spare rules most parts out, without the slower checks.
     spare = min(spare, @spare_time(job - 1, estimates))
-    spare = min(spare, approved.spare_time(job - 1, estimates_with_runs))
+    if approved is some(queue) {
+      spare = min(spare, queue.spare_time(job - 1, estimates_with_runs))
+    }
 
     // The whole part has to fit, since printing some of it would save no change.
     part = @jobs[job].part_on(@loaded) else continue
     time = @jobs[job].run(part).time
-    if time <= spare
-        and @can_print_early(job, part, time, estimates)
-        and approved.can_print_early(job, part, time, estimates_with_runs) {
-      return :print(job, part)
+    if time > spare or not @can_print_early(job, part, time, estimates) { continue }
+    if approved is some(queue) and not queue.can_print_early(job, part, time, estimates_with_runs) {
+      continue
     }
+
+    return :print(job, part)
   }
 
   :load(first, @jobs[first].paper_to_load())

@@ -71,3 +71,15 @@ with daemon("--sheet-time", "1h", "--change-time", "240h"):
     assert "50/500050  AT RISK, proof 1 ready, approve by thousands of years ago" in timed("status")
     assert "0/500000" in timed("approve", "b0", "1")
     assert "proof 501 expected" in timed("correct", "b0", *pages, "--draft")
+
+# Every other one is a draft with its proof ready, so what's brought forward has to allow for the runs.
+mixed = {f"b{n}": booklet(n) for n in range(500)}
+for n in range(1, 500, 2):
+    design = mixed[f"b{n}"]["design"]
+    design["pages"] = blank["pages"] * 50
+    piles = [[{**blank, "paper": design["cover_paper"]}, 1], [{**blank, "paper": design["inside_paper"]}, 49]]
+    mixed[f"b{n}"].update(proof_number=n, piles=piles)
+write("spool/state.json", json.dumps({"booklets": mixed, "last_proof": 500, "hold": "paused"}))
+with daemon():
+    assert timed("load", "plain 1").count(" ready, approve by") == 250
+    assert "49/500050" in timed("spoiled", "b499", "--page", "1")
