@@ -61,6 +61,7 @@ fn Job.print_whole(self, edit loaded: Paper?, change_time: Size) -> Int {
 pub data Queue { jobs: List<Job>, now: Int, loaded: Paper?, change_time: Size, margin: Size }
 
 pub fn Queue.has_drafts(self) -> Bool {
+  // Without any, there's no need to ask what approving them would do.
   claim result or every approved: Queue {
     if is_with_runs(self, approved) { approved == self }
   }
