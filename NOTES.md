@@ -1,8 +1,5 @@
 # Notes
 
-## Open questions about the spec
-- **Should a copy that was printing during a correction also say which sheet took its place?** Here it doesn't, since it's listed once it has come out, and not by the correction. So its entry can have the same sheet and page numbers as a good pile in `show`.
-
 ## Rules that must always hold
 1. A booklet is never called complete unless every sheet of every copy has the text that we last approved, on the right paper. That's without counting the proof that the family approved, and a draft is never complete.
 2. A sheet that the printer didn't confirm is never counted.
