@@ -42,11 +42,23 @@ fn refusal(arguments: Str) -> Text {
   ran.stderr
 }
 
+const today = "2027-03-01"
+const tomorrow = "2027-03-02"
 const eight_pages = "p1 p2 p3 p4 p5 p6 p7 p8"
 
-// The command for a booklet with an ivory cover and a white inside, whose service is today.
-fn submit(name: Str, time: Str, copies: Int, pages: Str = eight_pages) -> Text {
-  "submit {name} {pages} --service '2027-03-01 {time}' --copies {copies} --cover Ivory --inside white"
+// Returns the command that submits a booklet. The machine's clock starts on the default `day`.
+fn submit(
+  name: Str,
+  time: Str,
+  copies: Int,
+  pages: Str = eight_pages,
+  cover: Str = "Ivory",
+  inside: Str = "white",
+  day: Str = today,
+  is_draft: Bool = false,
+) -> Text {
+  "submit {name} {pages} --service '{day} {time}' --copies {copies} --cover {cover} --inside {inside}"
+    + if is_draft { " --draft" } else { "" }
 }
 
 test "the daemon remembers which paper is loaded, however it's capitalized" {
@@ -662,7 +674,7 @@ test "a correction carries out each of its options, and leaves the rest alone" {
 test "a paper's name in other capitals is the same paper, so it outdates nothing" {
   with_machine(() => {
     _ = start_daemon()
-    _ = staff(submit("moore", "11:00", 2).replace("white", "WHITE"))
+    _ = staff(submit("moore", "11:00", 2, inside: "WHITE"))
     for paper in ["White", "IVORY"] {
       _ = staff("load {paper}")
       wait(1m)
@@ -1165,7 +1177,7 @@ test "however a sheet comes to be unconfirmed, the time that staff are given for
 
 // Starts three copies of a booklet that's all on white, and whose sheets 2 and 3 are alike.
 fn start_twins() {
-  _ = staff(submit("moore", "11:00", 3, "p1 p2 {"p3 ".repeat(8)}p11 p12").replace("Ivory", "white"))
+  _ = staff(submit("moore", "11:00", 3, "p1 p2 {"p3 ".repeat(8)}p11 p12", cover: "white"))
   _ = staff("load white")
 }
 
@@ -1279,8 +1291,7 @@ fn start_rivals(options: Str, service: Str, young_copies: Int) -> Text {
   _ = staff("pause")
   _ = staff("load white")
   _ = staff(submit("moore", service, 10, "p1 p2 p3 p4"))
-  young = submit("young", "09:00", young_copies, "p5 p6 p7 p8")
-  _ = staff(young.replace("03-01", "03-02").replace("Ivory", "white"))
+  _ = staff(submit("young", "09:00", young_copies, "p5 p6 p7 p8", cover: "white", day: tomorrow))
   staff("resume")
 }
 
@@ -1319,7 +1330,7 @@ test "the margin is from 0s to 240h" {
 test "CRÈME is crème, however its accent is typed, and creme isn't" {
   with_machine(() => {
     _ = start_daemon()
-    _ = staff(submit("moore", "11:00", 2, "p1 p2 p3 p4").replace("Ivory", "crème"))
+    _ = staff(submit("moore", "11:00", 2, "p1 p2 p3 p4", cover: "crème"))
     _ = staff("load crème")
     wait(1m)
     before = staff("show moore")
@@ -1374,9 +1385,7 @@ test "the longest name for a paper works, even if it's longer in lower case" {
     _ = start_daemon()
     paper = "Ⱥ".repeat(100)
     expect run_command("load {paper}x").exit_code == 2
-    _ = staff(
-      submit("moore", "11:00", 1, "p1 p2 p3 p4").replace("Ivory", paper).replace("white", paper)
-    )
+    _ = staff(submit("moore", "11:00", 1, "p1 p2 p3 p4", cover: paper, inside: paper))
     _ = staff("correct moore --copies 2")
     power_loss()
     _ = start_daemon()
@@ -1422,17 +1431,16 @@ fn row_of(name: Str) -> Text {
   row.words().list()[2..].join(" ")
 }
 
-fn submit_draft(name: Str, time: Str) -> Text { "{submit(name, time, 20)} --draft" }
-
 fn print_moores_proof() {
-  print_after(submit_draft("moore", "14:00"))
+  print_after(submit("moore", "14:00", 20, is_draft: true))
   print_after("load ivory")
 }
 
 test "just a proof is printed for a draft" {
   with_machine(() => {
     start_on_white()
-    expect staff(submit_draft("moore", "14:00")).contains("proof 1 expected 2027-03-01 09:05")
+    expect staff(submit("moore", "14:00", 20, is_draft: true))
+      .contains("proof 1 expected 2027-03-01 09:05")
     wait(1s)
     expect staff("status").contains("load ivory, for moore") and sheets_sent().size == 1
 
@@ -1461,7 +1469,7 @@ test "a draft gets a new proof number just when its sheets change, and none is u
     print_after("cancel moore")
     power_loss()
     _ = start_daemon()
-    expect staff(submit_draft("moore", "14:00")).contains("proof 4 expected")
+    expect staff(submit("moore", "14:00", 20, is_draft: true)).contains("proof 4 expected")
   })
 }
 
@@ -1475,7 +1483,7 @@ test "other paper or another order of sheets is a new proof, unless no sheet is 
       (twelve_pages, "--inside WHITE --service '2027-03-01 15:00'", 1),
       ("p1 p2 p3 p4", "--inside cream", 1),
     )
-    _ = staff("{submit("moore", "14:00", 20, pages)} --draft")
+    _ = staff(submit("moore", "14:00", 20, pages, is_draft: true))
     expect staff("correct moore {change}").contains("proof {number} expected")
   })
 }
@@ -1527,7 +1535,7 @@ test "a run stops when its booklet becomes a draft, whose proof outlasts a jam a
 test "the run is printed once its proof is approved, and the proof isn't one of its copies" {
   with_machine(() => {
     start_on_white()
-    print_after(submit_draft("moore", "14:00"))
+    print_after(submit("moore", "14:00", 20, is_draft: true))
     expect refusal("approve moore 1").contains("some of it is still to be printed")
     print_after("load ivory")
     _ = staff("approve moore 1")
@@ -1587,16 +1595,12 @@ test "an old spool's booklets are approved, and its first draft has proof 1" {
     expect refusal("approve moore 1").contains("moore is already approved")
     for command in ["discarded 1 2", "resume", "load crème"] { print_after(command) }
 
-    print_after("{submit("young", "14:00", 1, "p1 p2 p3 p4")} --draft".replace("Ivory", "crème"))
+    print_after(submit("young", "14:00", 1, "p1 p2 p3 p4", cover: "crème", is_draft: true))
     expect row_of("young").starts_with("1 1/2 proof 1 ready")
     print_after("approve young 1")
     expect row_of("young") == "1 1/1 complete" and row_of("moore") == "3 3/3 complete"
     expect Exec.calls.count(call => call[0] == "press") == 4
   })
-}
-
-fn submit_young(time: Str, copies: Int) -> Text {
-  submit("young", time, copies, "p9 p10 p11 p12").replace("Ivory", "white")
 }
 
 test "a proof jumps the queue if the booklet ahead keeps its margin" {
@@ -1606,7 +1610,11 @@ test "a proof jumps the queue if the booklet ahead keeps its margin" {
       ("10:00", "2 of moore", "ivory, then white", "09:05", "09:38"),
       ("09:45", "1 of young", "ivory", "09:35", "09:30"),
     )
-    for command in ["pause", submit_young(service, 30), submit_draft("moore", "14:00")] {
+    for command in [
+      "pause",
+      submit("young", service, 30, "p9 p10 p11 p12", cover: "white"),
+      submit("moore", "14:00", 20, is_draft: true),
+    ] {
       _ = staff(command)
     }
 
@@ -1620,8 +1628,8 @@ test "a proof jumps the queue if the booklet ahead keeps its margin" {
 test "a draft's time to approve by leaves room for the next draft's run" {
   with_machine(() => {
     start_on_white()
-    print_after(submit_draft("moore", "14:00"))
-    for command in [submit_draft("adams", "14:20"), "load ivory", "load white"] {
+    print_after(submit("moore", "14:00", 20, is_draft: true))
+    for command in [submit("adams", "14:20", 20, is_draft: true), "load ivory", "load white"] {
       print_after(command)
     }
 
@@ -1640,7 +1648,7 @@ test "the status warns of what a draft's run puts at risk, and an overdue draft 
     for command in [
       "pause",
       "correct moore --service '2027-03-01 10:10'",
-      submit_young("10:15", 40),
+      submit("young", "10:15", 40, "p9 p10 p11 p12", cover: "white"),
     ] {
       _ = staff(command)
     }
@@ -1709,7 +1717,7 @@ test "a renamed booklet keeps its place among those with the same service time" 
     start_on_white()
     _ = staff("pause")
     for name in ["adams", "young"] {
-      _ = staff(submit(name, "14:00", 2, "p1 p2 p3 p4").replace("Ivory", "white"))
+      _ = staff(submit(name, "14:00", 2, "p1 p2 p3 p4", cover: "white"))
     }
 
     expect staff("rename adams zane").cut_text("young").0.contains("zane")
@@ -1721,13 +1729,13 @@ test "a renamed booklet keeps its place among those with the same service time" 
 test "a renamed draft keeps its proof, and its old name is free for another" {
   with_machine(() => {
     start_on_white()
-    print_after(submit_draft("smith", "14:00"))
+    print_after(submit("smith", "14:00", 20, is_draft: true))
     print_after("load ivory")
     _ = staff("pause")
     _ = staff("rename smith smith-ann")
     expect row_of("smith-ann") == "20 2/42 proof 1 ready, approve by 13:04"
 
-    _ = staff(submit_draft("smith", "14:00"))
+    _ = staff(submit("smith", "14:00", 20, is_draft: true))
     expect row_of("smith").starts_with("20 0/42 proof 2 expected")
     expect refusal("approve smith 1").contains("which is proof 2")
     _ = staff("approve smith-ann 1")
@@ -1890,15 +1898,10 @@ test "staff are told to correct a damaged page under its booklet's new name" {
   })
 }
 
-// The command for 20 copies of a booklet that's all on white.
-fn submit_white(name: Str, pages: Str) -> Text {
-  submit(name, "14:00", 20, pages).replace("Ivory", "white")
-}
-
 test "a ruined copy is given one sheet at a time, so that none of its sheets is missed" {
   with_machine(() => {
     start_on_white()
-    print_after(submit_white("moore", eight_pages))
+    print_after(submit("moore", "14:00", 20, cover: "white"))
     for options in [
       "--page 1 --page 3",
       "--page 1 --count 5 --page 3 --count 2",
@@ -1931,7 +1934,7 @@ test "`spoiled` either takes off every sheet that's named, or exits with 2 and t
 ) {
   with_machine(() => {
     start_on_white()
-    print_after(submit("moore", "14:00", 8).replace("Ivory", "white"))
+    print_after(submit("moore", "14:00", 8, cover: "white"))
     _ = staff("pause")
     pages = options.filter(option => option.is_page).map(option => option.value)
     counts = options.filter(option => not option.is_page).map(option => option.value)
@@ -1960,13 +1963,13 @@ test "a booklet's name isn't taken for a second --page" {
 // white for tomorrow. Returns the status.
 fn start_behind_a_draft(moores_service: Str, young_copies: Int) -> Text {
   start_on_white()
-  print_after("{submit("moore", moores_service, 30, "p1 p2 p3 p4")} --draft")
+  print_after(submit("moore", moores_service, 30, "p1 p2 p3 p4", is_draft: true))
   print_after("load ivory")
   for command in ["pause", "load white", submit("adams", "11:10", 40, "p5 p6 p7 p8")] {
     _ = staff(command)
   }
 
-  staff(submit_young("09:00", young_copies).replace("03-01", "03-02"))
+  staff(submit("young", "09:00", young_copies, "p9 p10 p11 p12", cover: "white", day: tomorrow))
 }
 
 test "tomorrow's booklet doesn't take the time that a draft's run will need" {
@@ -2002,7 +2005,7 @@ const second_sheet_gone = "p1 p2 p5 p6 n1 n2 n3 n4 p7 p8 p11 p12"
 fn start_long_moore_on_white() {
   for number in 1..=4 { write_file("n{number}", "new page {number}") }
   start_on_white()
-  _ = staff(submit_white("moore", twelve_pages))
+  _ = staff(submit("moore", "14:00", 20, twelve_pages, cover: "white"))
 }
 
 // Returns the status's list of what to throw away, with TIME for each of its times.
@@ -2052,8 +2055,8 @@ const rename_advice = "throw those away and say `discarded` first"
 test "a booklet can't be renamed to a name that sheets are listed under" {
   with_machine(() => {
     start_on_white()
-    print_after(submit_white("more", "p1 p2 p3 p4"))
-    print_after(submit_white("moore", "p5 p6 p7 p8"))
+    print_after(submit("more", "14:00", 20, "p1 p2 p3 p4", cover: "white"))
+    print_after(submit("moore", "14:00", 20, "p5 p6 p7 p8", cover: "white"))
     before = staff("cancel moore")
     expect refusal("rename more moore").contains(rename_advice)
     expect staff("status") == before and row_of("more") == "20 20/20 complete"
@@ -2110,7 +2113,11 @@ test "a draft is at risk if its proof is expected after its time to approve by" 
       ("10:50", "AT RISK, proof 1 expected 10:05, approve by 09:54"),
       ("11:05", "proof 1 expected 10:05, approve by 10:09"),
     )
-    for command in ["pause", submit_young("10:05", 60), submit_draft("moore", service)] {
+    for command in [
+      "pause",
+      submit("young", "10:05", 60, "p9 p10 p11 p12", cover: "white"),
+      submit("moore", service, 20, is_draft: true),
+    ] {
       _ = staff(command)
     }
 
