@@ -11,10 +11,15 @@ import ./layout
 
 with scenarios
 
-// The machine's clock starts at 09:00 on 2027-03-01, and it has the page files p1 to p12.
+// The page files p1 to p12, n1 to n4 and "empty", each with its contents.
+const page_files: List<(Text, Text)> = List.filled_by(12, at => ("p{at + 1}", "page {at + 1}"))
+  + List.filled_by(4, at => ("n{at + 1}", "new page {at + 1}"))
+  + [("empty", "")]
+
+// The machine has those files, and its clock starts at 09:00 on 2027-03-01.
 fn with_machine(scene: fn()) {
   scenarios.run(main, autostart: false, settings: ["BOOKLETS_SOCKET=socket", "TZ=UTC"], () => {
-    for number in 1..=12 { write_file("p{number}", "page {number}") }
+    for (name, contents) in page_files { write_file(name, contents) }
     Exec.register("press", Script { steps: [:sleep(10s), :stdout("printed\n")] })
     scene()
   })
@@ -163,23 +168,34 @@ test "a service time is in the local time of whoever gives it" {
 
 fn page_file(number: Int) -> Text { "spool/pages/{layout.digest("page {number}")}" }
 
-// Says which of the files p1 to p12 were on each sheet that has been sent to the printer.
+// Each page file's name without any "p", by the path that the printer command is given for it.
+const page_labels: Map<Text, Text> = Map.of(
+  page_files,
+  ((name, contents)) => ("./spool/pages/{layout.digest(contents)}", "{name.trim_prefix("p")}"),
+)
+
+// Returns each sheet that has been sent to the printer, as its pages, such as "8|1|2|7".
 fn sheets_sent() -> List<Text> {
-  Exec.calls.filter(call => call[0] == "press").map(call => call[1..].map(number_of).join("|"))
+  Exec.calls.filter(call => call[0] == "press").map(call => {
+    call[1..]
+      .map(file => page_labels.get(file) else panic("the printer was given {file}"))
+      .join("|")
+  })
 }
 
-// The same, with the paper that the printer was told to expect before each.
+// Returns the value that the printer command was given for this variable, for each of those sheets.
+fn values_sent(variable: Str) -> List<Text> {
+  Exec.start_settings.map(start => {
+    given = start.settings.first_where(setting => setting.name == variable)
+      else panic("the printer wasn't given {variable}")
+    "{given.value}"
+  })
+}
+
+// Returns each sheet with the paper that the printer was told to expect, as in "ivory 8|1|2|7".
 fn sheets_with_papers() -> List<Text> {
-  sheets = sheets_sent()
-  List.filled_by(sheets.size, at => "{Exec.start_settings[at].settings[2].value} {sheets[at]}")
-}
-
-fn number_of(file: Text) -> Text {
-  for number in 1..=12 {
-    if file == "./{page_file(number)}" { return "{number}" }
-  }
-
-  panic("the printer was given {file}")
+  (papers, sheets) = (values_sent("BOOKLET_PAPER"), sheets_sent())
+  List.filled_by(sheets.size, at => "{papers[at]} {sheets[at]}")
 }
 
 // Submits two copies of a booklet of eight pages, and starts its inside sheets.
@@ -1268,7 +1284,6 @@ test "a copy whose place is corrected as it prints still counts, if another plac
 test "a failed export is refused, and replaces no good sheet" {
   with_machine(() => {
     _ = start_daemon()
-    write_file("empty", "")
     _ = staff(submit("moore", "11:00", 2, "p1 p2 p3 p4"))
     _ = staff("load ivory")
     wait(1m)
@@ -1375,8 +1390,7 @@ test "an old spool keeps its counts and its list, with an empty page and a paper
 
     for command in ["discarded 1 2", "resume", "load crème"] { _ = staff(command) }
     wait(1m)
-    expect staff("status").contains("3/3     complete")
-      and Exec.calls.count(call => call[0] == "press") == 2
+    expect staff("status").contains("3/3     complete") and sheets_sent().size == 2
   })
 }
 
@@ -1417,10 +1431,15 @@ fn start_on_white() {
   _ = staff("load white")
 }
 
-// Runs a command, and lets the printer do all that it then can.
+// Lets the printer do all that it can.
+fn wait_for_printer() {
+  while staff("status").starts_with("Printer: printing") { wait(500ms) }
+}
+
+// Runs a command, and waits for whatever it lets the printer do.
 fn print_after(command: Str) {
   _ = staff(command)
-  while staff("status").starts_with("Printer: printing") { wait(500ms) }
+  wait_for_printer()
 }
 
 // Returns a booklet's Copies, Sheets and State, with single spaces and without today's date.
@@ -1541,7 +1560,7 @@ test "the run is printed once its proof is approved, and the proof isn't one of 
     _ = staff("approve moore 1")
     expect row_of("moore") == "20 0/40 on time, expected 09:43" and to_throw_away().is_empty()
 
-    print_after("status")
+    wait_for_printer()
     print_after("load white")
     expect sheets_sent().size == 42 and row_of("moore") == "20 40/40 complete"
     expect refusal("approve moore 1").contains("moore is already approved")
@@ -1582,7 +1601,7 @@ test "an approval that races a new draft never approves the new text" {
     commands: [Str] = ["approve moore 1", "correct moore --page 1 p9 --draft", "approve moore 1"]
     codes = simulate(only: [], () => tasks.map(commands, command => run_command(command).exit_code))
     expect codes == [0, 0, 1] or codes == [1, 0, 0] or codes == [1, 0, 1]
-    print_after("status")
+    wait_for_printer()
     expect row_of("moore").contains("proof 2")
     expect sheets_sent().count(sheet => sheet == "8|9|2|7") == 1
   })
@@ -1599,7 +1618,7 @@ test "an old spool's booklets are approved, and its first draft has proof 1" {
     expect row_of("young").starts_with("1 1/2 proof 1 ready")
     print_after("approve young 1")
     expect row_of("young") == "1 1/1 complete" and row_of("moore") == "3 3/3 complete"
-    expect Exec.calls.count(call => call[0] == "press") == 4
+    expect sheets_sent().size == 4
   })
 }
 
@@ -1688,11 +1707,6 @@ test "a spool that has never had a draft saves nothing about proofs" {
   })
 }
 
-// The BOOKLET_NAME of each sheet that has been sent to the printer.
-fn names_sent() -> List<Text> {
-  Exec.start_settings.map(start => "{start.settings[0].value}")
-}
-
 test "a booklet that's renamed halfway keeps its sheets, and prints the rest under its new name" {
   with_machine(() => {
     start_on_white()
@@ -1707,7 +1721,7 @@ test "a booklet that's renamed halfway keeps its sheets, and prints the rest und
 
     print_after("load ivory")
     expect sheets_sent().size == 40 and sheets_sent()[20..].all(sheet => sheet == "8|1|2|7")
-    expect names_sent()[20..].all(name => name == "moore")
+    expect values_sent("BOOKLET_NAME")[20..].all(name => name == "moore")
     expect row_of("moore") == "20 40/40 complete"
   })
 }
@@ -2003,7 +2017,6 @@ test "work is still brought forward if it leaves every margin, with the drafts' 
 const second_sheet_gone = "p1 p2 p5 p6 n1 n2 n3 n4 p7 p8 p11 p12"
 
 fn start_long_moore_on_white() {
-  for number in 1..=4 { write_file("n{number}", "new page {number}") }
   start_on_white()
   _ = staff(submit("moore", "14:00", 20, twelve_pages, cover: "white"))
 }
@@ -2022,11 +2035,11 @@ const old_second_sheet = "1: 20 copies of {second_sheet} printed by TIME, from b
 test "the list says which pile it means, if a good one has taken that sheet's place" {
   with_machine(() => {
     start_long_moore_on_white()
-    print_after("status")
+    wait_for_printer()
     (pages, reprints) = each((second_sheet_gone, 20), ("p1 p2 p5 p6 p7 p8 p11 p12", 0))
     print_after("correct moore {pages}")
     entry = "{old_second_sheet}. That's the old sheet 2, not the old sheet 3 that took its place"
-    expect entries() == [entry] and names_sent().size == 60 + reprints
+    expect entries() == [entry] and sheets_sent().size == 60 + reprints
 
     _ = staff("rename moore lee")
     power_loss()
@@ -2042,7 +2055,7 @@ test "it says no more if the sheet in that place is new, or has no good copies y
   with_machine(() => {
     start_long_moore_on_white()
     (printed, change) = each((60, "--page 3 n1"), (5, second_sheet_gone))
-    while names_sent().size < printed { wait(10ms) }
+    while sheets_sent().size < printed { wait(10ms) }
     print_after("pause")
     _ = staff("correct moore {change}")
     print_after("resume")
