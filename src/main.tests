@@ -608,11 +608,18 @@ fn print_long_moore() {
   expect staff("status").contains("6/6     complete")
 }
 
-// Returns the status's list of what to throw away, without its times and reasons.
+// Returns the status's list of what to throw away, with TIME for each of its times.
 fn to_throw_away() -> List<Text> {
-  entries = staff("status").lines().filter(line => line.starts_with("  "))
-  entries.map(line => "{line.trim().cut_text(" printed ").0}")
+  lines = staff("status").lines().filter(line => line.starts_with("  "))
+  lines.map(line => {
+    (start, some(rest)) = line.trim().cut_text("{today} ") else panic("it has no time")
+    "{start}TIME{rest["09:00:00".size..]}"
+  })
 }
+
+// How an entry of that list ends, for those two reasons.
+const from_correction = "printed by TIME, from before a correction"
+const from_cancel = "printed by TIME, which was canceled"
 
 test "each sheet to throw away is listed with its own place, pages and paper" {
   with_machine(() => {
@@ -620,11 +627,15 @@ test "each sheet to throw away is listed with its own place, pages and paper" {
     print_long_moore()
 
     // The places are those of the booklet that was printed, and not of the one that replaces it.
-    _ = staff(each("cancel moore", "correct moore p1 p1 p1 p1 --cover blue"))
+    (command, reason) = each(
+      ("cancel moore", from_cancel),
+      ("correct moore p1 p1 p1 p1 --cover blue", from_correction),
+    )
+    _ = staff(command)
     expect to_throw_away() == [
-      "1: 2 copies of sheet 2 of moore (pages 3, 4, 9, 10 of 12, on white)",
-      "2: 2 copies of sheet 3 of moore (pages 5, 6, 7, 8 of 12, on white)",
-      "3: 2 copies of sheet 1 of moore (pages 1, 2, 11, 12 of 12, on ivory)",
+      "1: 2 copies of sheet 2 of moore (pages 3, 4, 9, 10 of 12, on white) {reason}",
+      "2: 2 copies of sheet 3 of moore (pages 5, 6, 7, 8 of 12, on white) {reason}",
+      "3: 2 copies of sheet 1 of moore (pages 1, 2, 11, 12 of 12, on ivory) {reason}",
     ]
   })
 }
@@ -1218,7 +1229,7 @@ test "correcting one of two identical sheets lists its old pile" {
     print_twins()
     (page, place) = each((3, second_sheet), (5, third_sheet))
     _ = staff("correct moore --page {page} p9")
-    expect to_throw_away() == ["1: 3 copies of {place}"]
+    expect to_throw_away() == ["1: 3 copies of {place} {from_correction}"]
     wait(2m)
     expect sheets_sent()[9..] == ["3|9|3|3", "3|9|3|3", "3|9|3|3"]
     expect refusal("collect moore").contains("moore isn't complete")
@@ -1234,7 +1245,7 @@ test "a sheet that loses a place keeps what its other places need, at the new co
     if each(true, false) {
       expect not staff("correct moore --copies 2").contains("Throw away")
       _ = staff("correct moore --page 3 p9")
-      expect to_throw_away() == ["1: 4 copies of {second_sheet}"]
+      expect to_throw_away() == ["1: 4 copies of {second_sheet} {from_correction}"]
     } else {
       _ = staff("correct moore --page 3 p9 --copies 6")
       expect to_throw_away().is_empty() and good_copies() == "3 0 6"
@@ -1246,7 +1257,8 @@ test "the copies of a corrected sheet go to an identical one that's short of the
   with_machine(() => {
     _ = start_daemon()
     start_twins()
-    (printed, listed, good) = each((4, "1: 1 copy of {second_sheet}", "0 0 3"), (2, "", "0 0 2"))
+    (printed, listed, good) =
+      each((4, "1: 1 copy of {second_sheet} {from_correction}", "0 0 3"), (2, "", "0 0 2"))
     wait(10s * printed - 5s)
     _ = staff("pause")
     wait(1m)
@@ -1266,7 +1278,8 @@ test "a copy that a correction makes surplus as it prints is listed once it's co
     expect staff("correct moore --page {page} p9").contains("printing sheet 3 of moore")
     expect to_throw_away().is_empty()
     wait(10s)
-    expect to_throw_away() == ["1: 1 copy of {third_sheet}"] and good_copies() == good
+    expect to_throw_away() == ["1: 1 copy of {third_sheet} {from_correction}"]
+      and good_copies() == good
   })
 }
 
@@ -1352,7 +1365,8 @@ test "CRÈME is crème, however its accent is typed, and creme isn't" {
     expect before.contains("2/2     complete")
     expect staff("correct moore --cover {each("CRÈME", "cre\u{300}me")}") == before
     _ = staff("correct moore --cover creme")
-    expect to_throw_away() == ["1: 2 copies of sheet 1 of moore (pages 1, 2, 3, 4 of 4, on crème)"]
+    expect to_throw_away()
+      == ["1: 2 copies of sheet 1 of moore (pages 1, 2, 3, 4 of 4, on crème) {from_correction}"]
   })
 }
 
@@ -1386,7 +1400,8 @@ test "an old spool keeps its counts and its list, with an empty page and a paper
     shown = staff(each("show moore", "correct moore --copies 3", "correct moore --cover CRÈME"))
     expect shown.contains("1/3") and shown.contains("Paper: crème\n") and not shown.contains("È")
     expect to_throw_away().size == 2
-    expect to_throw_away()[0] == "1: 1 copy of sheet 1 of moore (pages 1, 2, 3, 4 of 4, on crème)"
+    expect to_throw_away()[0]
+      == "1: 1 copy of sheet 1 of moore (pages 1, 2, 3, 4 of 4, on crème) {from_correction}"
 
     for command in ["discarded 1 2", "resume", "load crème"] { _ = staff(command) }
     wait(1m)
@@ -1476,7 +1491,8 @@ test "a draft gets a new proof number just when its sheets change, and none is u
     start_on_white()
     print_moores_proof()
     print_after("correct moore --page 1 p9")
-    expect to_throw_away() == ["1: 1 copy of sheet 1 of moore (pages 1, 2, 7, 8 of 8, on ivory)"]
+    expect to_throw_away()
+      == ["1: 1 copy of sheet 1 of moore (pages 1, 2, 7, 8 of 8, on ivory) {from_correction}"]
     expect sheets_sent()[2..] == ["8|9|2|7"]
     expect row_of("moore") == "20 2/42 proof 2 may have bad sheets, approve by 13:04"
 
@@ -1513,7 +1529,7 @@ test "a complete booklet that becomes a draft keeps enough for its copies and a 
     print_twins()
     _ = staff("correct moore --page 3 p9 --draft")
     wait(1m)
-    expect to_throw_away() == ["1: 2 copies of {second_sheet}"]
+    expect to_throw_away() == ["1: 2 copies of {second_sheet} {from_correction}"]
     expect sheets_sent()[9..] == ["3|9|3|3"] and good_copies() == "3 1 4"
 
     for command in ["discarded 1", "pause", "approve moore 1"] { _ = staff(command) }
@@ -1876,7 +1892,8 @@ test "a canceled booklet's sheet holds up a rename to its name, as it prints and
     wait(1m)
     expect refusal("rename more moore").contains(rename_advice)
     expect staff("status").contains("which was canceled")
-    expect to_throw_away() == ["1: 1 copy of sheet 2 of moore (pages 3, 4, 5, 6 of 8, on white)"]
+    expect to_throw_away()
+      == ["1: 1 copy of sheet 2 of moore (pages 3, 4, 5, 6 of 8, on white) {from_cancel}"]
 
     for command in ["discarded 1", "rename more moore"] { _ = staff(command) }
     expect row_of("moore").contains("0/4")
@@ -2021,16 +2038,7 @@ fn start_long_moore_on_white() {
   _ = staff(submit("moore", "14:00", 20, twelve_pages, cover: "white"))
 }
 
-// Returns the status's list of what to throw away, with TIME for each of its times.
-fn entries() -> List<Text> {
-  lines = staff("status").lines().filter(line => line.starts_with("  "))
-  lines.map(line => {
-    (start, some(rest)) = line.trim().cut_text("2027-03-01 ") else panic("it has no time")
-    "{start}TIME{rest["09:00:00".size..]}"
-  })
-}
-
-const old_second_sheet = "1: 20 copies of {second_sheet} printed by TIME, from before a correction"
+const old_second_sheet = "1: 20 copies of {second_sheet} {from_correction}"
 
 test "the list says which pile it means, if a good one has taken that sheet's place" {
   with_machine(() => {
@@ -2039,15 +2047,15 @@ test "the list says which pile it means, if a good one has taken that sheet's pl
     (pages, reprints) = each((second_sheet_gone, 20), ("p1 p2 p5 p6 p7 p8 p11 p12", 0))
     print_after("correct moore {pages}")
     entry = "{old_second_sheet}. That's the old sheet 2, not the old sheet 3 that took its place"
-    expect entries() == [entry] and sheets_sent().size == 60 + reprints
+    expect to_throw_away() == [entry] and sheets_sent().size == 60 + reprints
 
     _ = staff("rename moore lee")
     power_loss()
     _ = start_daemon()
-    expect entries() == [entry.replace("moore", "lee")]
+    expect to_throw_away() == [entry.replace("moore", "lee")]
     _ = staff("cancel lee")
-    expect entries()[0] == entry.replace("moore", "lee")
-    expect entries()[1..].all(other => other.ends_with("which was canceled"))
+    expect to_throw_away()[0] == entry.replace("moore", "lee")
+    expect to_throw_away()[1..].all(other => other.ends_with("which was canceled"))
   })
 }
 
@@ -2059,7 +2067,7 @@ test "it says no more if the sheet in that place is new, or has no good copies y
     print_after("pause")
     _ = staff("correct moore {change}")
     print_after("resume")
-    expect entries() == [old_second_sheet.replace("20 copies", "{min(printed, 20)} copies")]
+    expect to_throw_away() == [old_second_sheet.replace("20 copies", "{min(printed, 20)} copies")]
   })
 }
 
@@ -2108,14 +2116,13 @@ test "an old spool that was saved after such a rename keeps its counts and its l
     write_old_spool(state_with_strays)
     _ = start_daemon()
     expect row_of("moore").starts_with("2 1/3 proof 1 may have bad sheets")
-    listed = entries()
+    listed = to_throw_away()
     expect listed.size == 2 and listed[1].starts_with("2: the copy of sheet 1 of moore")
     expect listed[0]
-      == "1: 2 copies of sheet 1 of moore (pages 1, 2, 3, 4 of 4, on ivory) "
-        + "printed by TIME, from before a correction"
+      == "1: 2 copies of sheet 1 of moore (pages 1, 2, 3, 4 of 4, on ivory) {from_correction}"
 
     _ = staff("rename moore lee")
-    expect entries() == listed and row_of("lee").starts_with("2 1/3 proof 1 ready")
+    expect to_throw_away() == listed and row_of("lee").starts_with("2 1/3 proof 1 ready")
   })
 }
 
