@@ -4,67 +4,19 @@ import net
 import tasks
 import unix
 import server/scenarios {
-  CommandResult, HostProcess, becomes_true, kill, main_host, power_loss, read_file, remove_file,
-  run_command, set_disk_fault, start_command, wait, write_file,
+  becomes_true, kill, main_host, power_loss, read_file, remove_file, run_command, set_disk_fault,
+  start_command, wait, write_file,
 }
 import ./layout
+import ./scenes/helpers {
+  from_cancel, from_correction, good_copies, page_file, print_after, print_long_moore, print_moore,
+  print_moores_proof, print_twins, refusal, row_of, second_sheet, serve_command, sheets_sent,
+  sheets_with_papers, slow_estimates, staff, start_daemon, start_moore, start_on_white, start_twins,
+  submit, third_sheet, to_throw_away, tomorrow, twelve_pages, values_sent, wait_for_printer,
+  with_machine,
+}
 
 with scenarios
-
-// The page files p1 to p12, n1 to n4 and "empty", each with its contents.
-const page_files: List<(Text, Text)> = List.filled_by(12, at => ("p{at + 1}", "page {at + 1}"))
-  + List.filled_by(4, at => ("n{at + 1}", "new page {at + 1}"))
-  + [("empty", "")]
-
-// The machine has those files, and its clock starts at 09:00 on 2027-03-01.
-fn with_machine(scene: fn()) {
-  scenarios.run(main, autostart: false, settings: ["BOOKLETS_SOCKET=socket", "TZ=UTC"], () => {
-    for (name, contents) in page_files { write_file(name, contents) }
-    Exec.register("press", Script { steps: [:sleep(10s), :stdout("printed\n")] })
-    scene()
-  })
-}
-
-const serve_command = "serve --spool spool --printer press"
-
-fn start_daemon(options: Str = "") -> HostProcess {
-  process = start_command("{serve_command} {options}")
-  expect becomes_true(10s, () => process.stderr().contains("listening"))
-  process
-}
-
-// Runs a command that has to succeed, and returns what it printed.
-fn staff(arguments: Str) -> Text {
-  ran = run_command(arguments)
-  expect ran.stderr == "" and ran.exit_code == 0
-  ran.stdout
-}
-
-// Runs a command that the daemon has to refuse, and returns why it did.
-fn refusal(arguments: Str) -> Text {
-  ran = run_command(arguments)
-  expect ran.stdout == "" and ran.exit_code == 1
-  ran.stderr
-}
-
-const today = "2027-03-01"
-const tomorrow = "2027-03-02"
-const eight_pages = "p1 p2 p3 p4 p5 p6 p7 p8"
-
-// Returns the command that submits a booklet. The machine's clock starts on the default `day`.
-fn submit(
-  name: Str,
-  time: Str,
-  copies: Int,
-  pages: Str = eight_pages,
-  cover: Str = "Ivory",
-  inside: Str = "white",
-  day: Str = today,
-  is_draft: Bool = false,
-) -> Text {
-  "submit {name} {pages} --service '{day} {time}' --copies {copies} --cover {cover} --inside {inside}"
-    + if is_draft { " --draft" } else { "" }
-}
 
 test "the daemon remembers which paper is loaded, however it's capitalized" {
   with_machine(() => {
@@ -166,44 +118,6 @@ test "a service time is in the local time of whoever gives it" {
   })
 }
 
-fn page_file(number: Int) -> Text { "spool/pages/{layout.digest("page {number}")}" }
-
-// Each page file's name without any "p", by the path that the printer command is given for it.
-const page_labels: Map<Text, Text> = Map.of(
-  page_files,
-  ((name, contents)) => ("./spool/pages/{layout.digest(contents)}", "{name.trim_prefix("p")}"),
-)
-
-// Returns each sheet that has been sent to the printer, as its pages, such as "8|1|2|7".
-fn sheets_sent() -> List<Text> {
-  Exec.calls.filter(call => call[0] == "press").map(call => {
-    call[1..]
-      .map(file => page_labels.get(file) else panic("the printer was given {file}"))
-      .join("|")
-  })
-}
-
-// Returns the value that the printer command was given for this variable, for each of those sheets.
-fn values_sent(variable: Str) -> List<Text> {
-  Exec.start_settings.map(start => {
-    given = start.settings.first_where(setting => setting.name == variable)
-      else panic("the printer wasn't given {variable}")
-    "{given.value}"
-  })
-}
-
-// Returns each sheet with the paper that the printer was told to expect, as in "ivory 8|1|2|7".
-fn sheets_with_papers() -> List<Text> {
-  (papers, sheets) = (values_sent("BOOKLET_PAPER"), sheets_sent())
-  List.filled_by(sheets.size, at => "{papers[at]} {sheets[at]}")
-}
-
-// Submits two copies of a booklet of eight pages, and starts its inside sheets.
-fn start_moore() {
-  _ = staff(submit("moore", "11:00", 2))
-  _ = staff("load white")
-}
-
 test "a booklet is printed a sheet at a time, on the right papers" {
   with_machine(() => {
     _ = start_daemon()
@@ -287,14 +201,6 @@ test "a pause, or a signal to stop, lets the current sheet finish" {
     _ = start_daemon()
     expect staff("status").contains("2/4") and sheets_sent().size == 2
   })
-}
-
-fn print_moore() {
-  start_moore()
-  wait(1m)
-  _ = staff("load ivory")
-  wait(1m)
-  expect staff("status").contains("4/4     complete")
 }
 
 test "a sheet that's damaged after it was confirmed is printed again" {
@@ -594,32 +500,6 @@ test "a sheet may take as long as --timeout says, which is 2 minutes by default"
     expect status.contains("1/4") and status.contains("the printer command took too long")
   })
 }
-
-const twelve_pages = "{eight_pages} p9 p10 p11 p12"
-
-// Prints two copies of a booklet of three sheets.
-fn print_long_moore() {
-  _ = staff(submit("moore", "11:00", 2, twelve_pages))
-  for paper in ["white", "ivory"] {
-    _ = staff("load {paper}")
-    wait(1m)
-  }
-
-  expect staff("status").contains("6/6     complete")
-}
-
-// Returns the status's list of what to throw away, with TIME for each of its times.
-fn to_throw_away() -> List<Text> {
-  lines = staff("status").lines().filter(line => line.starts_with("  "))
-  lines.map(line => {
-    (start, some(rest)) = line.trim().cut_text("{today} ") else panic("it has no time")
-    "{start}TIME{rest["09:00:00".size..]}"
-  })
-}
-
-// How an entry of that list ends, for those two reasons.
-const from_correction = "printed by TIME, from before a correction"
-const from_cancel = "printed by TIME, which was canceled"
 
 test "each sheet to throw away is listed with its own place, pages and paper" {
   with_machine(() => {
@@ -1202,27 +1082,6 @@ test "however a sheet comes to be unconfirmed, the time that staff are given for
   })
 }
 
-// Starts three copies of a booklet that's all on white, and whose sheets 2 and 3 are alike.
-fn start_twins() {
-  _ = staff(submit("moore", "11:00", 3, "p1 p2 {"p3 ".repeat(8)}p11 p12", cover: "white"))
-  _ = staff("load white")
-}
-
-fn print_twins() {
-  start_twins()
-  wait(2m)
-  expect staff("status").contains("9/9     complete")
-}
-
-// Returns the Good column of `show`, from the cover inward.
-fn good_copies() -> Text {
-  rows = staff("show moore").lines().filter(line => line.contains("  white  "))
-  rows.map(row => "{row.words().list()[6]}").join(" ")
-}
-
-const second_sheet = "sheet 2 of moore (pages 3, 4, 9, 10 of 12, on white)"
-const third_sheet = "sheet 3 of moore (pages 5, 6, 7, 8 of 12, on white)"
-
 test "correcting one of two identical sheets lists its old pile" {
   with_machine(() => {
     _ = start_daemon()
@@ -1434,40 +1293,6 @@ test "callers that say nothing are dropped after 30 seconds, so they can't lock 
     expect 30s <= Clock.now() - connected_at <= 31s
     silent.clear()  // Until now, none of them has hung up.
   })
-}
-
-const slow_estimates = "--sheet-time 60s --change-time 180s --folding-time 0s"
-
-// The estimates allow a minute for a sheet, which really takes a tenth of a second. So it's still
-// 09:00 once the printing is done.
-fn start_on_white() {
-  Exec.register("press", Script { steps: [:sleep(100ms), :stdout("printed\n")] })
-  _ = start_daemon(slow_estimates)
-  _ = staff("load white")
-}
-
-// Lets the printer do all that it can.
-fn wait_for_printer() {
-  while staff("status").starts_with("Printer: printing") { wait(500ms) }
-}
-
-// Runs a command, and waits for whatever it lets the printer do.
-fn print_after(command: Str) {
-  _ = staff(command)
-  wait_for_printer()
-}
-
-// Returns a booklet's Copies, Sheets and State, with single spaces and without today's date.
-fn row_of(name: Str) -> Text {
-  status = staff("status").replace("2027-03-01 ", "")
-  row = status.lines().first_where(line => line.starts_with("{name} "))
-    else panic("it isn't listed")
-  row.words().list()[2..].join(" ")
-}
-
-fn print_moores_proof() {
-  print_after(submit("moore", "14:00", 20, is_draft: true))
-  print_after("load ivory")
 }
 
 test "just a proof is printed for a draft" {
