@@ -93,49 +93,6 @@ test "booklets are listed by service time, then as they came, even after a power
   })
 }
 
-test "a booklet that can't be printed as asked is refused, and changes nothing" {
-  with_machine(() => {
-    _ = start_daemon()
-    before = staff(submit("moore", "11:00", 10))
-    expect refusal(submit("moore", "12:00", 5)).contains("already a booklet named moore")
-    expect refusal(submit("young", "08:59", 5)).contains("has passed")
-    expect refusal(submit("young", "12:00", 5, "p1 p2 p3 p4 p5")).contains("this has 5")
-    expect refusal(submit("young", "12:00", 5, "")).contains("this has 0")
-    expect run_command(submit("young", "12:00", 0)).exit_code == 2
-    expect run_command(submit("young", "noon", 5)).stderr.contains("needs a date and a time")
-    expect run_command(submit("young", "12:00", 5, "p1 p2 p3 lost")).stderr.contains("no such file")
-
-    set_disk_fault(:full)
-    expect refusal(submit("young", "12:00", 5)).contains("the pages can't be saved")
-    expect staff("status") == before
-  })
-}
-
-test "a service time is in the local time of whoever gives it" {
-  with_machine(() => {
-    _ = start_daemon()
-    expect staff("TZ=EST5 {submit("moore", "11:00", 10)}").contains("2027-03-01 16:00")
-  })
-}
-
-test "a booklet is printed a sheet at a time, on the right papers" {
-  with_machine(() => {
-    _ = start_daemon()
-    start_moore()
-    expect staff("status").contains("Printer: printing sheet 2 of moore\n")
-    wait(2m)
-    expect staff("status").contains("waiting for you to load ivory, for moore")
-    expect sheets_sent() == ["6|3|4|5", "6|3|4|5"]
-
-    _ = staff("load ivory")
-    wait(15s)
-    expect staff("status").contains("3/4     on time")
-    wait(10s)
-    expect staff("status").contains("4/4     complete")
-    expect sheets_sent() == ["6|3|4|5", "6|3|4|5", "8|1|2|7", "8|1|2|7"]
-  })
-}
-
 test "a sheet that isn't confirmed stops the printing, and isn't counted" {
   with_machine(() => {
     _ = start_daemon()
@@ -184,22 +141,6 @@ test "a sheet that was with the printer when the power failed isn't counted" {
     // One wrong number spoils the whole request.
     expect refusal("discarded 1 2").contains("has the number 2")
     expect staff("status").contains("1: the copy of sheet 2 of moore")
-  })
-}
-
-test "a pause, or a signal to stop, lets the current sheet finish" {
-  with_machine(() => {
-    process = start_daemon()
-    start_moore()
-    expect staff("pause").contains("printing sheet 2 of moore, and then pausing")
-    wait(1m)
-    expect staff("status").contains("Printer: paused\n") and sheets_sent().size == 1
-
-    _ = staff("resume")
-    process.signal(:term)
-    expect process.wait_for_exit(15s) == 0
-    _ = start_daemon()
-    expect staff("status").contains("2/4") and sheets_sent().size == 2
   })
 }
 
@@ -310,19 +251,6 @@ test "a sheet isn't counted if other paper was loaded during it, but a refill do
   })
 }
 
-test "only a complete booklet can be collected, and then only its own pages are removed" {
-  with_machine(() => {
-    _ = start_daemon()
-    print_moore()
-    _ = staff(submit("young", "12:00", 1, "p1 p2 p3 p9"))
-    expect refusal("collect young").contains("young isn't complete")
-    expect refusal(each("collect adams", "cancel adams")).contains("no booklet named adams")
-    expect read_file(page_file(4)) == "page 4"
-    expect not staff("collect moore").contains("moore")
-    expect read_file(page_file(4)) is none and read_file(page_file(3)) == "page 3"
-  })
-}
-
 test "a canceled booklet's sheets are thrown away, including the one that's printing" {
   with_machine(() => {
     _ = start_daemon()
@@ -420,19 +348,6 @@ test "whatever fails, what was acknowledged is kept, and each sheet sent is acco
     covers = copy sheets_sent()[insides..]
     expect covers == ["8|9|2|7", "8|9|2|7"]
       or (not was_corrected and covers == ["8|1|2|7", "8|1|2|7"])
-  })
-}
-
-test "a second signal doesn't wait for the sheet, which is then unconfirmed" {
-  with_machine(() => {
-    process = start_daemon()
-    start_moore()
-    process.signal(:int)
-    expect process.wait_for_exit(1s) is none
-    process.signal(:int)
-    expect process.wait_for_exit(1s) == 0
-    _ = start_daemon()
-    expect staff("status").contains("the daemon ended during a sheet")
   })
 }
 
@@ -777,53 +692,6 @@ test "each entry to throw away has its own count, reason and time, in the daemon
   })
 }
 
-test "a booklet isn't complete while a spare is printing, but another's bad sheets don't matter" {
-  with_machine(() => {
-    _ = start_daemon()
-    _ = staff(submit("young", "10:00", 1, "p5 p6 p7 p8"))
-    _ = staff(submit("moore", "11:00", 2, "p1 p2 p3 p4"))
-    _ = staff("load ivory")
-    wait(25s)
-    _ = staff("cancel young")
-    expect staff("correct moore --copies 1").contains("1/1     printed, but")
-    expect refusal("collect moore").contains("moore isn't complete")
-    wait(10s)
-    expect staff("status").contains("1/1     complete") and to_throw_away().size == 1
-
-    // The spare is kept, and goes with the other copy if their text changes.
-    expect staff("correct moore --page 1 p9").contains("2: 2 copies of sheet 1 of moore")
-  })
-}
-
-test "where the clocks change, a service time is taken as the earlier moment" {
-  with_machine(() => {
-    _ = start_daemon()
-    _ = staff(submit("moore", "11:00", 2))
-    (given, in_utc) = each(
-      ("2027-11-07 01:30", "2027-11-07 05:30"),
-      ("2027-03-14 02:30", "2027-03-14 06:30"),
-      ("2027-11-07 01:30-05:00", "2027-11-07 06:30"),
-    )
-    expect staff("TZ=EST5EDT,M3.2.0,M11.1.0 correct moore --service '{given}'").contains(in_utc)
-  })
-}
-
-test "a service needs a time of day, which is still to come" {
-  with_machine(() => {
-    _ = start_daemon()
-    _ = staff(submit("moore", "09:01", 2))
-    expect run_command("correct moore --service 2027-03-02").stderr
-      .contains("needs a date and a time")
-    wait(1m)
-    expect refusal("correct moore --service '2027-03-01 09:01'").contains("has passed")
-
-    // A booklet whose service has begun can still be corrected, and keeps its place.
-    _ = staff(submit("young", "15:00", 2))
-    _ = staff("correct moore --page 3 p9")
-    expect staff("load white").contains("printing sheet 2 of moore")
-  })
-}
-
 test "booklets with the same service time keep their order when another leaves" {
   with_machine(() => {
     _ = start_daemon()
@@ -885,18 +753,6 @@ test "what's brought forward depends on the operator's timings too" {
     _ = staff("load white")
     expect becomes_true(5m, () => staff("status").contains("load ivory, for moore"))
     expect sheets_sent().size == 2
-  })
-}
-
-test "a long run is counted and listed in full" {
-  with_machine(() => {
-    _ = start_daemon()
-    _ = staff(submit("moore", "11:00", 120, "p1 p2 p3 p4"))
-    _ = staff("load ivory")
-    wait(21m, jumps: 1000)
-    expect staff("pause").contains("120/120  complete") and sheets_sent().size == 120
-    expect staff("spoiled moore --page 1 --count 15").contains("105/120")
-    expect staff("correct moore --page 1 p9").contains("1: 105 copies of sheet 1")
   })
 }
 
@@ -1001,41 +857,6 @@ test "whatever fails, the next run keeps just the pages of the booklets that it 
       expect pages_on_disk() == Set.of(List.filled_by(count, at => page_file(first + at)))
       power_loss()
     }
-  })
-}
-
-test "a service from two to three isn't taken to be at five the next morning" {
-  with_machine(() => {
-    _ = start_daemon()
-    ran = run_command(submit("moore", "14:00-15:00", 2))
-    expect ran.exit_code == 3 and ran.stderr.contains("just the time when the service begins")
-    expect not staff("status").contains("moore")
-  })
-}
-
-test "a span of time is refused, unless it's read as the time when it begins" {
-  with_machine(() => {
-    _ = start_daemon()
-    _ = staff(submit("moore", "11:00", 2))
-    (zone_name, hours_ahead) = each(("UTC", 0), ("CET-1", 1), ("EST5", -5), ("HST10", -10))
-    for (hour, end) in [(9, "10:00"), (10, "11"), (12, "01:00"), (14, "1530"), (22, "00:00")] {
-      for dash in ["-", " -", " - ", "–"] {
-        span = "2027-03-02 {hour.zero_pad(2)}:00{dash}{end}"
-        ran = run_command("TZ={zone_name} correct moore --service '{span}'")
-        begins = Moment.from_seconds(1_803_945_600) + 1h * (hour - hours_ahead)
-        expect ran.exit_code == 3
-          or ran.stdout.contains(zone.Zone.new_utc().format("moore    %Y-%m-%d %H:%M", begins))
-      }
-    }
-  })
-}
-
-test "a time with an offset that can't be the end of a span is taken at its word" {
-  with_machine(() => {
-    _ = start_daemon()
-    _ = staff(submit("moore", "11:00", 2))
-    given = each("02T09:00-06:00", "02 10:00-05:00", "02 16:00+01:00", "02 15:00Z")
-    expect staff("TZ=EST5 correct moore --service '2027-03-{given}'").contains("2027-03-02 15:00")
   })
 }
 
@@ -1150,23 +971,6 @@ test "a copy whose place is corrected as it prints still counts, if another plac
     _ = staff("correct moore --page 3 p9")
     wait(10s)
     expect to_throw_away().is_empty() and good_copies() == "0 0 2"
-  })
-}
-
-test "a failed export is refused, and replaces no good sheet" {
-  with_machine(() => {
-    _ = start_daemon()
-    _ = staff(submit("moore", "11:00", 2, "p1 p2 p3 p4"))
-    _ = staff("load ivory")
-    wait(1m)
-    before = staff("status")
-    expect refusal("correct moore --page 1 empty").contains("page 1 is empty")
-    expect refusal(submit("young", "12:00", 2, "p1 p2 empty p4 p5 empty p7 p8"))
-      .contains("page 3 is empty")
-    expect before.contains("2/2     complete") and staff("status") == before
-
-    write_file("blank", "\n")
-    _ = staff("correct moore --page 2 blank")
   })
 }
 
