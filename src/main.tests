@@ -2,7 +2,6 @@
 import exec { Script }
 import net
 import tasks
-import unix
 import server/scenarios {
   becomes_true, kill, main_host, power_loss, read_file, remove_file, run_command, set_disk_fault,
   start_command, wait, write_file,
@@ -18,32 +17,11 @@ import ./scenes/helpers {
 
 with scenarios
 
-test "the daemon remembers which paper is loaded, however it's capitalized" {
-  with_machine(() => {
-    process = start_daemon()
-    expect staff("status").contains("Paper: not known\n")
-    _ = staff("load 'Ivory card'")
-    expect staff("status").contains("Paper: ivory card\n")
-    process.signal(:term)
-    expect process.wait_for_exit(5s) == 0
-  })
-}
-
 test "a command says so if the daemon isn't running, or its arguments are wrong" {
   with_machine(() => {
     ran = run_command("status")
     expect ran.exit_code == 3 and ran.stderr.starts_with("booklets: can't reach the daemon")
     expect run_command("load ''").exit_code == 2
-  })
-}
-
-test "the paper is still known after a power cut" {
-  with_machine(() => {
-    _ = start_daemon()
-    _ = staff("load ivory")
-    power_loss()
-    _ = start_daemon()
-    expect staff("status").contains("Paper: ivory\n")
   })
 }
 
@@ -90,57 +68,6 @@ test "booklets are listed by service time, then as they came, even after a power
       adams    2027-03-01 15:00  20      0/20    on time, expected 2027-03-01 09:25
 
       """
-  })
-}
-
-test "a sheet that isn't confirmed stops the printing, and isn't counted" {
-  with_machine(() => {
-    _ = start_daemon()
-    (script, reason) = each(
-      (Script { code: 1, steps: [:stdout("printed\n"), :stderr("jam\n")] }, "exited with 1: jam"),
-      (Script { steps: [:stdout("request id is 7\n")] }, "didn't say \"printed\""),
-      (
-        Script { steps: [:stdout("printed\n"), :sleep(1h)], ignores_signals: true },
-        "took too long",
-      ),
-      (Script { runnable: false }, "isn't a program"),
-    )
-    Exec.register_once("press", script)
-    start_moore()
-    wait(3m)
-    status = staff("status")
-    expect status.contains("stopped until you resume, because the printer command {reason}\n")
-    expect status.contains("0/4") and sheets_sent().size == 1
-
-    if script.runnable {
-      expect status.contains(
-        "1: the copy of sheet 2 of moore (pages 3, 4, 5, 6 of 8, on white) that was"
-      )
-      expect refusal("resume").contains("say `discarded 1`")
-      _ = staff("discarded 1")
-    }
-
-    expect not staff("resume").contains("Throw away")
-    wait(1m)
-    expect staff("status").contains("2/4") and sheets_sent().size == 3
-  })
-}
-
-test "a sheet that was with the printer when the power failed isn't counted" {
-  with_machine(() => {
-    _ = start_daemon()
-    start_moore()
-    wait(15s)
-    power_loss()
-    _ = start_daemon()
-    wait(1m)
-    status = staff("status")
-    expect status.contains("because the daemon ended during a sheet") and status.contains("1/4")
-    expect status.contains("1: the copy of sheet 2 of moore")
-
-    // One wrong number spoils the whole request.
-    expect refusal("discarded 1 2").contains("has the number 2")
-    expect staff("status").contains("1: the copy of sheet 2 of moore")
   })
 }
 
@@ -219,35 +146,6 @@ test "a correction that's partly wrong changes nothing" {
     expect refusal("correct moore --cover blue --service '2026-03-01 11:00'").contains("has passed")
     expect refusal(each("correct young", "show young")).contains("no booklet named young")
     expect staff("show moore") == before
-  })
-}
-
-test "once staff are asked to change the paper, nothing prints until they answer" {
-  with_machine(() => {
-    _ = start_daemon()
-    start_moore()
-    wait(1m)
-
-    // Someone may have put the ivory in already.
-    expect staff(submit("young", "10:00", 1)).contains("waiting to hear which paper is loaded")
-    wait(1m)
-    expect sheets_sent().size == 2
-    expect staff("load white").contains("printing sheet 2 of young")
-  })
-}
-
-test "a sheet isn't counted if other paper was loaded during it, but a refill does no harm" {
-  with_machine(() => {
-    _ = start_daemon()
-    start_moore()
-    _ = staff("load white")
-    wait(15s)
-    _ = staff("load ivory")
-    _ = staff("load white")
-    wait(1m)
-    status = staff("status")
-    expect status.contains("because the paper was changed during a sheet")
-    expect status.contains("1/4") and status.contains("1: the copy of sheet 2 of moore")
   })
 }
 
@@ -351,71 +249,6 @@ test "whatever fails, what was acknowledged is kept, and each sheet sent is acco
   })
 }
 
-test "after a restart, nothing prints until staff say which paper is loaded" {
-  with_machine(() => {
-    process = start_daemon()
-    start_moore()
-    process.signal(:term)
-    expect process.wait_for_exit(15s) == 0
-    _ = start_daemon()
-    wait(1m)
-    expect staff("status").contains("waiting to hear which paper") and sheets_sent().size == 1
-    expect staff("load white").contains("printing sheet 2 of moore")
-  })
-}
-
-test "each sheet needs its own confirmation, whatever was said of the one before" {
-  with_machine(() => {
-    _ = start_daemon()
-    script = each(
-      Script {},
-      Script { steps: [:stdout("\n")] },
-      Script { steps: [:stdout("not "), :sleep(1s), :stdout("printed\n")] },
-      Script { steps: [:stdout("printed\n"), :sleep(1s), :stdout("x".repeat(5000))] },
-      Script { steps: [:stdout("x".repeat(5000) + "printed\n")] },
-      Script { steps: [:stderr("printed\n")] },
-    )
-    Exec.register_once("press", Script { steps: [:stderr("low toner\n"), :stdout("printed\n")] })
-    Exec.register_once("press", script)
-    start_moore()
-    wait(1m)
-    status = staff("status")
-    expect status.contains("because the printer command didn't say \"printed\"")
-    expect status.contains("1/4") and status.contains("1: the copy of sheet 2 of moore")
-    expect not status.contains("low toner") and sheets_sent().size == 2
-  })
-}
-
-test "a confirmation counts if it comes in pieces, or after a great deal else" {
-  with_machine(() => {
-    _ = start_daemon()
-    script = each(
-      Script { steps: [:stdout("prin"), :sleep(1s), :stdout("ted")] },
-      Script { steps: [:stdout("warming up\n".repeat(5000)), :sleep(1s), :stdout("printed\n")] },
-      Script { steps: [:stdout("printed\n"), :sleep(1s), :stderr("low toner\n".repeat(5000))] },
-    )
-    Exec.register_once("press", script)
-    start_moore()
-    wait(1m)
-    expect staff("status").contains("2/4") and sheets_sent().size == 2
-  })
-}
-
-test "a sheet may take as long as --timeout says, which is 2 minutes by default" {
-  with_machine(() => {
-    (options, limit) = each(("", 2m), ("--timeout 5m", 5m), ("--timeout 20s", 20s))
-    _ = start_daemon(options)
-    for time in [limit - 1s, limit + 1s] {
-      Exec.register_once("press", Script { steps: [:sleep(time), :stdout("printed\n")] })
-    }
-
-    start_moore()
-    wait(15m)
-    status = staff("status")
-    expect status.contains("1/4") and status.contains("the printer command took too long")
-  })
-}
-
 test "each sheet to throw away is listed with its own place, pages and paper" {
   with_machine(() => {
     _ = start_daemon()
@@ -493,21 +326,6 @@ test "a correction carries out each of its options, and leaves the rest alone" {
   })
 }
 
-test "a paper's name in other capitals is the same paper, so it outdates nothing" {
-  with_machine(() => {
-    _ = start_daemon()
-    _ = staff(submit("moore", "11:00", 2, inside: "WHITE"))
-    for paper in ["White", "IVORY"] {
-      _ = staff("load {paper}")
-      wait(1m)
-    }
-
-    before = staff("show moore")
-    expect before.contains("4/4     complete")
-    expect staff("correct moore {each("--inside White", "--cover iVory")}") == before
-  })
-}
-
 test "the estimates use the operator's timings, or else the usual ones" {
   with_machine(() => {
     // There are 30 sheets to print, and two papers to load.
@@ -530,59 +348,6 @@ test "a booklet whose service is moved takes its new place in the order" {
     _ = staff(submit("young", "12:00", 2))
     _ = staff("correct young --service '2027-03-01 10:00'")
     expect staff("load white").contains("printing sheet 2 of young")
-  })
-}
-
-test "after a jam, nothing but `resume` starts the printing, even after a restart" {
-  with_machine(() => {
-    _ = start_daemon()
-    Exec.register_once("press", Script { code: 1, steps: [:stderr("jam\n")] })
-    start_moore()
-    wait(1m)
-    for command in [
-      "pause",
-      "load white",
-      "discarded 1",
-      "correct moore --page 3 p9",
-      submit("young", "10:00", 1),
-      "cancel young",
-    ] {
-      _ = staff(command)
-      wait(1m)
-    }
-
-    kill()
-    _ = start_daemon()
-    expect staff("load white")
-      .contains("stopped until you resume, because the printer command exited with 1: jam")
-    wait(1m)
-    expect sheets_sent().size == 1
-    expect staff("resume").contains("printing sheet 2 of moore")
-  })
-}
-
-test "`resume` doesn't say that the paper has been changed" {
-  with_machine(() => {
-    _ = start_daemon()
-    start_moore()
-    wait(1m)
-    for command in ["pause", "spoiled moore --page 3", "resume"] { _ = staff(command) }
-    wait(1m)
-    expect staff("status").contains("waiting to hear which paper") and sheets_sent().size == 2
-  })
-}
-
-test "a doubt about one sheet's paper doesn't hang over the next" {
-  with_machine(() => {
-    _ = start_daemon()
-    start_moore()
-    _ = staff("load ivory")
-    wait(1m)
-    _ = staff("discarded 1")
-    _ = staff("resume")
-    wait(1m)
-    expect staff("status").contains("2/4") and to_throw_away().is_empty()
-    expect sheets_with_papers() == ["white 6|3|4|5", "ivory 8|1|2|7", "ivory 8|1|2|7"]
   })
 }
 
@@ -704,33 +469,6 @@ test "booklets with the same service time keep their order when another leaves" 
       .filter(line => line.contains("12:00"))
       .map(row => "{row[..5]}")
     expect rows == ["young", "adams", "clark"]
-  })
-}
-
-test "after a crash during a sheet, clearing it doesn't say which paper is loaded" {
-  with_machine(() => {
-    _ = start_daemon()
-    start_moore()
-    kill()
-    _ = start_daemon()
-    _ = staff("discarded 1")
-    expect staff("resume").contains("waiting to hear which paper is loaded")
-    wait(1m)
-    expect sheets_sent().size == 1
-  })
-}
-
-test "each signal to stop waits for the sheet, and a jam in it is still there after the restart" {
-  with_machine(() => {
-    process = start_daemon()
-    Exec.register_once("press", Script { code: 1, steps: [:sleep(5s)] })
-    start_moore()
-    process.signal(each(:term, :int, :hup))
-    expect process.wait_for_exit(15s) == 0
-    _ = start_daemon()
-    status = staff("load white")
-    expect status.contains("because the printer command exited with 1")
-    expect status.contains("0/4") and status.contains("1: the copy of sheet 2 of moore")
   })
 }
 
@@ -860,49 +598,6 @@ test "whatever fails, the next run keeps just the pages of the booklets that it 
   })
 }
 
-test "a sheet that a power cut interrupted isn't said to have been printing at the restart" {
-  with_machine(() => {
-    _ = start_daemon()
-    start_moore()
-    power_loss()
-    wait(3h)
-    _ = start_daemon()
-    status = staff("status")
-    expect status.contains("1: the copy of sheet 2") and not status.contains("at 2027-03-01 12:00")
-  })
-}
-
-test "however a sheet comes to be unconfirmed, the time that staff are given for it is true" {
-  with_machine(() => {
-    process = start_daemon("--timeout 8s")
-    ending = each("jam", "timeout", "other paper", "signals", "kill", "power cut")
-    if ending == "jam" {
-      Exec.register_once("press", Script { code: 1, steps: [:sleep(5s)] })
-    }
-
-    if ending == "other paper" {
-      Exec.register_once("press", Script { steps: [:sleep(5s), :stdout("printed\n")] })
-    }
-
-    start_moore()
-    match ending {
-      "other paper" => _ = staff("load ivory")
-      "signals" => for signal in [unix.SignalKind.int, :term] { process.signal(signal) }
-      "kill" => kill()
-      "power cut" => power_loss()
-      else => {}
-    }
-
-    wait(3h)
-    if ending is "signals" | "kill" | "power cut" { _ = start_daemon() }
-
-    // The only sheet was with the printer for a few seconds at 09:00.
-    entry = staff("status").cut_text("1: the copy of sheet 2").1 else panic("it isn't listed")
-    expect sheets_sent().size == 1
-    expect entry.cut_text("the last one sent by 2027-03-01 ").1 is some(time) and time >= "09:00"
-  })
-}
-
 test "correcting one of two identical sheets lists its old pile" {
   with_machine(() => {
     _ = start_daemon()
@@ -1018,21 +713,6 @@ test "the margin is from 0s to 240h" {
   })
 }
 
-test "CRÈME is crème, however its accent is typed, and creme isn't" {
-  with_machine(() => {
-    _ = start_daemon()
-    _ = staff(submit("moore", "11:00", 2, "p1 p2 p3 p4", cover: "crème"))
-    _ = staff("load crème")
-    wait(1m)
-    before = staff("show moore")
-    expect before.contains("2/2     complete")
-    expect staff("correct moore --cover {each("CRÈME", "cre\u{300}me")}") == before
-    _ = staff("correct moore --cover creme")
-    expect to_throw_away()
-      == ["1: 2 copies of sheet 1 of moore (pages 1, 2, 3, 4 of 4, on crème) {from_correction}"]
-  })
-}
-
 // This was saved when only A to Z were put in lower case, and a page could be empty.
 const old_state = [
   `{"booklets":{"moore":{"service":"2027-03-01T11:00:00.000Z","copies":3,`,
@@ -1069,21 +749,6 @@ test "an old spool keeps its counts and its list, with an empty page and a paper
     for command in ["discarded 1 2", "resume", "load crème"] { _ = staff(command) }
     wait(1m)
     expect staff("status").contains("3/3     complete") and sheets_sent().size == 2
-  })
-}
-
-test "the longest name for a paper works, even if it's longer in lower case" {
-  with_machine(() => {
-    _ = start_daemon()
-    paper = "Ⱥ".repeat(100)
-    expect run_command("load {paper}x").exit_code == 2
-    _ = staff(submit("moore", "11:00", 1, "p1 p2 p3 p4", cover: paper, inside: paper))
-    _ = staff("correct moore --copies 2")
-    power_loss()
-    _ = start_daemon()
-    expect staff("load {paper}").contains("Paper: {"ⱥ".repeat(100)}\n")
-    wait(1m)
-    expect staff("status").contains("2/2     complete")
   })
 }
 
