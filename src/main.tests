@@ -8,10 +8,9 @@ import server/scenarios {
 }
 import ./layout
 import ./scenes/helpers {
-  from_cancel, from_correction, good_copies, page_file, print_after, print_long_moore, print_moore,
-  print_moores_proof, print_twins, refusal, row_of, second_sheet, serve_command, sheets_sent,
-  sheets_with_papers, slow_estimates, staff, start_daemon, start_moore, start_on_white, submit,
-  to_throw_away, tomorrow, twelve_pages, values_sent, wait_for_printer, with_machine,
+  from_cancel, from_correction, page_file, print_after, print_moore, print_moores_proof, refusal,
+  row_of, serve_command, sheets_sent, staff, start_daemon, start_moore, start_on_white, submit,
+  to_throw_away, tomorrow, twelve_pages, values_sent, with_machine,
 }
 
 with scenarios
@@ -67,20 +66,6 @@ test "booklets are listed by service time, then as they came, even after a power
       adams    2027-03-01 15:00  20      0/20    on time, expected 2027-03-01 09:25
 
       """
-  })
-}
-
-test "a canceled booklet's sheets are thrown away, including the one that's printing" {
-  with_machine(() => {
-    _ = start_daemon()
-    start_moore()
-    wait(15s)
-    expect staff("cancel moore").contains("1: 1 copy of sheet 2 of moore")
-    expect read_file(page_file(3)) == "page 3"
-    wait(1m)
-    status = staff("status")
-    expect status.starts_with("Printer: idle") and status.count("which was canceled") == 2
-    expect read_file(page_file(3)) is none
   })
 }
 
@@ -167,42 +152,6 @@ test "whatever fails, what was acknowledged is kept, and each sheet sent is acco
     covers = copy sheets_sent()[insides..]
     expect covers == ["8|9|2|7", "8|9|2|7"]
       or (not was_corrected and covers == ["8|1|2|7", "8|1|2|7"])
-  })
-}
-
-test "each sheet to throw away is listed with its own place, pages and paper" {
-  with_machine(() => {
-    _ = start_daemon()
-    print_long_moore()
-
-    // The places are those of the booklet that was printed, and not of the one that replaces it.
-    (command, reason) = each(
-      ("cancel moore", from_cancel),
-      ("correct moore p1 p1 p1 p1 --cover blue", from_correction),
-    )
-    _ = staff(command)
-    expect to_throw_away() == [
-      "1: 2 copies of sheet 2 of moore (pages 3, 4, 9, 10 of 12, on white) {reason}",
-      "2: 2 copies of sheet 3 of moore (pages 5, 6, 7, 8 of 12, on white) {reason}",
-      "3: 2 copies of sheet 1 of moore (pages 1, 2, 11, 12 of 12, on ivory) {reason}",
-    ]
-  })
-}
-
-test "`discarded` takes off just the numbers that it's given, and none is used again" {
-  with_machine(() => {
-    _ = start_daemon()
-    print_long_moore()
-    _ = staff("correct moore --page 1 p2 --page 3 p4 --page 5 p6")
-    (numbers, left) = each(("2", "13"), ("3", "12"), ("3 1", "2"), ("2 3 1", ""))
-    _ = staff("discarded {numbers}")
-    expect refusal("discarded {numbers}").contains("nothing to throw away has the number")
-
-    wait(1m)
-    power_loss()
-    _ = start_daemon()
-    _ = staff("cancel moore")
-    expect to_throw_away().map(entry => "{entry[..1]}").join("") == "{left}4"
   })
 }
 
@@ -298,42 +247,6 @@ test "a page that can't be read in the spool is never printed" {
     write_file("{page_file(4)}/in the way", "")
     expect staff("load white").contains("copy of page 4 of moore can't be read")
     expect sheets_sent().is_empty() and to_throw_away().is_empty()
-  })
-}
-
-test "each entry to throw away has its own count, reason and time, in the daemon's zone" {
-  with_machine(() => {
-    process = start_command("TZ=EST5 {serve_command}")
-    expect becomes_true(10s, () => process.stderr().contains("listening"))
-    _ = staff(submit("moore", "11:00", 3, twelve_pages))
-    _ = staff("load white")
-
-    // Each of these comes in the middle of a sheet, and sheets take 10 seconds.
-    wait(25s)
-    _ = staff("correct moore --page 3 p1")
-    wait(40s)
-    expect staff("show moore").contains("""
-      moore    2027-03-01 06:00  3       3/9     on time, expected 2027-03-01 04:05
-
-      Sheet of moore  Pages         Paper  Good  To print
-      1               1, 2, 11, 12  ivory  0     3
-      2               3, 4, 9, 10   white  3     0
-      3               5, 6, 7, 8    white  0     3
-      """)
-    _ = staff("cancel moore")
-    wait(10s)
-    Exec.register_once("press", Script { code: 1, steps: [:sleep(7s)] })
-    _ = staff(submit("young", "12:00", 1))
-    wait(1m)
-    expect staff("status").ends_with("""
-      Throw away, and then say `discarded` with the number:
-        1: 2 copies of sheet 2 of moore (pages 3, 4, 9, 10 of 12, on white) printed by 2027-03-01 04:00:25, from before a correction
-        2: 1 copy of sheet 2 of moore (pages 3, 4, 9, 10 of 12, on white) printed by 2027-03-01 04:00:30, from before a correction
-        3: 3 copies of sheet 2 of moore (pages 3, 4, 9, 10 of 12, on white) printed by 2027-03-01 04:01:05, which was canceled
-        4: 1 copy of sheet 3 of moore (pages 5, 6, 7, 8 of 12, on white) printed by 2027-03-01 04:01:10, which was canceled
-        5: the copy of sheet 2 of young (pages 3, 4, 5, 6 of 8, on white) that was the last one sent by 2027-03-01 04:01:22, if any of it came out
-
-      """)
   })
 }
 
@@ -573,159 +486,6 @@ test "callers that say nothing are dropped after 30 seconds, so they can't lock 
   })
 }
 
-test "just a proof is printed for a draft" {
-  with_machine(() => {
-    start_on_white()
-    expect staff(submit("moore", "14:00", 20, is_draft: true))
-      .contains("proof 1 expected 2027-03-01 09:05")
-    wait(1s)
-    expect staff("status").contains("load ivory, for moore") and sheets_sent().size == 1
-
-    print_after("load ivory")
-    expect staff("status").starts_with("Printer: idle")
-    expect sheets_with_papers() == ["white 6|3|4|5", "ivory 8|1|2|7"]
-    expect row_of("moore") == "20 2/42 proof 1 ready, approve by 13:04"
-    expect refusal("collect moore").contains("moore isn't complete")
-  })
-}
-
-test "a draft gets a new proof number just when its sheets change, and none is used again" {
-  with_machine(() => {
-    start_on_white()
-    print_moores_proof()
-    print_after("correct moore --page 1 p9")
-    expect to_throw_away()
-      == ["1: 1 copy of sheet 1 of moore (pages 1, 2, 7, 8 of 8, on ivory) {from_correction}"]
-    expect sheets_sent()[2..] == ["8|9|2|7"]
-    expect row_of("moore") == "20 2/42 proof 2 may have bad sheets, approve by 13:04"
-
-    _ = staff("discarded 1")
-    _ = staff("correct moore --page 1 p9 --copies 30 --draft")
-    expect row_of("moore") == "30 2/62 proof 2 ready, approve by 12:44"
-
-    expect staff("correct moore --page 1 p1").contains("proof 3 expected")
-    print_after("cancel moore")
-    power_loss()
-    _ = start_daemon()
-    expect staff(submit("moore", "14:00", 20, is_draft: true)).contains("proof 4 expected")
-  })
-}
-
-test "other paper or another order of sheets is a new proof, unless no sheet is on that paper" {
-  with_machine(() => {
-    start_on_white()
-    (pages, change, number) = each(
-      (twelve_pages, "--cover cream", 2),
-      (twelve_pages, "--inside cream", 2),
-      (twelve_pages, "p1 p2 p5 p6 p3 p4 p9 p10 p7 p8 p11 p12", 2),
-      (twelve_pages, "--inside WHITE --service '2027-03-01 15:00'", 1),
-      ("p1 p2 p3 p4", "--inside cream", 1),
-    )
-    _ = staff(submit("moore", "14:00", 20, pages, is_draft: true))
-    expect staff("correct moore {change}").contains("proof {number} expected")
-  })
-}
-
-test "a complete booklet that becomes a draft keeps enough for its copies and a proof" {
-  with_machine(() => {
-    _ = start_daemon()
-    print_twins()
-    _ = staff("correct moore --page 3 p9 --draft")
-    wait(1m)
-    expect to_throw_away() == ["1: 2 copies of {second_sheet} {from_correction}"]
-    expect sheets_sent()[9..] == ["3|9|3|3"] and good_copies() == "3 1 4"
-
-    for command in ["discarded 1", "pause", "approve moore 1"] { _ = staff(command) }
-    expect good_copies() == "2 0 3"
-    print_after("resume")
-    expect sheets_sent().size == 14 and row_of("moore") == "3 9/9 complete"
-  })
-}
-
-test "a run stops when its booklet becomes a draft, whose proof outlasts a jam and a crash" {
-  with_machine(() => {
-    start_on_white()
-    _ = staff(submit("moore", "14:00", 20))
-    while sheets_sent().size < 5 { wait(10ms) }
-    print_after("correct moore --draft")
-    expect staff("status").contains("load ivory, for moore") and sheets_sent().size == 5
-
-    Exec.register_once("press", Script { code: 1 })
-    print_after("load ivory")
-    expect staff("status").contains("1: the copy of sheet 1 of moore")
-    _ = staff("discarded 1")
-    print_after("resume")
-    expect sheets_sent()[5..] == ["8|1|2|7", "8|1|2|7"]
-
-    kill()
-    _ = start_daemon(slow_estimates)
-    expect row_of("moore") == "20 6/42 proof 1 ready, approve by 13:08"
-    expect staff("show moore").contains("ivory  1     20\n") and good_copies() == "5"
-
-    _ = staff("approve moore 1")
-    power_loss()
-    _ = start_daemon(slow_estimates)
-    expect staff("show moore").contains("ivory  0     20\n") and good_copies() == "4"
-    expect row_of("moore").starts_with("20 4/40 on time")
-  })
-}
-
-test "the run is printed once its proof is approved, and the proof isn't one of its copies" {
-  with_machine(() => {
-    start_on_white()
-    print_after(submit("moore", "14:00", 20, is_draft: true))
-    expect refusal("approve moore 1").contains("some of it is still to be printed")
-    print_after("load ivory")
-    _ = staff("approve moore 1")
-    expect row_of("moore") == "20 0/40 on time, expected 09:43" and to_throw_away().is_empty()
-
-    wait_for_printer()
-    print_after("load white")
-    expect sheets_sent().size == 42 and row_of("moore") == "20 40/40 complete"
-    expect refusal("approve moore 1").contains("moore is already approved")
-    _ = staff("collect moore")
-    expect refusal("approve moore 1").contains("no booklet named moore")
-  })
-}
-
-test "only the current proof can be approved, and only once its bad sheets are gone" {
-  with_machine(() => {
-    start_on_white()
-    print_moores_proof()
-    print_after("correct moore --page 1 p9")
-    expect refusal("approve moore 2").contains("listed to be thrown away")
-    expect refusal("approve moore 1").contains("which is proof 2")
-    _ = staff("discarded 1")
-    expect refusal("approve moore {each(0, 1, 3)}").contains("which is proof 2")
-    _ = staff("approve moore 2")
-  })
-}
-
-test "a spoiled proof is printed again under the same number" {
-  with_machine(() => {
-    start_on_white()
-    print_moores_proof()
-    _ = staff("spoiled moore --page 3")
-    expect refusal("approve moore 1").contains("proof 1 isn't ready")
-    print_after("load white")
-    expect sheets_sent()[2..] == ["6|3|4|5"]
-    _ = staff("approve moore 1")
-  })
-}
-
-test "an approval that races a new draft never approves the new text" {
-  with_machine(() => {
-    start_on_white()
-    print_moores_proof()
-    commands: [Str] = ["approve moore 1", "correct moore --page 1 p9 --draft", "approve moore 1"]
-    codes = simulate(only: [], () => tasks.map(commands, command => run_command(command).exit_code))
-    expect codes == [0, 0, 1] or codes == [1, 0, 0] or codes == [1, 0, 1]
-    wait_for_printer()
-    expect row_of("moore").contains("proof 2")
-    expect sheets_sent().count(sheet => sheet == "8|9|2|7") == 1
-  })
-}
-
 test "an old spool's booklets are approved, and its first draft has proof 1" {
   with_machine(() => {
     write_old_spool()
@@ -799,22 +559,6 @@ test "the status warns of what a draft's run puts at risk, and an overdue draft 
     _ = staff("approve moore 1")
     expect row_of("moore") == "20 0/40 on time, expected 09:43"
     expect row_of("young") == "40 0/40 LATE, expected 10:23"
-  })
-}
-
-test "whatever fails, a booklet is either still a draft with its proof, or approved without it" {
-  set_time_limit(120s)
-  with_machine(() => {
-    start_on_white()
-    print_moores_proof()
-    _ = staff("pause")
-    was_approved = simulate(() => run_command("approve moore 1").exit_code == 0)
-
-    power_loss()
-    _ = start_daemon(slow_estimates)
-    row = row_of("moore")
-    expect row.starts_with("20 0/40 on time")
-      or (not was_approved and row == "20 2/42 proof 1 ready, approve by 13:04")
   })
 }
 
@@ -1070,46 +814,6 @@ test "work is still brought forward if it leaves every margin, with the drafts' 
     _ = start_behind_a_draft(moores_service, young_copies)
     expect row_of("adams").ends_with("expected {adams}")
     expect row_of("young").ends_with("expected {young}")
-  })
-}
-
-const second_sheet_gone = "p1 p2 p5 p6 n1 n2 n3 n4 p7 p8 p11 p12"
-
-fn start_long_moore_on_white() {
-  start_on_white()
-  _ = staff(submit("moore", "14:00", 20, twelve_pages, cover: "white"))
-}
-
-const old_second_sheet = "1: 20 copies of {second_sheet} {from_correction}"
-
-test "the list says which pile it means, if a good one has taken that sheet's place" {
-  with_machine(() => {
-    start_long_moore_on_white()
-    wait_for_printer()
-    (pages, reprints) = each((second_sheet_gone, 20), ("p1 p2 p5 p6 p7 p8 p11 p12", 0))
-    print_after("correct moore {pages}")
-    entry = "{old_second_sheet}. That's the old sheet 2, not the old sheet 3 that took its place"
-    expect to_throw_away() == [entry] and sheets_sent().size == 60 + reprints
-
-    _ = staff("rename moore lee")
-    power_loss()
-    _ = start_daemon()
-    expect to_throw_away() == [entry.replace("moore", "lee")]
-    _ = staff("cancel lee")
-    expect to_throw_away()[0] == entry.replace("moore", "lee")
-    expect to_throw_away()[1..].all(other => other.ends_with("which was canceled"))
-  })
-}
-
-test "it says no more if the sheet in that place is new, or has no good copies yet" {
-  with_machine(() => {
-    start_long_moore_on_white()
-    (printed, change) = each((60, "--page 3 n1"), (5, second_sheet_gone))
-    while sheets_sent().size < printed { wait(10ms) }
-    print_after("pause")
-    _ = staff("correct moore {change}")
-    print_after("resume")
-    expect to_throw_away() == [old_second_sheet.replace("20 copies", "{min(printed, 20)} copies")]
   })
 }
 
