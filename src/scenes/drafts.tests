@@ -5,7 +5,8 @@ import server/scenarios { kill, power_loss, run_command, wait }
 import ./helpers {
   from_correction, good_copies, print_after, print_moores_proof, print_twins, refusal, row_of,
   second_sheet, sheets_sent, sheets_with_papers, slow_estimates, staff, start_daemon,
-  start_on_white, submit, to_throw_away, twelve_pages, wait_for_printer, with_machine,
+  start_on_white, submit, to_throw_away, tomorrow, twelve_pages, twin_pages, wait_for_printer,
+  with_machine,
 }
 
 with scenarios
@@ -176,5 +177,39 @@ test "whatever fails, a booklet is either still a draft with its proof, or appro
     row = row_of("moore")
     expect row.starts_with("20 0/40 on time")
       or (not was_approved and row == "20 2/42 proof 1 ready, approve by 13:04")
+  })
+}
+
+test "a proof may stop a run for its paper, and only `load` answers, even if it's canceled" {
+  with_machine(() => {
+    start_on_white()
+    _ = staff(submit("young", "14:00", 20, "p1 p2 p3 p4", cover: "white", day: tomorrow))
+    print_after(submit("moore", "14:00", 20, "p5 p6 p7 p8", day: "2027-03-08", is_draft: true))
+    expect staff("status").contains("waiting for you to load ivory, for moore")
+    for command in ["cancel moore", "resume"] {
+      expect staff(command).contains("waiting to hear which paper is loaded")
+      wait(1m)
+    }
+
+    expect row_of("young").contains(" 1/20 ") and sheets_sent().size == 1
+    print_after("load white")
+    expect row_of("young").ends_with("20/20 complete")
+  })
+}
+
+test "`show` fills a draft's identical sheets in turn, though its proof needs one of each" {
+  with_machine(() => {
+    start_on_white()
+    print_after(submit("moore", "14:00", 20, twin_pages, cover: "white", is_draft: true))
+    expect sheets_sent().size == 3 and row_of("moore").starts_with("20 3/63 proof 1 ready")
+    expect staff("show moore").ends_with("""
+      1               1, 2, 11, 12  white  1     20
+      2               3, 4, 9, 10   white  2     19
+      3               5, 6, 7, 8    white  0     21
+
+      """)
+
+    for command in ["pause", "approve moore 1"] { _ = staff(command) }
+    expect row_of("moore").starts_with("20 0/60 ")
   })
 }

@@ -74,6 +74,7 @@ pub const today = "2027-03-01"
 pub const tomorrow = "2027-03-02"
 pub const eight_pages = "p1 p2 p3 p4 p5 p6 p7 p8"
 pub const twelve_pages = "{eight_pages} p9 p10 p11 p12"
+pub const twin_pages = "p1 p2 {"p3 ".repeat(8)}p11 p12"  // Sheets 2 and 3 are alike.
 
 // Returns the command that submits a booklet. The machine's clock starts on the default `day`.
 pub fn submit(
@@ -183,7 +184,7 @@ pub fn print_long_moore() {
 
 // Starts three copies of a booklet that's all on white, and whose sheets 2 and 3 are alike.
 pub fn start_twins() {
-  _ = staff(submit("moore", "11:00", 3, "p1 p2 {"p3 ".repeat(8)}p11 p12", cover: "white"))
+  _ = staff(submit("moore", "11:00", 3, twin_pages, cover: "white"))
   _ = staff("load white")
 }
 

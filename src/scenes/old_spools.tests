@@ -1,4 +1,4 @@
-// Spools that earlier releases saved, or may have to open.
+// Opening what an earlier release saved, and saving what one could open.
 import server/scenarios { read_file, wait, write_file }
 import /src/layout
 import ./helpers {

@@ -1,8 +1,8 @@
 // Printing a booklet until it's complete and collected, and stopping between sheets.
 import server/scenarios { read_file, wait }
 import ./helpers {
-  page_file, print_moore, refusal, sheets_sent, staff, start_daemon, start_moore, submit,
-  to_throw_away, with_machine,
+  page_file, print_after, print_moore, refusal, sheets_sent, slow_estimates, staff, start_daemon,
+  start_moore, submit, to_throw_away, tomorrow, with_machine,
 }
 
 with scenarios
@@ -94,5 +94,24 @@ test "a second signal doesn't wait for the sheet, which is then unconfirmed" {
     expect process.wait_for_exit(1s) == 0
     _ = start_daemon()
     expect staff("status").contains("the daemon ended during a sheet")
+  })
+}
+
+test "the log has a line for each change in what the printer is doing, and no other" {
+  with_machine(() => {
+    process = start_daemon(slow_estimates)
+    _ = staff("load white")
+    print_after(submit("moore", "14:00", 2, day: tomorrow))
+    expect staff("status").contains("load ivory, for moore")
+    print_after("load ivory")
+    for command in ["pause", "pause"] { _ = staff(command) }
+    expect process.stderr().lines()[1..] == [
+      "idle",
+      "printing sheet 2 of moore",
+      "waiting for you to load ivory, for moore",
+      "printing sheet 1 of moore",
+      "idle",
+      "paused",
+    ]
   })
 }

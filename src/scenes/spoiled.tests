@@ -98,3 +98,15 @@ test "a booklet's name isn't taken for a second --page" {
     expect refusal("spoiled --page 1 -- --page").contains("no booklet named --page")
   })
 }
+
+test "spares from lowering the copies stay counted, and make up for spoiled sheets" {
+  with_machine(() => {
+    start_on_white()
+    print_after(submit("moore", "14:00", 20, "p1 p2 p3 p4", cover: "white"))
+    print_after("correct moore --copies 10")
+    print_after("spoiled moore --page 1 --count 3")
+    expect row_of("moore") == "10 10/10 complete" and sheets_sent().size == 20
+    print_after("correct moore --copies 20")
+    expect row_of("moore") == "20 20/20 complete" and sheets_sent().size == 23
+  })
+}

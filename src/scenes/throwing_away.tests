@@ -2,9 +2,9 @@
 import exec { Script }
 import server/scenarios { becomes_true, power_loss, read_file, start_command, wait }
 import ./helpers {
-  from_cancel, from_correction, page_file, print_after, print_long_moore, refusal, second_sheet,
-  serve_command, sheets_sent, staff, start_daemon, start_moore, start_on_white, submit,
-  to_throw_away, twelve_pages, wait_for_printer, with_machine,
+  from_cancel, from_correction, good_copies, page_file, print_after, print_long_moore, refusal,
+  row_of, second_sheet, serve_command, sheets_sent, staff, start_daemon, start_moore,
+  start_on_white, submit, third_sheet, to_throw_away, twelve_pages, wait_for_printer, with_machine,
 }
 
 with scenarios
@@ -16,6 +16,7 @@ fn start_long_moore_on_white() {
   _ = staff(submit("moore", "14:00", 20, twelve_pages, cover: "white"))
 }
 
+const only_sheet = "sheet 1 of moore (pages 1, 2, 3, 4 of 4, on white)"
 const old_second_sheet = "1: 20 copies of {second_sheet} {from_correction}"
 
 test "each sheet to throw away is listed with its own place, pages and paper" {
@@ -132,5 +133,53 @@ test "it says no more if the sheet in that place is new, or has no good copies y
     _ = staff("correct moore {change}")
     print_after("resume")
     expect to_throw_away() == [old_second_sheet.replace("20 copies", "{min(printed, 20)} copies")]
+  })
+}
+
+test "nor does it for a copy that was printing during the correction" {
+  with_machine(() => {
+    _ = start_daemon()
+    _ = staff(submit("moore", "14:00", 1, twelve_pages, cover: "white"))
+    _ = staff("load white")
+    wait(15s)
+    expect staff("pause").contains("printing sheet 3 of moore")
+    _ = staff("correct moore p1 p2 n1 n2 p3 p4 p9 p10 n3 n4 p11 p12")
+    expect to_throw_away().is_empty()
+    wait_for_printer()
+    expect good_copies() == "0 0 1"
+    expect to_throw_away() == ["1: 1 copy of {third_sheet} {from_correction}"]
+  })
+}
+
+test "undoing a correction doesn't bring back what was listed" {
+  with_machine(() => {
+    start_on_white()
+    print_after(submit("moore", "14:00", 20, "p1 p2 p3 p4", cover: "white"))
+    for command in ["pause", "correct moore --page 1 n1", "correct moore --page 1 p1"] {
+      _ = staff(command)
+    }
+
+    expect row_of("moore").starts_with("20 0/20 ")
+    expect refusal("discarded 1 1").contains("nothing to throw away has the number 1")
+    expect to_throw_away() == ["1: 20 copies of {only_sheet} {from_correction}"]
+
+    print_after("resume")
+    expect sheets_sent().size == 40 and row_of("moore").starts_with("20 20/20 printed, but")
+    _ = staff("discarded 1")
+    expect row_of("moore") == "20 20/20 complete"
+  })
+}
+
+test "a canceled booklet's sheet that's printing passes to one that's submitted under its name" {
+  with_machine(() => {
+    start_on_white()
+    _ = staff(submit("moore", "14:00", 2, "p1 p2 p3 p4", cover: "white"))
+    for command in ["pause", "cancel moore"] { _ = staff(command) }
+    (pages, sheets, listed) = each(
+      ("p1 p2 p3 p4", "1/2", ""),
+      ("p5 p6 p7 p8", "0/2", "1: 1 copy of {only_sheet} {from_correction}"),
+    )
+    print_after(submit("moore", "14:00", 2, pages, cover: "white"))
+    expect row_of("moore").starts_with("2 {sheets} ") and to_throw_away().join("\n") == listed
   })
 }
