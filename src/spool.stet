@@ -4,7 +4,7 @@ import ./booklet { Booklet, Copies }
 import ./labels { Name, Paper }
 import ./layout { Design, Digest, Sheet }
 
-part spool_printer
+part spool_printer, spool_rename, spool_service_order
 
 pub const max_booklets = 500
 
@@ -185,13 +185,6 @@ pub spec fn Spool.has_ready_proof(self, name: Name) -> Bool {
     and every discard in @discards { discard.placed.name != name }
 }
 
-// No booklet has this name, and no sheet is printing or listed under it.
-pub spec fn Spool.is_unused(self, name: Name) -> Bool {
-  not @booklets.has(name)
-    and @feeding?.name != name
-    and every discard in @discards { discard.placed.name != name }
-}
-
 spec fn has_new_proof(before: Spool, after: Spool, name: Name) -> Bool {
   after.last_proof is some(number)
     and number == (before.last_proof else 0) + 1
@@ -259,25 +252,6 @@ spec fn PlacedSheet.is_same_sheet(self, was: PlacedSheet) -> Bool {
 
 pub spec fn Discard.is_same_entry(self, was: Discard) -> Bool {
   self == Discard { ..was, placed: @placed } and @placed.is_same_sheet(was.placed)
-}
-
-// The booklet's own sheets take its new name, and no other sheet becomes one of them.
-spec fn PlacedSheet.has_followed(self, was: PlacedSheet, name: Name, new_name: Name) -> Bool {
-  @is_same_sheet(was)
-    and @name == (if was.name == name and not was.is_stray { new_name } else { was.name })
-    and @is_stray == was.is_stray
-}
-
-// They have the same paper loaded, and the same booklets in the same order, and just that one name
-// differs.
-pub spec fn is_renamed(before: Spool, after: Spool, name: Name, new_name: Name) -> Bool {
-  after.paper == before.paper
-    and after.booklets.size == before.booklets.size
-    and every at in 0..before.booklets.size {
-      was_named = before.booklets.key_at(at)
-      after.booklets.key_at(at) == (if was_named == name { new_name } else { was_named })
-        and identical(after.booklets.value_at(at), before.booklets.value_at(at))
-    }
 }
 
 pub fn Spool.new() -> Spool { Spool {} }
@@ -430,84 +404,6 @@ pub fn Spool.approve(edit self, name: Name, number: Int) {
   wanted.approve()
 }
 
-pub fn Spool.rename(edit self, name: Name, new_name: Name) {
-  claim succeeds == ((old @booklets).has(name) and (old self).is_unused(new_name))
-  claim if succeeds {
-    is_renamed(old self, self, name, new_name)
-  } else {
-    identical(self, old self)
-  }
-
-  // No booklet is replaced or lost, and the old name is free.
-  claim if succeeds {
-    not @booklets.has(name) and every other, was in old @booklets {
-      @booklets.get(if other == name { new_name } else { other }) is some(kept)
-        and identical(kept, was)
-    }
-  }
-
-  // Nor does any name come to stand for a booklet that it shouldn't.
-  claim if succeeds {
-    every other: Name {
-      other == name
-        or identical(
-          @booklets.get(other),
-          (old @booklets).get(if other == new_name { name } else { other }),
-        )
-    }
-  }
-
-  claim if succeeds {
-    match old @feeding {
-      some(was) => @feeding is some(fed) and fed.has_followed(was, name, new_name)
-      none => @feeding is none
-    }
-  }
-
-  claim if succeeds {
-    @discards.size == (old @discards).size and every at, was in old @discards {
-      @discards[at].is_same_entry(was)
-        and if was.reason is :canceled {
-          @discards[at] == was
-        } else {
-          @discards[at].placed.has_followed(was.placed, name, new_name)
-        }
-    }
-  }
-
-  // Staff go by the name, so no other booklet's sheets may seem to be this one's.
-  claim if succeeds {
-    (@feeding?.name != new_name or (old @feeding)?.name == name)
-      and every at, was in old @discards {
-        @discards[at].placed.name != new_name or was.placed.name == name
-      }
-  }
-
-  if not @booklets.has(name) { fail Refusal.no_such_booklet(name) }
-  if @booklets.has(new_name) { fail Refusal.name_taken(new_name) }
-  if @may_have_bad_sheets(new_name) { fail Refusal.name_has_sheets(new_name) }
-
-  // The map is built again in the same order, since that settles ties of service time.
-  var renamed = Map<Name, Booklet>()
-  for other, wanted in @booklets {
-    renamed[if other == name { new_name } else { other }] = wanted
-  }
-
-  @booklets = renamed
-
-  if edit @feeding is some(fed) { fed.follow_rename(name, new_name) }
-  for edit discard in @discards {
-    // A canceled pile stays behind even in an earlier release's spool, where no stray is marked.
-    if discard.reason is not :canceled { discard.placed.follow_rename(name, new_name) }
-  }
-
-  if edit @hold is some(:bad_page(page)) and page.name == name { page.name = new_name }
-}
-
-fn PlacedSheet.follow_rename(edit self, name: Name, new_name: Name) {
-  if @name == name and not @is_stray { @name = new_name }
-}
-
 // Forgets a booklet, and lists all of its sheets to be thrown away.
 pub fn Spool.cancel(edit self, name: Name, now: Moment) {
   claim succeeds == (old @booklets).has(name)
@@ -599,55 +495,6 @@ fn first_lost_place(sheet: Sheet, design: Design, remaining: [Sheet]) -> Size {
   }
 
   panic("a pile is only listed if its sheet has lost a place")
-}
-
-// Of two booklets with the same service time, the one that was submitted first comes first.
-spec fn Spool.goes_before(self, first: Name, second: Name) -> Bool {
-  at = @booklets.position(first) else return false
-  other_at = @booklets.position(second) else return false
-  (service, other_service) = (@booklets.value_at(at).service, @booklets.value_at(other_at).service)
-  service < other_service or (service == other_service and at < other_at)
-}
-
-pub fn Spool.by_service_time(self) -> List<Name> {
-  claim is_permutation(result, @booklets.keys())
-  claim every at in 1..result.size {
-    @booklets[result[at - 1]].service <= @booklets[result[at]].service
-  }
-
-  claim every later in 0..result.size {
-    every at in 0..later { @goes_before(result[at], result[later]) }
-  }
-
-  names = @booklets.keys().sorted_by(name => @booklets[name].service)
-  prove every later in 0..names.size {
-    every at in 0..later { @goes_before(names[at], names[later]) }
-  }
-
-  names
-}
-
-pub proof fn rename_keeps_the_order(before: Spool, after: Spool, name: Name, new_name: Name) {
-  require is_renamed(before, after, name, new_name)
-  claim after.by_service_time()
-    == before.by_service_time().map(other => if other == name { new_name } else { other })
-
-  spec was = before.by_service_time()
-  spec expected = was.map(other => if other == name { new_name } else { other })
-  prove every at in 0..was.size {
-    before.booklets.has(was[at])
-      and after.booklets.position(expected[at]) == before.booklets.position(was[at])
-  }
-
-  prove after.booklets.keys()
-    == before.booklets.keys().map(other => if other == name { new_name } else { other })
-  permutation_map(was, before.booklets.keys(), other => if other == name {
-    new_name
-  } else {
-    other
-  })
-
-  same_members_sorted(after.by_service_time(), expected, (a, b) => after.goes_before(a, b))
 }
 
 fn Spool.list_discard(
