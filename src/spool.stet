@@ -4,7 +4,7 @@ import ./booklet { Booklet, Copies }
 import ./labels { Name, Paper }
 import ./layout { Design, Digest, Sheet }
 
-part spool_printer, spool_rename, spool_service_order
+part spool_discards, spool_printer, spool_rename, spool_service_order
 
 pub const max_booklets = 500
 
@@ -200,58 +200,9 @@ spec fn Spool.sheet_with_page(self, name: Name, page: Int) -> Sheet? {
   design.sheet(if leaf < design.sheet_count() { leaf } else { 2 * design.sheet_count() - 1 - leaf })
 }
 
-spec fn lists(discards: [Discard], name: Name, sheet: Sheet, count: Int) -> Bool {
-  any discard in discards {
-    discard.placed.name == name and discard.placed.sheet == sheet and discard.count == count
-  }
-}
-
 // Staff find a sheet by its position and its page numbers, so those have to be the sheet's own.
 spec fn PlacedSheet.is_in(self, design: Design) -> Bool {
   @page_count == design.pages.size and design.sheet(@position) == @sheet
-}
-
-// It's the outermost place that had this sheet in `design`, and doesn't among the `remaining`
-// sheets.
-spec fn PlacedSheet.is_first_lost(self, design: Design, remaining: [Sheet]) -> Bool {
-  @is_in(design)
-    and remaining.get(@position) != @sheet
-    and every at in 0..@position { design.sheet(at) != @sheet or remaining.get(at) == @sheet }
-}
-
-// A sheet that's left in fewer places keeps the copies that those need, and any other keeps them
-// all. The rest are newly listed to be thrown away, in one entry for each sheet, with their counts
-// and their places, and nothing else is.
-spec fn is_sorted_out(before: Spool, after: Spool) -> Bool {
-  added = after.discards[before.discards.size..]
-  (every discard in added {
-    placed = discard.placed
-    surplus = before.counted(placed.name, placed.sheet) - after.counted(placed.name, placed.sheet)
-    0 < discard.count == surplus
-      and before.booklets.get(placed.name) is some(wanted)
-      and placed.is_first_lost(wanted.design, after.sheets(placed.name))
-  })
-    and (every later, discard in added {
-      every at in 0..later { added[at].placed.sheet != discard.placed.sheet }
-    })
-    and every name: Name, sheet: Sheet {
-      (had, kept) = (before.counted(name, sheet), after.counted(name, sheet))
-      if after.places(name, sheet) < before.places(name, sheet) {
-        kept == min(had, after.needed(name, sheet))
-          and (kept == had or lists(added, name, sheet, had - kept))
-      } else {
-        kept == had
-      }
-    }
-}
-
-// These two leave out whose sheets they are.
-spec fn PlacedSheet.is_same_sheet(self, was: PlacedSheet) -> Bool {
-  @sheet == was.sheet and @position == was.position and @page_count == was.page_count
-}
-
-pub spec fn Discard.is_same_entry(self, was: Discard) -> Bool {
-  self == Discard { ..was, placed: @placed } and @placed.is_same_sheet(was.placed)
 }
 
 pub fn Spool.new() -> Spool { Spool {} }
@@ -432,104 +383,6 @@ pub fn Spool.collect(edit self, name: Name) {
   @booklets.retain((other, _) => other != name)
 }
 
-// `design` is what the piles were printed for, and `remaining` has the booklet's sheets as they are
-// now.
-fn Spool.list_piles(
-  edit self,
-  name: Name,
-  design: Design,
-  remaining: [Sheet],
-  piles: Map<Sheet, Size>,
-  reason: DiscardReason,
-  now: Moment,
-) {
-  claim identical(@booklets, old @booklets)
-  claim every discard in @discards[(old @discards).size..] {
-    discard.placed.name == name
-      and discard.placed.is_first_lost(design, remaining)
-      and discard.count > 0
-      and piles.get(discard.placed.sheet) == discard.count
-      and discard.reason == reason
-  }
-
-  claim every sheet, count in piles {
-    count == 0 or lists(@discards[(old @discards).size..], name, sheet, count)
-  }
-
-  // If a pile were listed twice, staff would throw away its reprints too.
-  claim every later in (old @discards).size..@discards.size {
-    every at in (old @discards).size..later {
-      @discards[at].placed.sheet != @discards[later].placed.sheet
-    }
-  }
-
-  for sheet, count in piles {
-    invariant every discard in @discards[(old @discards).size..] {
-      not _rest.has(discard.placed.sheet)
-    }
-
-    // Each pile so far has been listed, unless it's empty.
-    invariant every done, copies in piles {
-      _rest.has(done) or copies == 0 or lists(@discards[(old @discards).size..], name, done, copies)
-    }
-
-    position = first_lost_place(sheet, design, remaining)
-    placed = PlacedSheet { name, sheet, position, page_count: design.pages.size }
-    if count > 0 {
-      @list_discard(placed, count, reason, now, @good_pile_moved_to(name, position, design))
-    }
-  }
-}
-
-// If the sheet that's now at `position` has good copies, returns its outermost place in `earlier`.
-fn Spool.good_pile_moved_to(self, name: Name, position: Size, earlier: Design) -> Size? {
-  wanted = try @booklets.get(name)
-  if position >= wanted.design.sheet_count() { return none }
-  sheet = wanted.design.sheet(position)
-  if wanted.counted(sheet) > 0 { earlier.sheets().find(sheet) } else { none }
-}
-
-fn first_lost_place(sheet: Sheet, design: Design, remaining: [Sheet]) -> Size {
-  for position in 0..design.sheet_count() {
-    if design.sheet(position) == sheet and remaining.get(position) != sheet { return position }
-  }
-
-  panic("a pile is only listed if its sheet has lost a place")
-}
-
-fn Spool.list_discard(
-  edit self,
-  placed: PlacedSheet,
-  count: Size,
-  reason: DiscardReason,
-  now: Moment,
-  replaced_from: Size? = none,
-) {
-  @last_discard += 1
-  @discards.push(Discard {
-    number: @last_discard,
-    placed,
-    count,
-    reason,
-    listed_at: now,
-    replaced_from,
-  })
-}
-
-pub fn Spool.mark_discarded(edit self, number: Int) {
-  claim succeeds == any discard in old @discards { discard.number == number }
-  claim if fails { @discards == old @discards }
-  claim if succeeds { @discards.size == (old @discards).size - 1 }
-  claim every discard in @discards { (old @discards).has(discard) }
-
-  // Nothing that staff haven't thrown away is forgotten.
-  claim every discard in old @discards { discard.number == number or @discards.has(discard) }
-
-  at = @discards.find_where(discard => discard.number == number)
-    else fail Refusal.no_such_discard(number)
-  _ = @discards.remove(at)
-}
-
 // Stops counting some copies of the sheet that has this page, which were damaged after the printer
 // confirmed them.
 pub fn Spool.spoil(edit self, name: Name, page: Int, count: Size) {
@@ -566,10 +419,6 @@ pub fn Spool.is_complete(self, name: Name) -> Bool {
 
   wanted = @booklets.get(name) else return false
   not wanted.is_draft() and wanted.is_printed() and not @may_have_bad_sheets(name)
-}
-
-pub fn Spool.may_have_bad_sheets(self, name: Name) -> Bool {
-  @feeding?.name == name or @discards.any(discard => discard.placed.name == name)
 }
 
 // Returns the pages whose files are still needed.
