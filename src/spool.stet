@@ -33,7 +33,9 @@ pub data PlacedSheet {
   sheet: Sheet,
   position: Size,
   page_count: Size,
-  // Its booklet was canceled, and another has since taken the name.
+  // Its booklet was canceled, and another has since taken the name. Only entries on the list are
+  // marked now, but saved spools have the flag here. An earlier release also marked the sheet that
+  // was printing, which becomes an entry, flag and all, as soon as the daemon opens such a spool.
   is_stray: Bool = false,
 } where position < page_count / 4
 

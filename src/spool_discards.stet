@@ -143,11 +143,21 @@ pub fn Spool.may_have_bad_sheets(self, name: Name) -> Bool {
   @feeding?.name == name or @discards.any(discard => discard.placed.name == name)
 }
 
-// These two leave out whose sheets they are.
-spec fn PlacedSheet.is_same_sheet(self, was: PlacedSheet) -> Bool {
-  @sheet == was.sheet and @position == was.position and @page_count == was.page_count
+// This leaves out whose sheets they are.
+pub spec fn Discard.is_same_entry(self, was: Discard) -> Bool {
+  self == Discard { ..was, placed: @placed }
+    and @placed.sheet == was.placed.sheet
+    and @placed.position == was.placed.position
+    and @placed.page_count == was.placed.page_count
 }
 
-pub spec fn Discard.is_same_entry(self, was: Discard) -> Bool {
-  self == Discard { ..was, placed: @placed } and @placed.is_same_sheet(was.placed)
+// Notes that a new booklet has taken this name. It was free, so a canceled booklet left these.
+fn mark_strays(edit discards: List<Discard>, name: Name) {
+  for edit discard in discards {
+    if discard.placed.name == name { discard.placed.is_stray = true }
+  }
 }
+
+// Whether the entry is a canceled booklet's, although another booklet now has its name. A spool
+// from before `rename` has no strays marked, so there only the entry's reason can tell.
+fn Discard.is_of_canceled_booklet(self) -> Bool { @placed.is_stray or @reason is :canceled }

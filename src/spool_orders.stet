@@ -47,11 +47,7 @@ pub fn Spool.submit(
   }
 
   @booklets[name] = wanted
-
-  // The name was free, so whatever has it was left by a canceled booklet.
-  for edit discard in @discards {
-    if discard.placed.name == name { discard.placed.is_stray = true }
-  }
+  mark_strays(edit @discards, name)
 }
 
 pub fn Spool.correct(

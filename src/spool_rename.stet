@@ -20,11 +20,12 @@ pub spec fn is_renamed(before: Spool, after: Spool, name: Name, new_name: Name) 
     }
 }
 
-// The booklet's own sheets take its new name, and no other sheet becomes one of them.
-spec fn PlacedSheet.has_followed(self, was: PlacedSheet, name: Name, new_name: Name) -> Bool {
-  @is_same_sheet(was)
-    and @name == (if was.name == name and not was.is_stray { new_name } else { was.name })
-    and @is_stray == was.is_stray
+// The booklet's own entries take its new name, and those that a canceled booklet left don't.
+spec fn Discard.has_followed(self, was: Discard, name: Name, new_name: Name) -> Bool {
+  is_own = was.placed.name == name and was.reason is not :canceled and not was.placed.is_stray
+  @is_same_entry(was)
+    and @placed.name == (if is_own { new_name } else { was.placed.name })
+    and @placed.is_stray == was.placed.is_stray
 }
 
 pub fn Spool.rename(edit self, name: Name, new_name: Name) {
@@ -56,20 +57,15 @@ pub fn Spool.rename(edit self, name: Name, new_name: Name) {
 
   claim if succeeds {
     match old @feeding {
-      some(was) => @feeding is some(fed) and fed.has_followed(was, name, new_name)
+      some(was) => @feeding
+        == PlacedSheet { ..was, name: if was.name == name { new_name } else { was.name } }
       none => @feeding is none
     }
   }
 
   claim if succeeds {
-    @discards.size == (old @discards).size and every at, was in old @discards {
-      @discards[at].is_same_entry(was)
-        and if was.reason is :canceled {
-          @discards[at] == was
-        } else {
-          @discards[at].placed.has_followed(was.placed, name, new_name)
-        }
-    }
+    @discards.size == (old @discards).size
+      and every at, was in old @discards { @discards[at].has_followed(was, name, new_name) }
   }
 
   // Staff go by the name, so no other booklet's sheets may seem to be this one's.
@@ -92,17 +88,14 @@ pub fn Spool.rename(edit self, name: Name, new_name: Name) {
 
   @booklets = renamed
 
-  if edit @feeding is some(fed) { fed.follow_rename(name, new_name) }
+  if edit @feeding is some(fed) and fed.name == name { fed.name = new_name }
   for edit discard in @discards {
-    // A canceled pile stays behind even in an earlier release's spool, where no stray is marked.
-    if discard.reason is not :canceled { discard.placed.follow_rename(name, new_name) }
+    if discard.placed.name == name and not discard.is_of_canceled_booklet() {
+      discard.placed.name = new_name
+    }
   }
 
   if edit @hold is some(:bad_page(page)) and page.name == name { page.name = new_name }
-}
-
-fn PlacedSheet.follow_rename(edit self, name: Name, new_name: Name) {
-  if @name == name and not @is_stray { @name = new_name }
 }
 
 pub proof fn rename_keeps_the_order(before: Spool, after: Spool, name: Name, new_name: Name) {
