@@ -90,7 +90,7 @@ fn proof_progress(state: Spool, estimate: Estimate, local: zone.Zone) -> Text {
   claim (result == "ready") == state.has_ready_proof(estimate.name)
 
   if not state.booklets[estimate.name].is_printed() { return expected(estimate, local) }
-  if state.may_have_bad_sheets(estimate.name) { "may have bad sheets" } else { "ready" }
+  if state.has_sheets_printing_or_listed(estimate.name) { "may have bad sheets" } else { "ready" }
 }
 
 fn expected(estimate: Estimate, local: zone.Zone) -> Text {

@@ -139,7 +139,8 @@ pub fn Spool.mark_discarded(edit self, number: Int) {
   _ = @discards.remove(at)
 }
 
-pub fn Spool.may_have_bad_sheets(self, name: Name) -> Bool {
+// This goes by the name alone, so it finds a canceled booklet's sheets too.
+pub fn Spool.has_sheets_printing_or_listed(self, name: Name) -> Bool {
   @feeding?.name == name or @discards.any(discard => discard.placed.name == name)
 }
 

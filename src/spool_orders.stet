@@ -9,6 +9,12 @@ spec fn has_new_proof(before: Spool, after: Spool, name: Name) -> Bool {
     and after.proof_of(name) == number
 }
 
+fn take_proof_number(edit last_proof: Int?) -> Int {
+  number = (last_proof else 0) + 1
+  last_proof = number
+  number
+}
+
 pub fn Spool.submit(
   edit self,
   name: Name,
@@ -41,11 +47,7 @@ pub fn Spool.submit(
   if @booklets.has(name) { fail Refusal.name_taken(name) }
   if @booklets.size >= max_booklets { fail Refusal.too_many_booklets }
   var wanted = Booklet.new(service, copies, design)
-  if as_draft {
-    @last_proof = (@last_proof else 0) + 1
-    wanted.proof_number = @last_proof
-  }
-
+  if as_draft { wanted.proof_number = take_proof_number(edit @last_proof) }
   @booklets[name] = wanted
   mark_strays(edit @discards, name)
 }
@@ -93,10 +95,7 @@ pub fn Spool.correct(
   edit wanted = @booklets.get(name) else fail Refusal.no_such_booklet(name)
   earlier = copy wanted.design
   needs_new_proof = if wanted.is_draft() { design.sheets() != earlier.sheets() } else { as_draft }
-  if needs_new_proof {
-    @last_proof = (@last_proof else 0) + 1
-    wanted.proof_number = @last_proof
-  }
+  if needs_new_proof { wanted.proof_number = take_proof_number(edit @last_proof) }
 
   wanted.service = service
   wanted.copies = copies
@@ -143,7 +142,7 @@ pub fn Spool.approve(edit self, name: Name, number: Int) {
     @counted(other, sheet) == (old self).counted(other, sheet) - kept
   }
 
-  may_be_bad = @may_have_bad_sheets(name)
+  may_be_bad = @has_sheets_printing_or_listed(name)
   edit wanted = @booklets.get(name) else fail Refusal.no_such_booklet(name)
   current = wanted.proof_number else fail Refusal.not_a_draft(name)
   if number != current { fail Refusal.other_proof(name, current) }
@@ -196,7 +195,7 @@ pub fn Spool.is_complete(self, name: Name) -> Bool {
       and every discard in @discards { discard.placed.name != name })
 
   wanted = @booklets.get(name) else return false
-  not wanted.is_draft() and wanted.is_printed() and not @may_have_bad_sheets(name)
+  not wanted.is_draft() and wanted.is_printed() and not @has_sheets_printing_or_listed(name)
 }
 
 // Forgets a complete booklet, whose sheets have been taken away.

@@ -78,7 +78,7 @@ pub fn Spool.rename(edit self, name: Name, new_name: Name) {
 
   if not @booklets.has(name) { fail Refusal.no_such_booklet(name) }
   if @booklets.has(new_name) { fail Refusal.name_taken(new_name) }
-  if @may_have_bad_sheets(new_name) { fail Refusal.name_has_sheets(new_name) }
+  if @has_sheets_printing_or_listed(new_name) { fail Refusal.name_has_sheets(new_name) }
 
   // The map is built again in the same order, since that settles ties of service time.
   var renamed = Map<Name, Booklet>()
