@@ -1,4 +1,5 @@
 // One booklet: its present text, and how many good copies of each sheet have been printed.
+// A function named `spec_f` tells the claims what `f` has to return, and shares no code with it.
 import json { Json }
 import ./labels
 import ./layout { Design, Sheet }
@@ -27,23 +28,23 @@ pub fn Booklet.new(service: Moment, copies: Copies, design: Design) -> Booklet {
 pub fn Booklet.is_draft(self) -> Bool { @proof_number is not none }
 
 // The family keeps a draft's proof, so that's an extra copy.
-pub spec fn Booklet.allowed_copies(self) -> Int {
+pub spec fn Booklet.spec_copies_with_proof(self) -> Int {
   if @proof_number is none { @copies } else { @copies + 1 }
 }
 
 pub fn Booklet.copies_with_proof(self) -> Size {
-  claim result == @allowed_copies()
+  claim result == @spec_copies_with_proof()
 
   if @is_draft() { @copies + 1 } else { @copies }
 }
 
 // A draft's run is held until it's approved, so just its proof may be printed.
-pub spec fn Booklet.printable_copies(self) -> Int {
+pub spec fn Booklet.spec_copies_to_print(self) -> Int {
   if @proof_number is none { @copies } else { 1 }
 }
 
 fn Booklet.copies_to_print(self) -> Size {
-  claim result == @printable_copies()
+  claim result == @spec_copies_to_print()
 
   if @is_draft() { 1 } else { @copies }
 }
@@ -81,8 +82,9 @@ pub fn Booklet.revise(edit self, design: Design) -> Map<Sheet, Size> {
   }
 
   claim every sheet: Sheet {
-    if design.uses(sheet) < (old @design).uses(sheet) {
-      @counted(sheet) == min((old self).counted(sheet), @allowed_copies() * design.uses(sheet))
+    if design.spec_places(sheet) < (old @design).spec_places(sheet) {
+      @counted(sheet)
+        == min((old self).counted(sheet), @spec_copies_with_proof() * design.spec_places(sheet))
     } else {
       not result.has(sheet)
     }
@@ -90,9 +92,9 @@ pub fn Booklet.revise(edit self, design: Design) -> Map<Sheet, Size> {
 
   var kept = Map<Sheet, Size>(), outdated = Map<Sheet, Size>()
   for sheet, count in @piles {
-    places = design.count_places(sheet)
+    places = design.places(sheet)
     needed = @copies_with_proof() * places
-    good = if places < @design.count_places(sheet) { min(count, needed) } else { count }
+    good = if places < @design.places(sheet) { min(count, needed) } else { count }
     if places > 0 { kept[sheet] = good }
     if good < count { outdated[sheet] = count - good }
   }
@@ -108,10 +110,10 @@ pub fn Booklet.approve(edit self) {
   claim @design == old @design and @copies == old @copies and @service == old @service
   claim @proof_number is none
   claim every sheet: Sheet {
-    @counted(sheet) == (old self).counted(sheet) - @design.uses(sheet)
+    @counted(sheet) == (old self).counted(sheet) - @design.spec_places(sheet)
   }
 
-  for sheet, edit count in @piles { count -= @design.count_places(sheet) }
+  for sheet, edit count in @piles { count -= @design.places(sheet) }
   @proof_number = none
 }
 
@@ -135,7 +137,7 @@ pub fn Booklet.with_standard_papers(self) -> Booklet {
 
 // Whether that many copies together need more of this sheet than have been counted.
 pub spec fn Booklet.is_short_of(self, sheet: Sheet, copies: Int) -> Bool {
-  @counted(sheet) < copies * @design.uses(sheet)
+  @counted(sheet) < copies * @design.spec_places(sheet)
 }
 
 // No sheet is asked for once there are enough good ones for that many copies, and a sheet that's
@@ -144,20 +146,20 @@ spec fn Booklet.is_shortfall(self, missing: [Size], copies: Int) -> Bool {
   missing.size == @design.sheet_count() and every position, count in missing {
     sheet = @design.sheet(position)
     (count == 0 or @is_short_of(sheet, copies))
-      and (@design.uses(sheet) != 1 or count == max(copies - @counted(sheet), 0))
+      and (@design.spec_places(sheet) != 1 or count == max(copies - @counted(sheet), 0))
   }
 }
 
 // All that's missing at each position, including a draft's run.
 pub fn Booklet.missing(self) -> List<Size> {
-  claim @is_shortfall(result, @allowed_copies())
+  claim @is_shortfall(result, @spec_copies_with_proof())
 
   @missing_for(@copies_with_proof())
 }
 
 // As much of that as may be printed now.
 pub fn Booklet.to_print(self) -> List<Size> {
-  claim @is_shortfall(result, @printable_copies())
+  claim @is_shortfall(result, @spec_copies_to_print())
 
   @missing_for(@copies_to_print())
 }
@@ -190,7 +192,7 @@ pub fn Booklet.sheets_needed(self) -> Int { @copies_with_proof() * @design.sheet
 pub fn Booklet.is_printed(self) -> Bool {
   claim result == every position in 0..@design.sheet_count() {
     @counted(@design.sheet(position))
-      >= @printable_copies() * @design.sheets().count(other => other == @design.sheet(position))
+      >= @spec_copies_to_print() * @design.sheets().count(other => other == @design.sheet(position))
   }
 
   sheets = @design.sheets()

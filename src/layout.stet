@@ -78,14 +78,14 @@ pub fn Design.has(self, sheet: Sheet) -> Bool {
 }
 
 // How many of this sheet go into one copy.
-pub spec fn Design.uses(self, sheet: Sheet) -> Int {
+pub spec fn Design.spec_places(self, sheet: Sheet) -> Int {
   claim (result > 0) == @has(sheet)
 
   @sheets().count(other => other == sheet)
 }
 
-pub fn Design.count_places(self, sheet: Sheet) -> Size {
-  claim result == @uses(sheet)
+pub fn Design.places(self, sheet: Sheet) -> Size {
+  claim result == @spec_places(sheet)
 
   @sheets().count(other => other == sheet)
 }

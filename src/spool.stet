@@ -153,12 +153,12 @@ spec fn Spool.sheets(self, name: Name) -> [Sheet] {
 }
 
 spec fn Spool.places(self, name: Name, sheet: Sheet) -> Int {
-  if @booklets.get(name) is some(wanted) { wanted.design.uses(sheet) } else { 0 }
+  if @booklets.get(name) is some(wanted) { wanted.design.spec_places(sheet) } else { 0 }
 }
 
 spec fn Spool.needed(self, name: Name, sheet: Sheet) -> Int {
   if @booklets.get(name) is some(wanted) {
-    wanted.allowed_copies() * wanted.design.uses(sheet)
+    wanted.spec_copies_with_proof() * wanted.design.spec_places(sheet)
   } else {
     0
   }

@@ -105,7 +105,7 @@ pub fn Spool.correct(
   // Even if its own place is left, the copies of an identical sheet that lost one may now fill it.
   if @feeding is some(fed) and fed.name == name {
     if design.sheets().get(fed.position) != fed.sheet
-        or design.count_places(fed.sheet) < earlier.count_places(fed.sheet) {
+        or design.places(fed.sheet) < earlier.places(fed.sheet) {
       @is_feed_displaced = true
     }
   }
