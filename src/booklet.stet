@@ -2,7 +2,7 @@
 // A function named `spec_f` tells the claims what `f` has to return, and shares no code with it.
 import json { Json }
 import ./labels
-import ./layout { Design, Sheet }
+import ./layout { Design, Sheet, places_among }
 
 pub type Copies = Int where 1 <= it <= 10_000
 
@@ -49,6 +49,17 @@ fn Booklet.copies_to_print(self) -> Size {
   if @is_draft() { 1 } else { @copies }
 }
 
+// How many of this sheet go into all of the copies, with any proof.
+pub spec fn Booklet.spec_needed(self, sheet: Sheet) -> Int {
+  @spec_copies_with_proof() * @design.spec_places(sheet)
+}
+
+pub fn Booklet.needed(self, sheet: Sheet) -> Size {
+  claim result == @spec_needed(sheet)
+
+  @copies_with_proof() * @design.places(sheet)
+}
+
 pub fn Booklet.counted(self, sheet: Sheet) -> Size { @piles.get(sheet) else 0 }
 
 // Counts one more copy of a sheet. Returns false if it isn't one of the booklet's sheets.
@@ -83,24 +94,24 @@ pub fn Booklet.revise(edit self, design: Design) -> Map<Sheet, Size> {
 
   claim every sheet: Sheet {
     if design.spec_places(sheet) < (old @design).spec_places(sheet) {
-      @counted(sheet)
-        == min((old self).counted(sheet), @spec_copies_with_proof() * design.spec_places(sheet))
+      @counted(sheet) == min((old self).counted(sheet), @spec_needed(sheet))
     } else {
       not result.has(sheet)
     }
   }
 
-  var kept = Map<Sheet, Size>(), outdated = Map<Sheet, Size>()
-  for sheet, count in @piles {
-    places = design.places(sheet)
-    needed = @copies_with_proof() * places
-    good = if places < @design.places(sheet) { min(count, needed) } else { count }
-    if places > 0 { kept[sheet] = good }
+  printed = replace(edit @piles, Map())
+  (earlier, sheets) = (@design.sheets(), design.sheets())
+  @design = design
+
+  var outdated = Map<Sheet, Size>()
+  for sheet, count in printed {
+    places = places_among(sheets, sheet)
+    good = if places < places_among(earlier, sheet) { min(count, @needed(sheet)) } else { count }
+    if places > 0 { @piles[sheet] = good }
     if good < count { outdated[sheet] = count - good }
   }
 
-  @piles = kept
-  @design = design
   outdated
 }
 
@@ -182,8 +193,8 @@ fn turn(sheets: [Sheet], position: Size) -> Size {
   claim 1 <= result <= sheets.count(other => other == sheets[position])
 
   sheet = sheets[position]
-  if position == 0 { return sheets.count(other => other == sheet) }
-  sheets[1..=position].count(other => other == sheet)
+  if position == 0 { return places_among(sheets, sheet) }
+  places_among(sheets[1..=position], sheet)
 }
 
 pub fn Booklet.sheets_needed(self) -> Int { @copies_with_proof() * @design.sheet_count() }
@@ -196,5 +207,5 @@ pub fn Booklet.is_printed(self) -> Bool {
   }
 
   sheets = @design.sheets()
-  sheets.all(sheet => @counted(sheet) >= @copies_to_print() * sheets.count(other => other == sheet))
+  sheets.all(sheet => @counted(sheet) >= @copies_to_print() * places_among(sheets, sheet))
 }

@@ -87,8 +87,11 @@ pub spec fn Design.spec_places(self, sheet: Sheet) -> Int {
 pub fn Design.places(self, sheet: Sheet) -> Size {
   claim result == @spec_places(sheet)
 
-  @sheets().count(other => other == sheet)
+  places_among(@sheets(), sheet)
 }
+
+// Making a design's sheets is the slow part, so a caller that asks about many makes them just once.
+pub fn places_among(sheets: [Sheet], sheet: Sheet) -> Size { sheets.count(other => other == sheet) }
 
 // What a reader finds after turning past `seen` pages of the folded sheets. Up to the middle,
 // that's each sheet's front right and then its back left, going inward. After the middle, it's each

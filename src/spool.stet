@@ -157,11 +157,7 @@ spec fn Spool.places(self, name: Name, sheet: Sheet) -> Int {
 }
 
 spec fn Spool.needed(self, name: Name, sheet: Sheet) -> Int {
-  if @booklets.get(name) is some(wanted) {
-    wanted.spec_copies_with_proof() * wanted.design.spec_places(sheet)
-  } else {
-    0
-  }
+  if @booklets.get(name) is some(wanted) { wanted.spec_needed(sheet) } else { 0 }
 }
 
 // Whether this booklet is wanted, and if so when, how many, with what text and as which proof,

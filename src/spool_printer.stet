@@ -108,8 +108,7 @@ pub fn Spool.settle(edit self, outcome: Outcome, now: Moment) {
 
 fn count_in(edit booklets: Map<Name, Booklet>, fed: PlacedSheet, is_displaced: Bool) -> Bool {
   edit wanted = booklets.get(fed.name) else return false
-  needed = wanted.copies_with_proof() * wanted.design.places(fed.sheet)
-  if is_displaced and wanted.counted(fed.sheet) >= needed { return false }
+  if is_displaced and wanted.counted(fed.sheet) >= wanted.needed(fed.sheet) { return false }
   wanted.count(fed.sheet)
 }
 
