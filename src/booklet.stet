@@ -117,7 +117,7 @@ pub fn Booklet.revise(edit self, design: Design) -> Map<Sheet, Size> {
 
 // The family keeps the proof, so one whole copy comes off the counts.
 pub fn Booklet.approve(edit self) {
-  require @is_draft() and @is_printed()
+  require @is_draft() and @is_proof_printed()
   claim @design == old @design and @copies == old @copies and @service == old @service
   claim @proof_number is none
   claim every sheet: Sheet {
@@ -199,13 +199,27 @@ fn turn(sheets: [Sheet], position: Size) -> Size {
 
 pub fn Booklet.sheets_needed(self) -> Int { @copies_with_proof() * @design.sheet_count() }
 
-// For a draft, this is about its proof.
+// Whether there are sheets for every copy, and for any proof too.
 pub fn Booklet.is_printed(self) -> Bool {
-  claim result == every position in 0..@design.sheet_count() {
-    @counted(@design.sheet(position))
-      >= @spec_copies_to_print() * @design.sheets().count(other => other == @design.sheet(position))
-  }
+  claim result == @spec_has_sheets_for(@spec_copies_with_proof())
+
+  @has_sheets_for(@copies_with_proof())
+}
+
+// Whether there are sheets for one whole copy.
+pub fn Booklet.is_proof_printed(self) -> Bool {
+  claim result == @spec_has_sheets_for(1)
+
+  @has_sheets_for(1)
+}
+
+pub spec fn Booklet.spec_has_sheets_for(self, copies: Int) -> Bool {
+  every position in 0..@design.sheet_count() { not @is_short_of(@design.sheet(position), copies) }
+}
+
+fn Booklet.has_sheets_for(self, copies: Size) -> Bool {
+  claim result == @spec_has_sheets_for(copies)
 
   sheets = @design.sheets()
-  sheets.all(sheet => @counted(sheet) >= @copies_to_print() * places_among(sheets, sheet))
+  sheets.all(sheet => @counted(sheet) >= copies * places_among(sheets, sheet))
 }

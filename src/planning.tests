@@ -120,7 +120,9 @@ fn check_day(orders: [Order], loaded: Stock?, pace: Pace) {
   expect outlook.estimates.map(estimate => "{estimate.name}") == in_order.keys()
   for at, order in orders {
     (name, due) = ("{at}", at_minute(order.service - pace.folding))
-    expect state.booklets[name].is_printed() and state.is_complete(name) != order.is_draft
+    expect state.booklets[name].is_proof_printed()
+    expect state.booklets[name].is_printed() != order.is_draft
+    expect state.is_complete(name) != order.is_draft
     expect ready[name] <= max(due - timing.margin, in_order[name])
     estimate = outlook.of(name)
     expect estimate.ready == ready[name] and estimate.is_late == (ready[name] > due)

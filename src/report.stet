@@ -89,7 +89,7 @@ fn proof_progress(state: Spool, estimate: Estimate, local: zone.Zone) -> Text {
   require state.booklets[estimate.name].is_draft()
   claim (result == "ready") == state.has_ready_proof(estimate.name)
 
-  if not state.booklets[estimate.name].is_printed() { return expected(estimate, local) }
+  if not state.booklets[estimate.name].is_proof_printed() { return expected(estimate, local) }
   if state.has_sheets_printing_or_listed(estimate.name) { "may have bad sheets" } else { "ready" }
 }
 

@@ -115,9 +115,7 @@ pub fn Spool.correct(
 pub spec fn Spool.has_ready_proof(self, name: Name) -> Bool {
   @booklets.get(name) is some(wanted)
     and wanted.proof_number is not none
-    and (every position in 0..wanted.design.sheet_count() {
-      not wanted.is_short_of(wanted.design.sheet(position), 1)
-    })
+    and wanted.spec_has_sheets_for(1)
     and @feeding?.name != name
     and every discard in @discards { discard.placed.name != name }
 }
@@ -146,7 +144,7 @@ pub fn Spool.approve(edit self, name: Name, number: Int) {
   edit wanted = @booklets.get(name) else fail Refusal.no_such_booklet(name)
   current = wanted.proof_number else fail Refusal.not_a_draft(name)
   if number != current { fail Refusal.other_proof(name, current) }
-  if not wanted.is_printed() { fail Refusal.proof_not_printed(number) }
+  if not wanted.is_proof_printed() { fail Refusal.proof_not_printed(number) }
   if may_be_bad { fail Refusal.proof_may_be_bad(number) }
   wanted.approve()
 }
@@ -181,12 +179,6 @@ pub fn Spool.spoil(edit self, name: Name, page: Int, count: Size) {
 
 // A booklet isn't complete while a bad sheet could still be folded into it.
 pub fn Spool.is_complete(self, name: Name) -> Bool {
-  claim if result {
-    @booklets.get(name) is some(order) and every position in 0..order.design.sheet_count() {
-      @counted(name, order.design.sheet(position)) >= order.copies
-    }
-  }
-
   claim result
     == (@booklets.get(name) is some(order)
       and order.proof_number is none
