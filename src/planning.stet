@@ -28,7 +28,7 @@ pub data Estimate {
 pub data Outlook { estimates: List<Estimate>, papers: List<Paper> }
 
 // `names` has the booklet for each of the queue's jobs.
-pub type Plan { state: read Spool, names: List<Name>, queue: Queue, timing: Timing }
+pub type Plan { state: read Spool, names: List<Name>, queue: Queue }
 
 pub fn Plan.new(state: Spool, timing: Timing, now: Moment) -> Plan {
   claim identical(result.state, state) and result.names == state.by_service_time()
@@ -50,7 +50,7 @@ pub fn Plan.new(state: Spool, timing: Timing, now: Moment) -> Plan {
     margin: timing.margin.ms(),
   }
 
-  Plan { state, names, queue, timing }
+  Plan { state, names, queue }
 }
 
 // The schedule is given the same queue after a rename, so every place and estimate is the same.
@@ -77,7 +77,7 @@ pub proof fn rename_keeps_the_plan(
 // for the rest of those that are missing.
 spec fn is_job_for(job: Job, wanted: Booklet, timing: Timing) -> Bool {
   job.due == (wanted.service - timing.folding).ms()
-    and job.is_proof == (wanted.proof_number is not none)
+    and job.is_draft == (wanted.proof_number is not none)
     and job.cover.paper == wanted.design.cover_paper
     and job.inside.paper == wanted.design.inside_paper
     and job.cover.time == wanted.to_print()[0] * timing.sheet.ms()
@@ -95,7 +95,7 @@ fn job_for(wanted: Booklet, timing: Timing) -> Job {
     due: (wanted.service - timing.folding).ms(),
     cover: run_for(wanted.design.cover_paper, to_print[0], missing[0], timing),
     inside: run_for(wanted.design.inside_paper, to_print[1..].sum(), missing[1..].sum(), timing),
-    is_proof: wanted.is_draft(),
+    is_draft: wanted.is_draft(),
   }
 }
 
@@ -153,7 +153,7 @@ pub fn Plan.outlook(self) -> Outlook {
       ready: Moment.checked_from_ms(forecast.ready[job]),
       is_late: forecast.ready[job] > due,
       is_at_risk: ready_with_runs[job] > due
-        or (approve_by[job] is some(time) and time < forecast.ready[job]),
+        or (approve_by[job] is some(time) and misses_approval(forecast.ready[job], time)),
       approve_by: if approve_by[job] is some(time) { Moment.checked_from_ms(time) } else { none },
     }
   })
@@ -161,17 +161,20 @@ pub fn Plan.outlook(self) -> Outlook {
   Outlook { estimates, papers: forecast.papers }
 }
 
+// Whether it's too late to approve a draft by that time, or will be once its proof is ready. One
+// comparison tells both, since the forecast has a proof that's already printed as ready now, and
+// any other as ready later.
+fn misses_approval(proof_ready: Int, approve_by: Int) -> Bool { proof_ready > approve_by }
+
 // Returns when each draft has to be approved, for its run to end before the next draft's has to
 // begin, and with its own margin to spare.
 fn Plan.approval_times(self) -> List<Int?> {
   var times: List<Int?> = List.filled(@names.size, none), next = Int.max_value()
-  for job, name in reverse @names {
-    wanted = @state.booklets[name]
-    if not wanted.is_draft() { continue }
-    run_sheets = wanted.missing().sum() - wanted.to_print().sum()
-    end = min(@queue.jobs[job].due - @queue.margin, next)
-    next = end - 2 * @queue.change_time - run_sheets * @timing.sheet.ms()
-    times[job] = next
+  for at, job in reverse @queue.jobs {
+    if not job.is_draft { continue }
+    end = min(job.due - @queue.margin, next)
+    next = end - 2 * @queue.change_time - job.held_time()
+    times[at] = next
   }
 
   times

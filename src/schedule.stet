@@ -12,10 +12,13 @@ fn Run.released(self) -> Run { Run { paper: @paper, time: @time + @held } }
 
 pub type Part = cover | inside
 
-// A booklet is on time if its last sheet is printed by `due`. A draft's job is just its proof.
-pub data Job { due: Int, cover: Run, inside: Run, is_proof: Bool = false }
+// A booklet is on time if its last sheet is printed by `due`. A draft's work is just its proof,
+// and it's still a draft once that's printed.
+pub data Job { due: Int, cover: Run, inside: Run, is_draft: Bool = false }
 
 pub fn Job.has_work(self) -> Bool { @cover.time > 0 or @inside.time > 0 }
+
+pub fn Job.held_time(self) -> Int { @cover.held + @inside.held }
 
 pub fn Job.run(self, part: Part) -> Run {
   match part {
@@ -66,7 +69,7 @@ pub fn Queue.has_drafts(self) -> Bool {
     if is_with_runs(self, approved) { approved == self }
   }
 
-  @jobs.any(job => job.is_proof or job.cover.held > 0 or job.inside.held > 0)
+  @jobs.any(job => job.is_draft or job.cover.held > 0 or job.inside.held > 0)
 }
 
 // The queue as it would be if each draft were an approved booklet with one more copy.

@@ -76,7 +76,7 @@ data SmallJob {
   covers: FewSheets,
   inside: FewPapers,
   insides: FewSheets,
-  is_proof: Bool,
+  is_draft: Bool,
   held_covers: FewSheets = 0,
   held_insides: FewSheets = 0,
 }
@@ -134,7 +134,7 @@ fn SmallJob.job(self) -> Job {
     due: @due,
     cover: Run { paper: "{@cover.name}", time: @covers, held: @held_covers },
     inside: Run { paper: "{@inside.name}", time: @insides, held: @held_insides },
-    is_proof: @is_proof,
+    is_draft: @is_draft,
   }
 }
 
@@ -179,7 +179,7 @@ test "it does so too in many queues that are crowded with proofs" {
       covers: 1 + rng.below(4),
       inside: FewPapers.all[rng.below(3)],
       insides: 4 * rng.below(2),
-      is_proof: rng.below(2) == 0,
+      is_draft: rng.below(2) == 0,
     })
 
     check_queue(small.sorted_by(job => job.due), :a, 3, 0)
@@ -220,16 +220,16 @@ test "work is brought forward just if every margin is kept, with the drafts' run
   var rng = random.new(1)
   for _ in 0..5000 {
     drawn = List.filled_by(5, _ => {
-      is_proof = rng.below(3) == 0
+      is_draft = rng.below(3) == 0
       SmallJob {
         due: rng.below(60),
         cover: FewPapers.all[rng.below(3)],
-        covers: rng.below(if is_proof { 2 } else { 5 }),
+        covers: rng.below(if is_draft { 2 } else { 5 }),
         inside: FewPapers.all[rng.below(3)],
-        insides: rng.below(if is_proof { 2 } else { 5 }),
-        is_proof,
-        held_covers: if is_proof { rng.below(4) } else { 0 },
-        held_insides: if is_proof { rng.below(4) } else { 0 },
+        insides: rng.below(if is_draft { 2 } else { 5 }),
+        is_draft,
+        held_covers: if is_draft { rng.below(4) } else { 0 },
+        held_insides: if is_draft { rng.below(4) } else { 0 },
       }
     })
 
@@ -283,17 +283,17 @@ test "nor is it if that would cost a later draft's run a change of paper" {
     due,
     cover: Run { paper: "blue", time: 0, held: 10 },
     inside: nothing,
-    is_proof: true,
+    is_draft: true,
   }
 
   expect queue("white", ahead + [draft]).next_step() == step
 }
 
-fn usual_proof(due: Int) -> Job { Job { ..usual(due), is_proof: true } }
+fn usual_proof(due: Int) -> Job { Job { ..usual(due), is_draft: true } }
 
 // A job with 10 of printing, all on one paper.
-fn card(paper: Paper, due: Int, is_proof: Bool = false) -> Job {
-  Job { due, cover: Run { paper, time: 10 }, inside: Run { paper, time: 0 }, is_proof }
+fn card(paper: Paper, due: Int, is_draft: Bool = false) -> Job {
+  Job { due, cover: Run { paper, time: 10 }, inside: Run { paper, time: 0 }, is_draft }
 }
 
 test "a proof only goes first if the booklet ahead keeps its margin after the change back" {
@@ -304,24 +304,24 @@ test "a proof only goes first if the booklet ahead keeps its margin after the ch
 
 test "a proof still goes first if it only delays a draft's run" {
   nothing = Run { paper: "white", time: 0 }
-  overdue = Job { due: 0, cover: Run { ..nothing, held: 10 }, inside: nothing, is_proof: true }
+  overdue = Job { due: 0, cover: Run { ..nothing, held: 10 }, inside: nothing, is_draft: true }
   expect queue("white", [overdue, card("white", 999), usual_proof(999)]).forecast().ready[2] == 130
 }
 
 test "a proof doesn't go first if its changes of paper would harm a booklet behind it" {
   (due, step) = each((330, Step.load(1, "ivory")), (329, Step.print(0, :cover)))
-  jobs: List<Job> = [card("white", 300), card("ivory", 300, is_proof: true), card("ivory", due)]
+  jobs: List<Job> = [card("white", 300), card("ivory", 300, is_draft: true), card("ivory", due)]
   expect queue("white", jobs).next_step() == step
 }
 
 test "a late booklet doesn't hold up a proof that doesn't delay it" {
-  jobs: List<Job> = [card("white", 220), card("ivory", 220, is_proof: true), card("white", 220)]
+  jobs: List<Job> = [card("white", 220), card("ivory", 220, is_draft: true), card("white", 220)]
   expect queue("white", jobs).forecast().ready == [220, 110, 230]
 }
 
 test "the first proof that fits goes first, even if it's not on the loaded paper" {
   (due, step) = each((220, Step.load(1, "ivory")), (219, Step.print(2, :cover)))
-  proofs: List<Job> = [card("ivory", 999, is_proof: true), card("white", 999, is_proof: true)]
+  proofs: List<Job> = [card("ivory", 999, is_draft: true), card("white", 999, is_draft: true)]
   expect queue("white", [card("white", due)] + proofs).next_step() == step
 }
 
@@ -333,14 +333,14 @@ test "a proof isn't kept waiting to save a change of paper" {
 test "a proof isn't begun if another would then cut in, and make a late booklet later" {
   // The cream proof fits. But once cream was loaded the blue one would too, at the last job's cost.
   late = Job { ..card("white", 700), inside: Run { paper: "blue", time: 500 } }
-  proofs: List<Job> = [card("blue", 700, is_proof: true), card("cream", 700, is_proof: true)]
+  proofs: List<Job> = [card("blue", 700, is_draft: true), card("cream", 700, is_draft: true)]
   crowded = queue("white", [card("white", 700)] + proofs + [late])
   expect crowded.first_proof_that_fits() == 2
   expect crowded.forecast().ready == [10, 120, 230, 940]
 }
 
 test "nor is it begun if another would cut in on the same paper" {
-  first = Job { ..card("ivory", 700, is_proof: true), inside: Run { paper: "blue", time: 10 } }
+  first = Job { ..card("ivory", 700, is_draft: true), inside: Run { paper: "blue", time: 10 } }
   second = Job { ..first, inside: Run { paper: "cream", time: 10 } }
   late = Job { ..card("blue", 700), inside: Run { paper: "white", time: 500 } }
   crowded = queue("white", [card("white", 700), first, second, late, card("white", 700)])
@@ -351,8 +351,8 @@ test "nor is it begun if another would cut in on the same paper" {
 test "staff aren't asked for paper that nothing would then be printed on" {
   jobs: List<Job> = [
     usual(900),
-    card("blue", 900, is_proof: true),
-    Job { ..card("cream", 900, is_proof: true), inside: Run { paper: "ivory", time: 10 } },
+    card("blue", 900, is_draft: true),
+    Job { ..card("cream", 900, is_draft: true), inside: Run { paper: "ivory", time: 10 } },
     card("white", 900),
     Job { ..card("blue", 900), inside: Run { paper: "blue", time: 500 } },
   ]

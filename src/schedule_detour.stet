@@ -63,10 +63,10 @@ fn Queue.first_proof_that_fits(self) -> Size? {
   claim if result is some(job) { @is_proof_that_fits(job) }
   claim every job in 0..(result else @jobs.size) { not @is_proof_that_fits(job) }
 
-  first = try @jobs.find_where(job => job.is_proof and job.has_work())
+  first = try @jobs.find_where(job => job.is_draft and job.has_work())
   limits = @limits()
   for job in first..@jobs.size {
-    if @jobs[job].is_proof and @jobs[job].has_work() and @can_go_first(job, limits) { return job }
+    if @jobs[job].is_draft and @jobs[job].has_work() and @can_go_first(job, limits) { return job }
   }
 
   none

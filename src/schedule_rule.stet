@@ -51,7 +51,7 @@ spec fn is_after_print(before: Queue, after: Queue, job: Int, part: Part, time: 
     and 0 <= job < before.jobs.size
     and (every at in 0..before.jobs.size { at == job or after.jobs[at] == before.jobs[at] })
     and after.jobs[job].due == before.jobs[job].due
-    and after.jobs[job].is_proof == before.jobs[job].is_proof
+    and after.jobs[job].is_draft == before.jobs[job].is_draft
     and after.jobs[job].cover.paper == before.jobs[job].cover.paper
     and after.jobs[job].inside.paper == before.jobs[job].inside.paper
     and after.jobs[job].cover.held == before.jobs[job].cover.held
@@ -91,7 +91,7 @@ spec fn is_with_runs(queue: Queue, approved: Queue) -> Bool {
     and every at in 0..queue.jobs.size {
       (was, job) = (queue.jobs[at], approved.jobs[at])
       job.due == was.due
-        and not job.is_proof
+        and not job.is_draft
         and is_released(was.cover, job.cover)
         and is_released(was.inside, job.inside)
     }
@@ -159,7 +159,7 @@ spec fn Queue.estimate_behind(self, early: Size, job: Int) -> Int {
 // It's a proof, and printing the rest of it now leaves every job that it delays its margin.
 spec fn Queue.is_proof_that_fits(self, early: Size) -> Bool {
   early < @jobs.size
-    and @jobs[early].is_proof
+    and @jobs[early].is_draft
     and @jobs[early].has_work()
     and every at in 0..@jobs.size {
       if at != early and @jobs[at].has_work() {
