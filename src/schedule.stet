@@ -2,7 +2,7 @@
 // papers and times, which are all in milliseconds.
 import ./labels { Paper }
 
-part schedule_detour, schedule_rule
+part schedule_detour, schedule_grouping, schedule_rule
 
 // The printing that's left to do on one part of a booklet. `held` is what approving a draft would
 // add to it.
@@ -121,9 +121,8 @@ fn Queue.next_stretch(self) -> Stretch? {
   Stretch { steps: [(step, after.now)], after }
 }
 
-// Works in order of service time. But before it asks for other paper, it prints the parts of later
-// booklets that use the loaded paper, where the booklets ahead of them can spare the time, both as
-// things stand and were every draft approved now.
+// Works in order of service time. But before it asks for other paper, it may bring forward the
+// parts of later booklets that use the loaded paper.
 fn Queue.usual_step(self, may_group: Bool) -> Step? {
   claim (result is none) == every job in @jobs { not job.has_work() }
   claim if result is some(step) { is_allowed(self, step) and leaves_room_for_runs(self, step) }
@@ -134,34 +133,14 @@ fn Queue.usual_step(self, may_group: Bool) -> Step? {
     return :print(first, part)
   }
 
-  if not may_group { return :load(first, @jobs[first].paper_to_load()) }
-  estimates = @times_in_order()
-  approved = if @has_drafts() { @with_runs() } else { none }
-  estimates_with_runs = approved.map(queue => queue.times_in_order()) else []
-  var spare = Int.max_value()
-  for job in 1..@jobs.size {
-    // The least that any job ahead can spare rules most parts out, without the slower checks.
-    spare = min(spare, @spare_time(job - 1, estimates))
-    if approved is some(queue) {
-      spare = min(spare, queue.spare_time(job - 1, estimates_with_runs))
-    }
-
-    // The whole part has to fit, since printing some of it would save no change.
-    part = @jobs[job].part_on(@loaded) else continue
-    time = @jobs[job].run(part).time
-    if time > spare or not @can_print_early(job, part, time, estimates) { continue }
-    if approved is some(queue) and not queue.can_print_early(job, part, time, estimates_with_runs) {
-      continue
-    }
-
-    return :print(job, part)
-  }
-
+  if may_group and @step_out_of_turn() is some(step) { return step }
   :load(first, @jobs[first].paper_to_load())
 }
 
-fn Queue.spare_time(self, job: Size, estimates: [Int]) -> Int {
-  if @jobs[job].has_work() { @jobs[job].due - @margin - estimates[job] } else { Int.max_value() }
+// Returns the latest that work which is moved ahead may make a job, given its `estimate` in order.
+// A job that's already late, or within its margin, can't be delayed at all.
+fn Queue.latest_allowed(self, job: Size, estimate: Int) -> Int {
+  if @jobs[job].has_work() { max(@jobs[job].due - @margin, estimate) } else { Int.max_value() }
 }
 
 // Returns when each job would be ready if they were printed whole, one after another.
@@ -179,24 +158,6 @@ fn Queue.times_in_order(self) -> List<Int> {
   }
 
   times
-}
-
-// Whether this part can be printed for `time` now. The jobs are judged as if they were then printed
-// in order, so no promise depends on a later shortcut. A job that's already late, or within its
-// margin, can spare no time at all.
-fn Queue.can_print_early(self, early: Size, part: Part, time: Size, estimates: [Int]) -> Bool {
-  proved require early < @jobs.size and estimates.size == @jobs.size
-  proved require every at in 0..@jobs.size { estimates[at] == @estimate(at) }
-  claim if result { is_harmless(self, early, part, time) }
-
-  whole = @after_printing(early, part, time)
-  times = whole.times_in_order()
-  for at, job in @jobs {
-    if job.has_work() and times[at] > max(job.due - @margin, estimates[at]) { return false }
-  }
-
-  proof part_is_as_harmless_as_whole(self, whole, early, part, time)
-  true
 }
 
 // Returns the queue as it would be once one part of a job had been worked on for this long.

@@ -50,9 +50,7 @@ fn Queue.limits(self) -> List<Int> {
   }
 
   estimates = @times_in_order()
-  List.filled_by(@jobs.size, at => {
-    if @jobs[at].has_work() { max(@jobs[at].due - @margin, estimates[at]) } else { Int.max_value() }
-  })
+  List.filled_by(@jobs.size, at => @latest_allowed(at, estimates[at]))
 }
 
 fn Queue.is_within(self, limits: [Int]) -> Bool {
