@@ -1,22 +1,13 @@
 // Carries out a request on the spool.
 import ./labels
 import ./layout { Design, Pages }
-import ./protocol { Correction, PageFile, Request }
+import ./protocol { Correction, PageFile, Request, Submission }
 import ./spool { Refusal, Spool }
 
 // If this fails, it may have made part of the change, so give it a copy of the state.
 pub fn apply(edit state: Spool, request: Request, now: Moment) {
   // What's wanted is just what staff sent.
-  claim if succeeds and request is :submit(sent) {
-    state.booklets.get(sent.name) is some(added)
-      and added.service == sent.service
-      and added.copies == sent.copies
-      and (added.proof_number is not none) == (sent.draft == true)
-      and added.design.cover_paper == labels.standard_paper(sent.cover_paper)
-      and added.design.inside_paper == labels.standard_paper(sent.inside_paper)
-      and added.design.pages == sent.pages.map(file => layout.digest(file))
-  }
-
+  claim if succeeds and request is :submit(sent) { is_submitted(state, sent) }
   claim if succeeds and request is :correct(sent) { is_corrected(old state, state, sent) }
 
   // Only the number of its ready proof releases a draft's run.
@@ -92,6 +83,7 @@ pub fn apply(edit state: Spool, request: Request, now: Moment) {
   match request {
     :status => {}
     :show(name) => if not state.booklets.has(name) { fail Refusal.no_such_booklet(name) }
+    :submit(submission) => submit(edit state, submission, now)
     :correct(correction) => correct(edit state, correction, now)
     :approve(approval) => state.approve(approval.name, approval.number)
     :rename(renaming) => state.rename(renaming.name, renaming.new_name)
@@ -102,29 +94,33 @@ pub fn apply(edit state: Spool, request: Request, now: Moment) {
     :spoiled(spoilage) => state.spoil(spoilage.name, spoilage.page, spoilage.count)
     :discarded(numbers) => for number in numbers { state.mark_discarded(number) }
     :load(paper) => state.load(labels.standard_paper(paper))
-    :submit(submission) => {
-      check_service(submission.service, now)
-      design = Design {
-        cover_paper: labels.standard_paper(submission.cover_paper),
-        inside_paper: labels.standard_paper(submission.inside_paper),
-        pages: pages_of(submission.pages),
-      }
-
-      check_exported(submission.pages, [])
-      state.submit(
-        submission.name,
-        submission.service,
-        submission.copies,
-        design,
-        submission.draft == true,
-      )
-    }
   }
 }
 
-spec fn has_no_empty_page(pages: [PageFile], single_pages: [(Int, PageFile)]) -> Bool {
-  (every file in pages { not file.is_empty() })
-    and every (_, file) in single_pages { not file.is_empty() }
+spec fn is_submitted(state: Spool, sent: Submission) -> Bool {
+  state.booklets.get(sent.name) is some(added)
+    and added.service == sent.service
+    and added.copies == sent.copies
+    and (added.proof_number is not none) == (sent.draft == true)
+    and added.design.cover_paper == labels.standard_paper(sent.cover_paper)
+    and added.design.inside_paper == labels.standard_paper(sent.inside_paper)
+    and added.design.pages == sent.pages.map(file => layout.digest(file))
+}
+
+fn submit(edit state: Spool, submission: Submission, now: Moment) {
+  claim if succeeds { is_submitted(state, submission) }
+  claim if succeeds { has_no_empty_page(submission.pages, []) }
+
+  refuse_past_service(submission.service, now)
+  design = Design {
+    cover_paper: labels.standard_paper(submission.cover_paper),
+    inside_paper: labels.standard_paper(submission.inside_paper),
+    pages: pages_of(submission.pages),
+  }
+
+  refuse_empty_pages(submission.pages, [])
+  as_draft = submission.draft == true
+  state.submit(submission.name, submission.service, submission.copies, design, as_draft)
 }
 
 // Each thing that the correction gives has been changed, and the rest of the booklet is as it was.
@@ -167,7 +163,7 @@ fn correct(edit state: Spool, correction: Correction, now: Moment) {
   claim if succeeds { has_no_empty_page(correction.pages, correction.single_pages) }
 
   was = copy state.booklets.get(correction.name) else fail Refusal.no_such_booklet(correction.name)
-  if correction.service is some(service) { check_service(service, now) }
+  if correction.service is some(service) { refuse_past_service(service, now) }
 
   spec earlier = was.design.pages
   var pages: List<layout.Digest> = if correction.pages.is_empty() {
@@ -183,7 +179,7 @@ fn correct(edit state: Spool, correction: Correction, now: Moment) {
     pages[page - 1] = layout.digest(file)
   }
 
-  check_exported(correction.pages, correction.single_pages)
+  refuse_empty_pages(correction.pages, correction.single_pages)
   design = Design {
     cover_paper: labels.standard_paper(correction.cover_paper else was.design.cover_paper),
     inside_paper: labels.standard_paper(correction.inside_paper else was.design.inside_paper),
@@ -196,12 +192,17 @@ fn correct(edit state: Spool, correction: Correction, now: Moment) {
 }
 
 // A mistyped date in the past would put a booklet ahead of all the others.
-fn check_service(service: Moment, now: Moment) {
+fn refuse_past_service(service: Moment, now: Moment) {
   if service <= now { fail Refusal.service_passed }
 }
 
+spec fn has_no_empty_page(pages: [PageFile], single_pages: [(Int, PageFile)]) -> Bool {
+  (every file in pages { not file.is_empty() })
+    and every (_, file) in single_pages { not file.is_empty() }
+}
+
 // An empty file is what a failed export leaves.
-fn check_exported(pages: [PageFile], single_pages: [(Int, PageFile)]) {
+fn refuse_empty_pages(pages: [PageFile], single_pages: [(Int, PageFile)]) {
   claim succeeds == has_no_empty_page(pages, single_pages)
 
   var empty = List<Int>()
