@@ -109,6 +109,26 @@ data Spoiled {
   count: Copies = 1,  // how many copies of that sheet
 }
 
+fn read_options() -> Options {
+  options = cli.read<Options>("booklets")
+  if options.command is :spoiled(_, _) and (is_repeated("--page") or is_repeated("--count")) {
+    fail cli.invalid(
+      "booklets",
+      "give one sheet at a time, with one --page and at most one --count",
+    )
+  }
+
+  options
+}
+
+// `cli.read` keeps just the last value of an option that's repeated. It could collect them in a
+// list, but the help would then invite staff to repeat it.
+fn is_repeated(option: Str) -> Bool {
+  arguments = Env.args()
+  before_operands = arguments.split_where(argument => argument == "--")[0]
+  before_operands.count(argument => argument.cut('=').0 == option) > 1
+}
+
 // Where the clocks change, a local time may stand for two moments, and the earlier is the safer.
 fn read_time(text: Str) -> Moment {
   parsed = if text.contains(":") { zone.parse_iso8601(text) } else { none }
@@ -145,6 +165,26 @@ fn read_pages(files: [cli.File]) -> List<PageFile> {
   pages
 }
 
+fn read_submission(name: Name, files: [cli.File], submit: Submit) -> Submission {
+  claim if succeeds {
+    result.name == name
+      and result.copies == submit.copies
+      and result.cover_paper == submit.cover
+      and result.inside_paper == submit.inside
+      and (result.draft == true) == submit.draft
+  }
+
+  Submission {
+    name,
+    service: read_time(submit.service),
+    copies: submit.copies,
+    cover_paper: submit.cover,
+    inside_paper: submit.inside,
+    pages: read_pages(files),
+    draft: if submit.draft { true } else { none },
+  }
+}
+
 fn read_correction(name: Name, files: [cli.File], correct: Correct) -> Correction {
   claim if succeeds {
     result.name == name
@@ -168,6 +208,29 @@ fn read_correction(name: Name, files: [cli.File], correct: Correct) -> Correctio
     single_pages: List.filled_by(single_pages.size, at => (correct.page[at].0, single_pages[at])),
     draft: if correct.draft { true } else { none },
   }
+}
+
+fn serve(socket: Path, options: Serve) -> u8 {
+  printing = printer.Options { program: options.printer, timeout: options.timeout }
+  timing = Timing {
+    sheet: options.sheet_time,
+    paper_change: options.change_time,
+    folding: options.folding_time,
+    margin: options.margin,
+  }
+
+  daemon.run(socket, options.spool.path(), printing, timing)
+  0
+}
+
+// Sends the daemon a request, prints its reply, and returns the exit code.
+fn ask(socket: Path, request: Request) -> u8 {
+  match client.ask(socket, request) {
+    :done(text) => io.write_stdout(text)
+    :refused(reason) => return io.report(1, "booklets: {system.unquoted_line(reason)}")
+  }
+
+  0
 }
 
 fn run(socket: Path, action: Action) -> u8 {
@@ -206,70 +269,27 @@ fn run(socket: Path, action: Action) -> u8 {
     }
   }
 
-  request: Request = match action {
-    :serve(serve) => {
-      timing = Timing {
-        sheet: serve.sheet_time,
-        paper_change: serve.change_time,
-        folding: serve.folding_time,
-        margin: serve.margin,
-      }
-
-      daemon.run(
-        socket,
-        serve.spool.path(),
-        printer.Options { program: serve.printer, timeout: serve.timeout },
-        timing,
-      )
-      return 0
-    }
-    :status => :status
-    :show(name) => :show(name)
-    :correct(name, files, correct) => :correct(read_correction(name, files, correct))
-    :approve(name, number) => :approve(Approval { name, number })
-    :rename(name, new_name) => :rename(Renaming { name, new_name })
-    :cancel(name) => :cancel(name)
-    :collect(name) => :collect(name)
-    :pause => :pause
-    :resume => :resume
-    :spoiled(name, spoiled) => :spoiled(Spoilage { name, page: spoiled.page, count: spoiled.count })
-    :discarded(numbers) => :discarded(numbers)
-    :submit(name, files, submit) => :submit(Submission {
-      name,
-      service: read_time(submit.service),
-      copies: submit.copies,
-      cover_paper: submit.cover,
-      inside_paper: submit.inside,
-      pages: read_pages(files),
-      draft: if submit.draft { true } else { none },
-    })
-    :load(paper) => :load(paper)
+  match action {
+    :serve(options) => serve(socket, options)
+    :status => ask(socket, :status)
+    :show(name) => ask(socket, :show(name))
+    :submit(name, files, submit) => ask(socket, :submit(read_submission(name, files, submit)))
+    :correct(name, files, correct) => ask(socket, :correct(read_correction(name, files, correct)))
+    :approve(name, number) => ask(socket, :approve(Approval { name, number }))
+    :rename(name, new_name) => ask(socket, :rename(Renaming { name, new_name }))
+    :cancel(name) => ask(socket, :cancel(name))
+    :collect(name) => ask(socket, :collect(name))
+    :load(paper) => ask(socket, :load(paper))
+    :pause => ask(socket, :pause)
+    :resume => ask(socket, :resume)
+    :spoiled(name, spoiled) =>
+      ask(socket, :spoiled(Spoilage { name, page: spoiled.page, count: spoiled.count }))
+    :discarded(numbers) => ask(socket, :discarded(numbers))
   }
-
-  match client.ask(socket, request) {
-    :done(text) => io.write_stdout(text)
-    :refused(reason) => return io.report(1, "booklets: {system.unquoted_line(reason)}")
-  }
-
-  0
-}
-
-// `cli.read` keeps just the last value of an option that's repeated. It could collect them in a
-// list, but the help would then invite staff to repeat it.
-fn is_repeated(option: Str) -> Bool {
-  arguments = Env.args()
-  before_operands = arguments.split_where(argument => argument == "--")[0]
-  before_operands.count(argument => argument.cut('=').0 == option) > 1
 }
 
 fn main() -> u8 {
-  options = cli.read<Options>("booklets") catch e { return cli.report(e) }
-  if options.command is :spoiled(_, _) and (is_repeated("--page") or is_repeated("--count")) {
-    return cli.report(
-      cli.invalid("booklets", "give one sheet at a time, with one --page and at most one --count")
-    )
-  }
-
+  options = read_options() catch e { return cli.report(e) }
   socket = options.socket?.path()
     else settings.path("BOOKLETS_SOCKET")
     else return cli.report(cli.invalid("booklets", "--socket or BOOKLETS_SOCKET is needed"))
