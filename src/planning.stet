@@ -71,6 +71,12 @@ pub proof fn rename_keeps_the_plan(
   }
 
   spool.rename_keeps_the_order(before, after, name, new_name)
+
+  // Each place in the order has the same booklet, and so the same job.
+  spec names = before.by_service_time()
+  prove every at, other in after.by_service_time() {
+    identical(after.booklets[other], before.booklets[names[at]])
+  }
 }
 
 // The job allows time for every sheet that's to be printed, on that sheet's paper, and holds time
