@@ -8,14 +8,15 @@ import ./spool { Discard, Outcome, PlacedSheet }
 
 // With so few of each, booklets often share papers, and sheets are often alike.
 type Family = moore | young
-type Stock = ivory | white
+type IvoryOrWhite = ivory | white
 type Wording = a | b
 type Few = Int where 1 <= it <= 3
 type PageIndex = Int where 0 <= it < 12
 
+// What staff send for a booklet, down to the wording of each page.
 data Order {
-  cover: Stock,
-  inside: Stock,
+  cover: IvoryOrWhite,
+  inside: IvoryOrWhite,
   copies: Few,
   sheets: Few,
   wordings: [Wording; 12],
@@ -30,7 +31,7 @@ type Event =
   | cancel(Family)
   | collect(Family)
   | crumple(Family, PageIndex, copies: Few)
-  | change_paper(Stock)
+  | change_paper(IvoryOrWhite)
   | work(sheets: Few)
   | jam(comes_out: Bool)
   | fail_to_send
@@ -279,7 +280,7 @@ fn Home.rename(edit self, name: Str, new_name: Str) {
   }
 
   // This tray only tells sheets apart by name, so a canceled booklet's are cleared away first.
-  // main.tests has the cases where they aren't.
+  // scenes/renames.tests has the cases where they aren't.
   if @may_have_canceled_sheets {
     @finish_sheet(:confirmed, true)
     @tidy_up()
@@ -319,7 +320,7 @@ fn Home.play(edit self, event: Event) {
     }
     :collect(family) => @collect(family.name)
     :crumple(family, index, copies) => @crumple(family.name, index, copies)
-    :change_paper(stock) => @load(stock.name)
+    :change_paper(paper) => @load(paper.name)
     :work(sheets) => for _ in 0..sheets {
       @finish_sheet(:confirmed, true)
       @feed()
@@ -362,7 +363,8 @@ fn Home.check_complete_booklets(self) {
   }
 }
 
-fn check_day(first: Order, events: [Event]) {
+// Plays the events, and checks the spool against the tray after each.
+fn check_tray(first: Order, events: [Event]) {
   var home = Home {}
   home.place_order("moore", first)
   for event in events {
@@ -393,7 +395,7 @@ test "whatever happens, a complete booklet has all of its sheets in the tray, an
   first: Order,
   events: List<Event>,
 ) {
-  check_day(first, events)
+  check_tray(first, events)
 }
 
 test "whenever a booklet is renamed, its sheets are still accounted for" (
@@ -401,7 +403,7 @@ test "whenever a booklet is renamed, its sheets are still accounted for" (
   before: List<Event>,
   after: List<Event>,
 ) {
-  check_day(first, before + [Event.rename(:moore, :young)] + after)
+  check_tray(first, before + [Event.rename(:moore, :young)] + after)
 }
 
 test "whenever a booklet is canceled, its sheets never pass for one that's renamed to its name" (
@@ -409,7 +411,7 @@ test "whenever a booklet is canceled, its sheets never pass for one that's renam
   before: List<Event>,
   between: List<Event>,
 ) {
-  check_day(
+  check_tray(
     orders[0],
     [Event.order(:young, orders[1]), :work(2)]
       + before
@@ -454,7 +456,7 @@ test "whenever sheets that are alike are corrected, all of the surplus is listed
       if is_printing_between { events.push(:work(1)) }
     }
 
-    check_day(first.made_alike(), events + [Event.work(1)])
+    check_tray(first.made_alike(), events + [Event.work(1)])
   }
 }
 
@@ -472,7 +474,7 @@ test "however a correction moves the sheets, each entry is told from the good pi
   for first in all[1..] {
     for corrected in all[1..] {
       for sheets_fed in 1..=2 * first.size + 1 {
-        check_day(
+        check_tray(
           order_of(first),
           List.filled(sheets_fed, Event.work(1)) + [Event.order(:moore, order_of(corrected))],
         )
