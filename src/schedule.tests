@@ -1,8 +1,18 @@
 import random
 
+// A part with no printing left.
+const nothing = Run { paper: "white", time: 0 }
+
 // A job with 10 of printing on an ivory cover, and 20 on white inside sheets.
 fn usual(due: Int) -> Job {
   Job { due, cover: Run { paper: "ivory", time: 10 }, inside: Run { paper: "white", time: 20 } }
+}
+
+fn usual_proof(due: Int) -> Job { Job { ..usual(due), is_draft: true } }
+
+// A job with 10 of printing, all on one paper.
+fn card(paper: Paper, due: Int, is_draft: Bool = false) -> Job {
+  Job { due, cover: Run { paper, time: 10 }, inside: Run { paper, time: 0 }, is_draft }
 }
 
 fn queue(loaded: Paper?, jobs: List<Job>) -> Queue {
@@ -22,7 +32,6 @@ test "booklets with no time to spare are printed whole, one after another" {
 }
 
 test "there's no step when there's nothing to print" {
-  nothing = Run { paper: "ivory", time: 0 }
   expect queue("white", []).next_step() is none
   expect queue("white", [Job { due: 0, cover: nothing, inside: nothing }]).next_step() is none
 }
@@ -60,7 +69,6 @@ test "a short run goes ahead where a long one can't" {
 }
 
 test "a booklet that's finished holds nothing up, however long ago it was due" {
-  nothing = Run { paper: "ivory", time: 0 }
   finished = Job { due: -999, cover: nothing, inside: nothing }
   expect queue("white", [finished, usual(999), usual(999)]).forecast().papers == ["ivory"]
 }
@@ -254,46 +262,24 @@ test "work is brought forward just if every margin is kept, with the drafts' run
   }
 }
 
-test "work isn't brought forward if that would cost a booklet behind it a change of paper" {
-  // If the second job no longer ends on white, the third begins with blue and doesn't end on it.
-  nothing = Run { paper: "white", time: 0 }
-  blue = Run { paper: "blue", time: 10 }
-  long = Job { due: 9999, cover: blue, inside: Run { paper: "white", time: 5000 } }
-  ahead: List<Job> = [Job { ..usual(999), inside: nothing }, usual(9999), long]
+// In order, a `last` job with 10 of printing on blue is ready at 5360. But if the second job's
+// inside is brought forward, that job no longer ends on white. So the third begins with blue and
+// doesn't end on it, which costs `last` a change of paper.
+fn queue_ending_with(last: Job) -> Queue {
+  long = Job { ..card("blue", 9999), inside: Run { paper: "white", time: 5000 } }
+  queue("white", [Job { ..usual(999), inside: nothing }, usual(9999), long, last])
+}
 
-  // In order, the last job is ready at 5360.
-  expect queue("white", ahead + [Job { due: 5459, cover: blue, inside: nothing }]).next_step()
-    == :load(0, "ivory")
-  expect queue("white", ahead + [Job { due: 5460, cover: blue, inside: nothing }]).next_step()
-    == :print(1, :inside)
+test "work isn't brought forward if that would cost a booklet behind it a change of paper" {
+  (due, step) = each((5459, Step.load(0, "ivory")), (5460, Step.print(1, :inside)))
+  expect queue_ending_with(Job { ..card("blue", due), inside: nothing }).next_step() == step
 }
 
 test "nor is it if that would cost a later draft's run a change of paper" {
-  // As above, but the last job is a draft whose proof is printed.
-  nothing = Run { paper: "white", time: 0 }
-  long = Job {
-    due: 9999,
-    cover: Run { paper: "blue", time: 10 },
-    inside: Run { paper: "white", time: 5000 },
-  }
-
-  ahead: List<Job> = [Job { ..usual(999), inside: nothing }, usual(9999), long]
   (due, step) = each((5459, Step.load(0, "ivory")), (5460, Step.print(1, :inside)))
-  draft = Job {
-    due,
-    cover: Run { paper: "blue", time: 0, held: 10 },
-    inside: nothing,
-    is_draft: true,
-  }
-
-  expect queue("white", ahead + [draft]).next_step() == step
-}
-
-fn usual_proof(due: Int) -> Job { Job { ..usual(due), is_draft: true } }
-
-// A job with 10 of printing, all on one paper.
-fn card(paper: Paper, due: Int, is_draft: Bool = false) -> Job {
-  Job { due, cover: Run { paper, time: 10 }, inside: Run { paper, time: 0 }, is_draft }
+  run = Run { paper: "blue", time: 0, held: 10 }
+  expect queue_ending_with(Job { due, cover: run, inside: nothing, is_draft: true }).next_step()
+    == step
 }
 
 test "a proof only goes first if the booklet ahead keeps its margin after the change back" {
@@ -303,7 +289,6 @@ test "a proof only goes first if the booklet ahead keeps its margin after the ch
 }
 
 test "a proof still goes first if it only delays a draft's run" {
-  nothing = Run { paper: "white", time: 0 }
   overdue = Job { due: 0, cover: Run { ..nothing, held: 10 }, inside: nothing, is_draft: true }
   expect queue("white", [overdue, card("white", 999), usual_proof(999)]).forecast().ready[2] == 130
 }
