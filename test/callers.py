@@ -1,8 +1,7 @@
 #!/usr/bin/env python3
 """Callers that stall or talk nonsense hold up nobody, and change nothing."""
-import json
 import time
-from harness import connect, daemon, run, send_raw, staff
+from harness import ask, connect, daemon, run, send_raw, staff, submission
 
 with daemon():
     stalled = connect()
@@ -18,9 +17,7 @@ with daemon():
 
     # It's the daemon that refuses an empty page, so other programs can't send one either.
     pages = ["" if number in (3, 6) else "Cg==" for number in range(1, 9)]
-    submission = {"name": "moore", "service": "2999-01-01T10:00:00Z", "copies": 1,
-                  "cover_paper": "ivory", "inside_paper": "white", "pages": pages}
-    assert "page 3 is empty" in send_raw(json.dumps({"submit": submission}).encode() + b"\n")["refused"]
+    assert "page 3 is empty" in ask({"submit": submission("moore", pages)})["refused"]
 
     # With 63 callers stalled, there's still room for one more.
     others = [connect() for _ in range(62)]

@@ -1,11 +1,6 @@
 #!/usr/bin/env python3
 """Another program takes a booklet from draft to collection, in JSON."""
-import json
-from harness import daemon, send_raw, staff, wait_until, write_printer
-
-
-def ask(request):
-    return send_raw(json.dumps(request).encode() + b"\n")
+from harness import ask, daemon, staff, submission, wait_until, write_printer
 
 
 def sheets_printed():
@@ -14,8 +9,7 @@ def sheets_printed():
 
 
 write_printer("echo sheet >> tray && echo printed")
-moore = {"name": "moore", "service": "2999-01-01T10:00:00Z", "copies": 2,
-         "cover_paper": "white", "inside_paper": "white", "pages": ["Cg=="] * 4}
+moore = submission("moore", ["Cg=="] * 4, copies=2, cover="white")
 
 with daemon(printer="./press"):
     ask({"load": "white"})

@@ -21,6 +21,17 @@ def staff(*arguments):
     return ran.stdout
 
 
+def submit(name, pages, copies=1, cover="ivory", inside="white", service="2999-01-01 10:00"):
+    """Returns the arguments that submit a booklet with these page files."""
+    return ["submit", name, *pages, "--service", service, "--copies", str(copies), "--cover", cover, "--inside", inside]
+
+
+def submission(name, pages, copies=1, cover="ivory", inside="white"):
+    """Returns the same as another program would send it. Each page is a file's contents, in base64."""
+    return {"name": name, "service": "2999-01-01T10:00:00Z", "copies": copies,
+            "cover_paper": cover, "inside_paper": inside, "pages": pages}
+
+
 def wait_until(condition):
     deadline = time.monotonic() + 40
     while not condition():
@@ -53,6 +64,10 @@ def send_raw(data):
         connection.sendall(data)
         connection.shutdown(socket.SHUT_WR)
         return json.loads(connection.makefile().readline())
+
+
+def ask(request):
+    return send_raw(json.dumps(request).encode() + b"\n")
 
 
 def write(name, text):

@@ -4,7 +4,7 @@ import os
 import random
 import re
 from pathlib import Path
-from harness import daemon, staff, wait_until, write_printer
+from harness import daemon, staff, submit, wait_until, write_printer
 
 write_printer("""
 mkdir "tray/$BOOKLET_SHEET" || exit 1
@@ -31,8 +31,7 @@ def read_folded():
 
 
 with daemon(printer="./press"):
-    staff("submit", "moore", *[f"page{number}" for number in range(200)], "--service", "2999-01-01 10:00",
-          "--copies", "1", "--cover", "white", "--inside", "white")
+    staff(*submit("moore", [f"page{number}" for number in range(200)], cover="white"))
     staff("load", "white")
     wait_until(lambda: "50/50   complete" in staff("status"))
     assert read_folded() == pages

@@ -3,7 +3,7 @@
 import os
 import signal
 import time
-from harness import daemon, staff, wait_until, write, write_printer
+from harness import daemon, staff, submit, wait_until, write, write_printer
 
 write_printer("""
 if [ -e jam ]; then echo "paper jam" >&2; exit 1; fi
@@ -21,8 +21,7 @@ def wait_for_status(text):
 
 with daemon(printer="./press") as process:
     assert os.stat("spool").st_mode & 0o077 == 0
-    staff("submit", "Ada $(Moore)", *"abcdefgh", "--service", "2999-01-01 10:00", "--copies", "2",
-          "--cover", "ivory card", "--inside", "white")
+    staff(*submit("Ada $(Moore)", "abcdefgh", copies=2, cover="ivory card"))
     write("a", "edited after it was submitted")
 
     write("jam", "")
@@ -62,8 +61,7 @@ assert open("tray").read().splitlines() == (
 )
 
 with daemon(printer="./absent"):
-    staff("submit", "young", *"bcde", "--service", "2999-01-01 10:00", "--copies", "1",
-          "--cover", "ivory card", "--inside", "white")
+    staff(*submit("young", "bcde", cover="ivory card"))
     staff("load", "ivory card")
     wait_for_status("can't be started")
     assert "Throw away" not in staff("status")

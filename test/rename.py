@@ -1,6 +1,6 @@
 #!/usr/bin/env python3
 """Another program renames a complete booklet, in JSON, and the name outlasts a restart."""
-from harness import daemon, run, send_raw, staff, wait_until, write, write_printer
+from harness import daemon, run, send_raw, staff, submit, wait_until, write, write_printer
 
 assert "rename NAME NEW-NAME" in staff("--help")
 
@@ -10,8 +10,7 @@ for letter in "abcdefgh":
 
 with daemon(printer="./press") as process:
     staff("load", "white")
-    staff("submit", "more", *"abcdefgh", "--service", "2999-01-01 10:00", "--copies", "20",
-          "--cover", "ivory", "--inside", "white")
+    staff(*submit("more", "abcdefgh", copies=20))
     wait_until(lambda: "load ivory, for more" in staff("status"))
     staff("load", "ivory")
     wait_until(lambda: "complete" in staff("status"))

@@ -4,7 +4,7 @@ import os
 import shutil
 import signal
 from pathlib import Path
-from harness import daemon, run, staff, wait_until, write, write_printer
+from harness import daemon, run, staff, submit, wait_until, write, write_printer
 
 # The queue outlives the command, and all of it comes out once the printer is online.
 write_printer("""
@@ -37,8 +37,7 @@ def fail_to_save(process):
 
 
 def start_sheet():
-    staff("submit", "moore", *"abcd", "--service", "2999-01-01 10:00", "--copies", "2",
-          "--cover", "ivory", "--inside", "white")
+    staff(*submit("moore", "abcd", copies=2))
     staff("load", "ivory")
     wait_until(queued)
 
