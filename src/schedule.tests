@@ -1,18 +1,22 @@
 import random
 
 // A part with no printing left.
-const nothing = Run { paper: "white", time: 0 }
+fn nothing_on(paper: Paper) -> Run { Run { paper, time: 0 } }
 
 // A job with 10 of printing on an ivory cover, and 20 on white inside sheets.
 fn usual(due: Int) -> Job {
   Job { due, cover: Run { paper: "ivory", time: 10 }, inside: Run { paper: "white", time: 20 } }
 }
 
+fn finished(due: Int) -> Job {
+  Job { due, cover: nothing_on("ivory"), inside: nothing_on("ivory") }
+}
+
 fn usual_proof(due: Int) -> Job { Job { ..usual(due), is_draft: true } }
 
 // A job with 10 of printing, all on one paper.
 fn card(paper: Paper, due: Int, is_draft: Bool = false) -> Job {
-  Job { due, cover: Run { paper, time: 10 }, inside: Run { paper, time: 0 }, is_draft }
+  Job { due, cover: Run { paper, time: 10 }, inside: nothing_on(paper), is_draft }
 }
 
 fn queue(loaded: Paper?, jobs: List<Job>) -> Queue {
@@ -33,7 +37,7 @@ test "booklets with no time to spare are printed whole, one after another" {
 
 test "there's no step when there's nothing to print" {
   expect queue("white", []).next_step() is none
-  expect queue("white", [Job { due: 0, cover: nothing, inside: nothing }]).next_step() is none
+  expect queue("white", [finished(0)]).next_step() is none
 }
 
 test "with time to spare, all of the work on one paper is done together" {
@@ -69,8 +73,7 @@ test "a short run goes ahead where a long one can't" {
 }
 
 test "a booklet that's finished holds nothing up, however long ago it was due" {
-  finished = Job { due: -999, cover: nothing, inside: nothing }
-  expect queue("white", [finished, usual(999), usual(999)]).forecast().papers == ["ivory"]
+  expect queue("white", [finished(-999), usual(999), usual(999)]).forecast().papers == ["ivory"]
 }
 
 type FewPapers = a | b | c
@@ -267,18 +270,20 @@ test "work is brought forward just if every margin is kept, with the drafts' run
 // doesn't end on it, which costs `last` a change of paper.
 fn queue_ending_with(last: Job) -> Queue {
   long = Job { ..card("blue", 9999), inside: Run { paper: "white", time: 5000 } }
-  queue("white", [Job { ..usual(999), inside: nothing }, usual(9999), long, last])
+  queue("white", [Job { ..usual(999), inside: nothing_on("white") }, usual(9999), long, last])
 }
 
 test "work isn't brought forward if that would cost a booklet behind it a change of paper" {
   (due, step) = each((5459, Step.load(0, "ivory")), (5460, Step.print(1, :inside)))
-  expect queue_ending_with(Job { ..card("blue", due), inside: nothing }).next_step() == step
+  expect queue_ending_with(Job { ..card("blue", due), inside: nothing_on("white") }).next_step()
+    == step
 }
 
 test "nor is it if that would cost a later draft's run a change of paper" {
   (due, step) = each((5459, Step.load(0, "ivory")), (5460, Step.print(1, :inside)))
   run = Run { paper: "blue", time: 0, held: 10 }
-  expect queue_ending_with(Job { due, cover: run, inside: nothing, is_draft: true }).next_step()
+  expect queue_ending_with(Job { due, cover: run, inside: nothing_on("white"), is_draft: true })
+      .next_step()
     == step
 }
 
@@ -289,7 +294,13 @@ test "a proof only goes first if the booklet ahead keeps its margin after the ch
 }
 
 test "a proof still goes first if it only delays a draft's run" {
-  overdue = Job { due: 0, cover: Run { ..nothing, held: 10 }, inside: nothing, is_draft: true }
+  overdue = Job {
+    due: 0,
+    cover: Run { paper: "white", time: 0, held: 10 },
+    inside: nothing_on("white"),
+    is_draft: true,
+  }
+
   expect queue("white", [overdue, card("white", 999), usual_proof(999)]).forecast().ready[2] == 130
 }
 
