@@ -25,7 +25,7 @@
 - Of two booklets with the same service time, the one that was submitted first goes first. A booklet begins with the paper that's loaded, or else with its cover, and all copies of one sheet are printed together.
 - A booklet that can't be on time keeps its place, even once its service has begun, until staff move it or cancel it.
 - A later booklet's cover or inside is only brought forward if all of it fits. For a draft, that's just its proof's sheets, even where it's counted as approved.
-- In rule 3, another draft's proof counts as a booklet, and losing a saved change of paper isn't a delay. So a proof needn't wait just because a booklet would lose that.
+- A delay in rule 3 is measured as README.md says, and another draft's proof counts as a booklet. So a proof needn't wait just because a booklet would lose the benefit of a saved change of paper.
 - The next step is decided again after each sheet and each change of paper. So a proof that fits isn't begun early if, by the estimates, it would then be broken off, and that would break rule 3 or have staff load a paper for nothing. Until it can be begun, the daemon works in order of service time, and brings nothing forward. A change that's quicker than `--change-time` can still turn out to be for nothing.
 - Estimates suppose that printing goes on now, even while it's paused, jammed or waiting for paper. They allow the whole of `--sheet-time` for a sheet that's printing, and of `--change-time` for paper that's been asked for. So a booklet with less than that to spare can show as LATE for a while, and still finish on time.
 - An estimate or a time to approve by that's more than about 18,000 years off is shown without a date.

@@ -1,5 +1,5 @@
 // One booklet: its present text, and how many good copies of each sheet have been printed.
-// A function named `spec_f` tells the claims what `f` has to return, and shares no code with it.
+// A function named `spec_f` tells the claims what `f` has to return, so it mustn't call `f`.
 import json { Json }
 import ./labels
 import ./layout { Design, Sheet, places_among }
